@@ -1,0 +1,15 @@
+// Calendar days, and periods of them.
+import time
+
+pub type Day = time.DayNumber
+
+pub const end_of_time: Day = 2_932_896  // 9999-12-31, where a period with no end stops.
+
+// Both days are included.
+pub data Period { first: Day, last: Day } where first <= last
+
+pub fn Period.has(self, day: Day) -> Bool { @first <= day <= @last }
+
+pub fn show(day: Day) -> Text { "{time.Date.from_day_number(day)}" }
+
+expect show(end_of_time) == "9999-12-31"
