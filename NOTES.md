@@ -11,5 +11,5 @@
 2. Each position in an assembly has at most one part in effect on a given day.
 3. A part's total equals the exact sum of its quantities along every path.
 4. My change takes effect whole or not at all, nobody sees half of it, and once it's confirmed it isn't lost.
-5. My change touches only the days that it covers, and never wipes out someone else's without my having seen it.
+5. My change touches only the days that it covers, and never wipes out someone else's without my being shown it first.
 6. I'm told of every finished product that my change affects, and of no others.

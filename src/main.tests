@@ -1,6 +1,8 @@
 // These tests run the real main on a simulated network, disk and clock.
 import tasks
-import server/scenarios { checkpoint, power_loss, send_sigterm, start, write_bytes }
+import server/scenarios {
+  checkpoint, close, power_loss, send_sigterm, set_disk_fault, start, write_bytes,
+}
 
 with scenarios
 
@@ -13,6 +15,36 @@ fn with_server(scenario: fn()) {
 fn send(connection: Str, request: Str) -> Text {
   write_bytes(connection, "{request}\n", 10s).bytes().utf8_lossy().trim_end()
 }
+
+fn send_all(connection: Str, requests: [Str]) {
+  for request in requests { expect send(connection, request).starts_with("OK") }
+}
+
+fn rows(lines: [Str]) -> Text { "OK {lines.size}\n{lines.join("\n")}" }
+
+// Starts the server with two products that share a wheel, from the start of 2027.
+fn with_bikes(scenario: fn()) {
+  with_server(() => {
+    for name in ["bike", "trike"] { send_all("setup", ["ADD {name} product"]) }
+    for name in ["wheel", "hub", "spoke", "bolt", "screw"] {
+      send_all("setup", ["ADD {name} part"])
+    }
+
+    send_all("setup", [
+      "BEGIN 2027-01-01",
+      "SET bike 10 wheel 2",
+      "SET bike 20 bolt 5",
+      "SET trike 10 wheel 3",
+      "SET wheel 10 hub 1",
+      "SET wheel 20 spoke 32",
+      "SET hub 10 bolt 4",
+      "COMMIT",
+    ])
+    scenario()
+  })
+}
+
+const original_hub = "OK 1\nhub 10 bolt 4 2027-01-01 9999-12-31"
 
 // ## Connections and parts
 
@@ -35,6 +67,13 @@ test "a bad argument is explained, and the connection stays open" {
     expect send("ann", "ADD whéel part") == "ERR bad name"
     expect send("ann", "ADD {"x".repeat(41)} part") == "ERR bad name"
     expect send("ann", "ADD wheel round") == "ERR bad kind"
+    expect send("ann", "BEGIN") == "ERR usage BEGIN first [last]"
+    expect send("ann", "BEGIN 2027-02-29") == "ERR bad date"
+    expect send("ann", "BEGIN 2027-03-02 2027-03-01") == "ERR bad period"
+    expect send("ann", "SET hub 10000 bolt 1") == "ERR bad position"
+    for quantity in ["0", "-1", "1.5", "1000000001", "99999999999999999999"] {
+      expect send("ann", "SET hub 10 bolt {quantity}") == "ERR bad quantity"
+    }
   })
 }
 
@@ -63,5 +102,112 @@ test "a shutdown doesn't wait for an idle client" {
     expect since.exit_codes() == [0]
     elapsed_ms = checkpoint().at - since.at
     expect elapsed_ms < 1000
+  })
+}
+
+// ## Change sessions
+
+test "a change is private until its commit, and covers just its own days" {
+  with_bikes(() => {
+    send_all("ann", ["BEGIN 2027-03-01 2027-03-31"])
+    expect send("ann", "SET hub 10 screw 6") == rows(["hub 10 bolt 4 2027-03-01 2027-03-31"])
+    send_all("ann", ["DATES 2028-03-01", "CLEAR hub 10"])
+
+    changed = rows([
+      "hub 10 bolt 4 2027-01-01 2027-02-28",
+      "hub 10 screw 6 2027-03-01 2027-03-31",
+      "hub 10 bolt 4 2027-04-01 2028-02-29",
+    ])
+    expect send("ann", "LINES hub") == changed
+    expect send("bo", "LINES hub") == original_hub
+
+    send_all("ann", ["COMMIT"])
+    expect send("bo", "LINES hub") == changed
+    expect send("bo", "LINES wheel 10") == rows(["wheel 20 spoke 32 2027-01-01 9999-12-31"])
+  })
+}
+
+test "an abort or a lost connection discards the change" {
+  with_bikes(() => {
+    send_all("ann", ["BEGIN 2027-03-01", "CLEAR hub 10"])
+    if each(true, false) { send_all("ann", ["ABORT"]) } else { close("ann") }
+    for request in ["COMMIT", "ABORT", "RESUME", "CLEAR hub 10"] {
+      expect send("ann", request) == "ERR no_session"
+    }
+
+    expect send("ann", "LINES hub") == original_hub
+  })
+}
+
+test "a change can't run over one that's scheduled later, but can stop short of it" {
+  with_bikes(() => {
+    send_all("bo", ["BEGIN 2031-06-01", "SET hub 10 bolt 8", "COMMIT"])
+    send_all("ann", ["BEGIN 2027-03-01 2031-06-01"])
+    expect send("ann", "SET hub 10 screw 4") == "ERR conflict hub 10 2031-06-01"
+    send_all("ann", ["RESUME", "DATES 2027-03-01 2031-05-31", "SET hub 10 screw 4", "COMMIT"])
+  })
+}
+
+test "a commit is refused whole if another has changed even one of its days" {
+  with_bikes(() => {
+    send_all("ann", ["BEGIN 2027-03-01", "SET hub 10 screw 4", "SET wheel 20 spoke 36"])
+    send_all("bo", ["BEGIN 9999-12-31", "CLEAR wheel 20", "COMMIT"])
+    expect send("ann", "COMMIT") == "ERR conflict wheel 20 9999-12-31"
+    expect send("bo", "LINES hub") == original_hub
+  })
+}
+
+test "changes to one position on different days don't conflict" {
+  with_bikes(() => {
+    send_all("ann", ["BEGIN 2027-01-01 2027-03-31", "SET hub 10 screw 4"])
+    send_all("bo", ["BEGIN 2027-04-01", "SET hub 10 bolt 8", "COMMIT"])
+    send_all("ann", ["COMMIT"])
+    expect send("ann", "LINES hub")
+      == rows(["hub 10 screw 4 2027-01-01 2027-03-31", "hub 10 bolt 8 2027-04-01 9999-12-31"])
+  })
+}
+
+test "a script that doesn't read its replies can't commit half of a change" {
+  with_bikes(() => {
+    mistake = each("SET hub 20 scerw 4", "SET hub 20 screw", "DATES soon", "BEGIN 2028-01-01")
+    replies = send("ann", "BEGIN 2027-03-01\nCLEAR hub 10\n{mistake}\nCOMMIT\nCOMMIT")
+    expect replies.ends_with("ERR incomplete\nERR incomplete")
+    expect send("bo", "LINES hub") == original_hub
+  })
+}
+
+test "when two engineers fill one position at once, only one succeeds" {
+  with_bikes(() => {
+    for part in ["bolt", "screw"] { send_all(part, ["BEGIN 2027-03-01", "SET hub 20 {part} 1"]) }
+    replies = simulate(only: [], () => tasks.map(["bolt", "screw"], part => send(part, "COMMIT")))
+
+    expect replies.count(reply => reply == "ERR conflict hub 20 2027-03-01") == 1
+    winner = if replies[0].starts_with("OK") { "bolt" } else { "screw" }
+    expect send("cy", "LINES hub 10") == rows(["hub 20 {winner} 1 2027-03-01 9999-12-31"])
+  })
+}
+
+test "a commit that can't be saved isn't seen, and can be sent again" {
+  with_bikes(() => {
+    send_all("ann", ["BEGIN 2027-01-01", "CLEAR hub 10"])
+    set_disk_fault(:full)
+    expect send("ann", "COMMIT") == "ERR not_saved"
+    expect send("bo", "LINES hub") == original_hub
+
+    set_disk_fault(:ok)
+    send_all("ann", ["COMMIT"])
+    expect send("bo", "LINES hub") == "OK 0"
+  })
+}
+
+test "whatever fails, a change is saved whole or not at all, and a confirmed one is kept" {
+  with_bikes(() => {
+    send_all("ann", ["BEGIN 2027-01-01", "CLEAR hub 10", "SET spoke 10 screw 1"])
+    reply = simulate(() => send("ann", "COMMIT"))
+
+    (hub, spoke) = (send("bo", "LINES hub"), send("bo", "LINES spoke"))
+    was_saved = hub == "OK 0" and spoke == rows(["spoke 10 screw 1 2027-01-01 9999-12-31"])
+    was_dropped = hub == original_hub and spoke == "OK 0"
+    expect (was_saved and reply != "ERR not_saved") or (was_dropped and not reply.starts_with("OK"))
   })
 }

@@ -1,15 +1,35 @@
 // Parses a line into a request.
-import ./parts { Kind, PartName }
+import time
+import ./days { Day, Period, end_of_time }
+import ./parts { Kind, PartName, Position, Quantity, Slot, Usage }
 import ./refusal { Refusal }
 
-pub type Request = add(name: PartName, kind: Kind) | mark(name: PartName, kind: Kind) | query(Query)
+pub type Request =
+  | add(name: PartName, kind: Kind)
+  | mark(name: PartName, kind: Kind)
+  | query(Query)
+  | begin(Period)
+  | draft(Edit)
+  | resume
+  | commit
+  | abort
 
-pub type Query = parts(after: PartName?)
+pub type Query = parts(after: PartName?) | lines(assembly: PartName, after: Position?)
 
-pub table Verb | form: Str {
-  add          | "ADD name product|part"
-  mark         | "MARK name product|part"
-  parts        | "PARTS [after-name]"
+pub type Edit = dates(Period) | set(slot: Slot, usage: Usage?)
+
+pub table Verb | shapes_change: Bool | form: Str {
+  add          | false               | "ADD name product|part"
+  mark         | false               | "MARK name product|part"
+  parts        | false               | "PARTS [after-name]"
+  lines        | false               | "LINES assembly [after-position]"
+  begin        | true                | "BEGIN first [last]"
+  dates        | true                | "DATES first [last]"
+  set          | true                | "SET assembly position part quantity"
+  clear        | true                | "CLEAR assembly position"
+  resume       | false               | "RESUME"
+  commit       | false               | "COMMIT"
+  abort        | false               | "ABORT"
 }
 
 // A line whose first word is a command. Its arguments haven't been checked yet.
@@ -27,6 +47,16 @@ pub fn parse(command: Command) -> Request {
     (:mark, [name, kind]) => :mark(parse_name(name), parse_kind(kind))
     (:parts, []) => :query(:parts(none))
     (:parts, [after]) => :query(:parts(parse_name(after)))
+    (:lines, [assembly]) => :query(:lines(parse_name(assembly), none))
+    (:lines, [assembly, after]) => :query(:lines(parse_name(assembly), parse_position(after)))
+    (:begin, [_] | [_, _]) => :begin(parse_period(command.arguments))
+    (:dates, [_] | [_, _]) => :draft(:dates(parse_period(command.arguments)))
+    (:set, [assembly, position, part, quantity]) =>
+      :draft(:set(parse_slot(assembly, position), parse_usage(part, quantity)))
+    (:clear, [assembly, position]) => :draft(:set(parse_slot(assembly, position), none))
+    (:resume, []) => :resume
+    (:commit, []) => :commit
+    (:abort, []) => :abort
     else => fail Refusal.usage(command.verb.form)
   }
 }
@@ -34,3 +64,35 @@ pub fn parse(command: Command) -> Request {
 fn parse_name(word: Str) -> PartName { PartName.of(word) else fail Refusal.bad("name") }
 
 fn parse_kind(word: Str) -> Kind { Kind.from_name(word) else fail Refusal.bad("kind") }
+
+fn parse_number(word: Str, meaning: Str) -> Int {
+  word.parse_digits(10) else fail Refusal.bad(meaning)
+}
+
+fn parse_position(word: Str) -> Position {
+  Position.of(parse_number(word, "position")) else fail Refusal.bad("position")
+}
+
+fn parse_quantity(word: Str) -> Quantity {
+  Quantity.of(parse_number(word, "quantity")) else fail Refusal.bad("quantity")
+}
+
+fn parse_slot(assembly: Str, position: Str) -> Slot {
+  (parse_name(assembly), parse_position(position))
+}
+
+fn parse_usage(part: Str, quantity: Str) -> Usage {
+  Usage { part: parse_name(part), quantity: parse_quantity(quantity) }
+}
+
+fn parse_day(word: Str) -> Day {
+  time.Date.parse(word)?.day_number() else fail Refusal.bad("date")
+}
+
+// Reads a first day, and a last one if there is one.
+fn parse_period(words: [Text]) -> Period {
+  first = parse_day(words[0])
+  last = if words.get(1) is some(word) { parse_day(word) } else { end_of_time }
+  if last < first { fail Refusal.bad("period") }
+  Period { first, last }
+}

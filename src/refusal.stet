@@ -1,11 +1,16 @@
 // Why a request was refused. README.md explains each reason to clients.
-import ./parts { PartName }
+import ./days { Day, show }
+import ./parts { PartName, Slot }
 
 pub type Refusal =
   | usage(form: Text)
   | bad(argument: Text)
   | no_part(PartName)
   | exists(PartName)
+  | no_session
+  | in_session
+  | incomplete
+  | conflict(slot: Slot, day: Day)
   | full(quota: Text)
 
 // What the client is sent after "ERR".
@@ -15,6 +20,10 @@ pub fn Refusal.words(self) -> Text {
     :bad(argument) => "bad {argument}"
     :no_part(name) => "no_part {name}"
     :exists(name) => "exists {name}"
+    :no_session => "no_session"
+    :in_session => "in_session"
+    :incomplete => "incomplete"
+    :conflict((assembly, position), day) => "conflict {assembly} {position} {show(day)}"
     :full(quota) => "full {quota}"
   }
 }

@@ -1,14 +1,30 @@
 // The saved data, and the rules that every change to it has to follow.
 import server/saved_state
 import server/store
-import ./parts { Kind, PartName }
+import ./days { Day, Period }
+import ./parts { Kind, PartName, Slot, Usage }
 import ./refusal { Refusal }
+import ./schedules { Schedule }
 
 const max_parts = 100_000
 
+// An entry is a day on which a position changes.
+const max_entries = 500_000
+const max_entries_per_position = 200
+
 data Part { kind: Kind }
 
-pub type State { parts: store.Table<PartName, Part> = store.Table(max_rows: max_parts) }
+// One line of a parts list: what a position holds, and when.
+pub data Line { slot: Slot, period: Period, usage: Usage }
+
+// Changes what a position holds from `before` to `after`, on every day of a period.
+pub data Amendment { slot: Slot, period: Period, before: Usage?, after: Usage? }
+
+pub type State {
+  parts: store.Table<PartName, Part> = store.Table(max_rows: max_parts),
+  schedules: store.Table<Slot, Schedule> = store.Table(max_rows: max_entries),
+  entry_count: Int = 0,
+}
 
 pub State is store.Tables
 
@@ -20,10 +36,24 @@ pub State is saved_state.Stored {
   fn rules(before: State, after: State, edit tx: saved_state.Tx) {
     parts_stay = after.parts.all_changes(before.parts, (_, _, part) => part is not none)
     tx.guard_rule("a part is never removed", parts_stay)
+
+    parts_exist = after.schedules.all_changes(before.schedules, (slot, _, _) => {
+      after.parts.has(slot.0)
+        and after.schedule(slot).spans().all(span => after.parts.has(span.usage.part))
+    })
+
+    tx.guard_rule("a parts list only names parts that exist", parts_exist)
+
+    added = after.schedules.total_change(before.schedules, schedule => schedule.size())
+    tx.guard_rule("every entry is counted", added == after.entry_count - before.entry_count)
   }
 }
 
 // ## Parts
+
+pub fn State.check_part(self, name: PartName) {
+  if not @parts.has(name) { fail Refusal.no_part(name) }
+}
 
 pub fn State.add_part(edit self, name: PartName, kind: Kind) {
   if @parts.has(name) { fail Refusal.exists(name) }
@@ -37,4 +67,57 @@ pub fn State.mark_part(edit self, name: PartName, kind: Kind) {
 
 pub fn State.parts_after(self, after: PartName?, count: Int) -> List<(PartName, Kind)> {
   @parts.all().after(after).limit(count).map(row => (row.key(), row.value().kind))
+}
+
+// ## Parts lists
+
+pub fn State.schedule(self, slot: Slot) -> Schedule { @schedules.get(slot) else Schedule() }
+
+// An assembly's lines for all dates, by position and then by date.
+pub fn State.lines_in(self, assembly: PartName) -> List<Line> {
+  var lines = List<Line>()
+  for row in @schedules.all().under(assembly) { lines.append(lines_of(row.key(), row.value())) }
+  lines
+}
+
+fn lines_of(slot: Slot, schedule: Schedule) -> List<Line> {
+  schedule.spans().map(span => Line { slot, period: span.period, usage: span.usage })
+}
+
+// One test finds both kinds of conflict: a later change that's scheduled within the period, and a
+// change that someone committed after the amendment was drafted.
+pub fn State.amend(edit self, amendment: Amendment) {
+  // **Nothing is overwritten unseen.** It only takes out what the amendment says is there.
+  claim if succeeds {
+    every day: Day {
+      if amendment.period.has(day) {
+        (old self).schedule(amendment.slot).on(day) == amendment.before
+          and @schedule(amendment.slot).on(day) == amendment.after
+      }
+    }
+  }
+
+  // Every other day and position is left alone, and a refusal changes none at all.
+  claim every slot: Slot {
+    every day: Day {
+      if fails or slot != amendment.slot or not amendment.period.has(day) {
+        @schedule(slot).on(day) == (old self).schedule(slot).on(day)
+      }
+    }
+  }
+
+  Amendment { slot, period, before, after } = amendment
+  @check_part(slot.0)
+  if after is some(usage) { @check_part(usage.part) }
+
+  var schedule = @schedule(slot)
+  if schedule.first_difference(period, before) is some(day) { fail Refusal.conflict(slot, day) }
+
+  other_entries = @entry_count - schedule.size()
+  schedule.set(period, after)
+  if schedule.size() > max_entries_per_position { fail Refusal.full("position") }
+  if other_entries + schedule.size() > max_entries { fail Refusal.full("entries") }
+
+  @entry_count = other_entries + schedule.size()
+  if schedule.size() == 0 { @schedules.remove(slot) } else { @schedules.put(slot, schedule) }
 }

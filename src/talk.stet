@@ -23,6 +23,8 @@ pub fn handle_connection(edit connection: listener.Connection) {
 
     // The client may be speaking some other protocol, so its later lines mustn't run as commands.
     command = protocol.split(line) else return connection.send("ERR unknown\n")
+
+    // allow(lost-edit): A session's draft is never saved. Its commit makes the edits again.
     reply = caller.respond(command) catch failure {
       Log.line("can't save a change: {failure}")
       if not failure.had_no_effect() { return connection.send("ERR unconfirmed\n") }

@@ -1,0 +1,27 @@
+// The replies that list rows. Each is "OK n", followed by the n rows.
+import ./days { Period, show }
+import ./parts { Kind, PartName, Slot, Usage }
+import ./state { Amendment, Line }
+
+pub fn parts(found: [(PartName, Kind)]) -> Text {
+  listing(found.map(((name, kind)) => "{name} {kind.name}"))
+}
+
+pub fn lines(found: [Line]) -> Text {
+  listing(found.map(line => line_row(line.slot, line.usage, line.period)))
+}
+
+// What these amendments take out of their positions.
+pub fn displaced(amendments: [Amendment]) -> Text {
+  listing(amendments.filter_map(each => line_row(each.slot, try each.before, each.period)))
+}
+
+fn line_row(slot: Slot, usage: Usage, period: Period) -> Text {
+  "{slot.0} {slot.1} {usage.part} {usage.quantity} {show(period.first)} {show(period.last)}"
+}
+
+fn listing(rows: [Text]) -> Text {
+  var reply = "OK {rows.size}"
+  for row in rows { reply.add("\n{row}") }
+  reply
+}
