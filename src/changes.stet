@@ -1,8 +1,11 @@
 // An engineering change, from the session in which it's drafted to its commit.
+import ./budget { Budget }
+import ./cycles
 import ./days { Period }
 import ./parts { Slot, Usage }
 import ./refusal { Refusal }
 import ./state { Amendment, State }
+import ./structures
 
 const max_edits = 20_000
 
@@ -32,4 +35,19 @@ pub fn Session.set(edit self, slot: Slot, usage: Usage?) -> Amendment {
 // never saw. If this fails, discard the state.
 pub fn Change.apply(self, edit state: State) {
   for amendment in @amendments { state.amend(amendment) }
+
+  // Only the outcome has to be free of cycles, so the order of the edits doesn't matter.
+  var budget = Budget()
+  check_for_cycles(state, @amendments, edit budget)
+}
+
+// The state had no cycle before these amendments. So any that it has now passes through a part that
+// they put in, on one of their days.
+fn check_for_cycles(state: State, amendments: [Amendment], edit budget: Budget) {
+  period = days.hull(amendments.map(amendment => amendment.period)) else return
+  below =
+    structures.gather(state, amendments.filter_map(amendment => amendment.after?.part), period)
+  if cycles.find(below.links, period, edit budget) is some(cycle) {
+    fail Refusal.cycle(cycle.day, cycle.parts.map(part => below.name(part)))
+  }
 }

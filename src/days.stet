@@ -10,6 +10,17 @@ pub data Period { first: Day, last: Day } where first <= last
 
 pub fn Period.has(self, day: Day) -> Bool { @first <= day <= @last }
 
+pub fn Period.overlaps(self, other: Period) -> Bool {
+  @first <= other.last and other.first <= @last
+}
+
+// The shortest period that covers all of these, or none if there aren't any.
+pub fn hull(periods: [Period]) -> Period? {
+  first = try periods.map(period => period.first).min()
+  last = try periods.map(period => period.last).max()
+  Period { first, last }
+}
+
 pub fn show(day: Day) -> Text { "{time.Date.from_day_number(day)}" }
 
 expect show(end_of_time) == "9999-12-31"

@@ -211,3 +211,43 @@ test "whatever fails, a change is saved whole or not at all, and a confirmed one
     expect (was_saved and reply != "ERR not_saved") or (was_dropped and not reply.starts_with("OK"))
   })
 }
+
+// ## Cycles
+
+test "an assembly can't contain itself, directly or through others" {
+  with_bikes(() => {
+    send_all("ann", ["BEGIN 2027-03-01", "SET hub 20 hub 1"])
+    expect send("ann", "COMMIT") == "ERR cycle 2027-03-01 hub"
+    send_all("ann", ["SET hub 20 bike 1"])
+    expect send("ann", "COMMIT") == "ERR cycle 2027-03-01 hub bike wheel"
+    expect send("bo", "LINES hub") == original_hub
+  })
+}
+
+test "a cycle with a change that's scheduled for years later is refused, and can be mended" {
+  with_bikes(() => {
+    send_all("bo", ["BEGIN 2040-02-29 2040-02-29", "SET hub 20 screw 1", "COMMIT"])
+    send_all("ann", ["BEGIN 2027-03-01", "SET screw 10 wheel 1"])
+    expect send("ann", "COMMIT") == "ERR cycle 2040-02-29 wheel hub screw"
+    send_all("ann", ["DATES 2040-02-29 2040-02-29", "CLEAR screw 10", "COMMIT"])
+  })
+}
+
+test "one change can turn an assembly inside out" {
+  with_bikes(() => {
+    send_all("ann", ["BEGIN 2027-03-01", "SET hub 20 wheel 1", "CLEAR wheel 10", "COMMIT"])
+  })
+}
+
+test "when three engineers each commit a third of a cycle at once, one is refused" {
+  with_bikes(() => {
+    ring = ["bolt", "screw", "spoke"]
+    for at, part in ring {
+      send_all(part, ["BEGIN 203{at}-01-01", "SET {part} 10 {ring[(at + 1) % 3]} 1"])
+    }
+
+    replies = simulate(only: [], () => tasks.map(ring, part => send(part, "COMMIT")))
+    expect replies.count(reply => reply.starts_with("OK")) == 2
+    expect replies.count(reply => reply.starts_with("ERR cycle 2032-01-01")) == 1
+  })
+}

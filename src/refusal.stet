@@ -11,6 +11,8 @@ pub type Refusal =
   | in_session
   | incomplete
   | conflict(slot: Slot, day: Day)
+  | cycle(day: Day, path: List<PartName>)
+  | too_complex
   | full(quota: Text)
 
 // What the client is sent after "ERR".
@@ -24,6 +26,8 @@ pub fn Refusal.words(self) -> Text {
     :in_session => "in_session"
     :incomplete => "incomplete"
     :conflict((assembly, position), day) => "conflict {assembly} {position} {show(day)}"
+    :cycle(day, path) => "cycle {show(day)} {path.join(" ")}"
+    :too_complex => "too_complex"
     :full(quota) => "full {quota}"
   }
 }
