@@ -2,7 +2,7 @@
 import ./budget { Budget }
 import ./cycles
 import ./days { Period }
-import ./parts { Slot, Usage }
+import ./parts { PartName, Slot, Usage }
 import ./refusal { Refusal }
 import ./state { Amendment, State }
 import ./structures
@@ -15,7 +15,10 @@ pub type Session {
   pub readonly change: Change = Change {},
 }
 
-pub type Change { amendments: List<Amendment> = [] }
+pub type Change { steps: List<Step> = [] }
+
+// A replacement ends with `confirm_unused`, in case someone has found a new use for the old part.
+type Step = amend(Amendment) | confirm_unused(part: PartName, period: Period)
 
 pub fn Session.new(saved: State, period: Period) -> Session {
   Session { period, draft: copy saved }
@@ -23,22 +26,67 @@ pub fn Session.new(saved: State, period: Period) -> Session {
 
 // Puts a part in a position, or empties it.
 pub fn Session.set(edit self, slot: Slot, usage: Usage?) -> Amendment {
-  if @change.amendments.size >= max_edits { fail Refusal.full("edits") }
+  @check_room(1)
   before = @draft.schedule(slot).on(@period.first)
   amendment = Amendment { slot, period: @period, before, after: usage }
   @draft.amend(amendment)
-  @change.amendments.push(amendment)
+  @change.steps.push(:amend(amendment))
   amendment
+}
+
+// Puts one part in place of another, wherever and whenever that's used in the session's period.
+pub fn Session.replace(edit self, outgoing: PartName, incoming: PartName) -> List<Amendment> {
+  @draft.check_part(outgoing)
+  @draft.check_part(incoming)
+  amendments = @draft.lines_using(outgoing).filter_map(line => Amendment {
+    slot: line.slot,
+    period: try line.period.intersection(@period),
+    before: line.usage,
+    after: Usage { part: incoming, quantity: line.usage.quantity },
+  })
+
+  @check_room(amendments.size + 1)
+
+  // A quota may refuse one of them, and then none may be left in the draft.
+  var draft = copy @draft
+  for amendment in amendments { draft.amend(amendment) }
+
+  @draft = draft
+  for amendment in amendments { @change.steps.push(:amend(amendment)) }
+  @change.steps.push(:confirm_unused(outgoing, @period))
+  amendments
+}
+
+fn Session.check_room(self, steps: Int) {
+  if @change.steps.size + steps > max_edits { fail Refusal.full("edits") }
 }
 
 // Makes the change in the latest state, which may have other people's changes that the session
 // never saw. If this fails, discard the state.
 pub fn Change.apply(self, edit state: State) {
-  for amendment in @amendments { state.amend(amendment) }
+  var budget = Budget(), amendments = List<Amendment>()
+  for step in @steps {
+    match step {
+      :amend(amendment) => {
+        state.amend(amendment)
+        amendments.push(amendment)
+      }
+      :confirm_unused(part, period) => check_unused(state, part, period, edit budget)
+    }
+  }
 
   // Only the outcome has to be free of cycles, so the order of the edits doesn't matter.
-  var budget = Budget()
-  check_for_cycles(state, @amendments, edit budget)
+  check_for_cycles(state, amendments, edit budget)
+}
+
+fn check_unused(state: State, part: PartName, period: Period, edit budget: Budget) {
+  lines = state.lines_using(part)
+  budget.spend(lines.size)
+  for line in lines {
+    if line.period.intersection(period) is some(used) {
+      fail Refusal.conflict(line.slot, used.first)
+    }
+  }
 }
 
 // The state had no cycle before these amendments. So any that it has now passes through a part that

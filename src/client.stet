@@ -62,6 +62,7 @@ fn Client.draft(edit self, wanted: Edit) -> Text {
       "OK"
     }
     :set(slot, usage) => replies.displaced([session.set(slot, usage)])
+    :replace(outgoing, incoming) => replies.displaced(session.replace(outgoing, incoming))
   }
 }
 

@@ -14,6 +14,11 @@ pub fn Period.overlaps(self, other: Period) -> Bool {
   @first <= other.last and other.first <= @last
 }
 
+pub fn Period.intersection(self, other: Period) -> Period? {
+  if not @overlaps(other) { return none }
+  Period { first: max(@first, other.first), last: min(@last, other.last) }
+}
+
 // The shortest period that covers all of these, or none if there aren't any.
 pub fn hull(periods: [Period]) -> Period? {
   first = try periods.map(period => period.first).min()

@@ -251,3 +251,49 @@ test "when three engineers each commit a third of a cycle at once, one is refuse
     expect replies.count(reply => reply.starts_with("ERR cycle 2032-01-01")) == 1
   })
 }
+
+// ## Replacing a part everywhere
+
+test "a replacement reaches every use in its period, and keeps scheduled quantities" {
+  with_bikes(() => {
+    send_all("bo", ["BEGIN 2027-06-01", "SET hub 10 bolt 8", "COMMIT"])
+    send_all("ann", ["BEGIN 2027-03-01 2027-12-31"])
+    expect send("ann", "REPLACE bolt screw") == rows([
+      "bike 20 bolt 5 2027-03-01 2027-12-31",
+      "hub 10 bolt 4 2027-03-01 2027-05-31",
+      "hub 10 bolt 8 2027-06-01 2027-12-31",
+    ])
+
+    send_all("ann", ["COMMIT"])
+    expect send("bo", "LINES hub") == rows([
+      "hub 10 bolt 4 2027-01-01 2027-02-28",
+      "hub 10 screw 4 2027-03-01 2027-05-31",
+      "hub 10 screw 8 2027-06-01 2027-12-31",
+      "hub 10 bolt 8 2028-01-01 9999-12-31",
+    ])
+  })
+}
+
+test "a replacement is refused if someone has used the old part meanwhile" {
+  with_bikes(() => {
+    send_all("ann", ["BEGIN 2027-03-01", "REPLACE bolt screw"])
+    send_all("bo", ["BEGIN 2029-01-01", "SET trike 20 bolt 7", "COMMIT"])
+    expect send("ann", "COMMIT") == "ERR conflict trike 20 2029-01-01"
+  })
+}
+
+test "a change can make an exception to its own replacement" {
+  with_bikes(() => {
+    send_all("ann", ["BEGIN 2027-03-01", "REPLACE bolt screw", "SET hub 10 bolt 4", "COMMIT"])
+    expect send("ann", "LINES hub") == original_hub
+  })
+}
+
+test "a replacement needs two different parts that exist" {
+  with_bikes(() => {
+    send_all("ann", ["BEGIN 2027-03-01"])
+    expect send("ann", "REPLACE blot screw") == "ERR no_part blot"
+    expect send("ann", "REPLACE screw blot") == "ERR no_part blot"
+    expect send("ann", "REPLACE bolt bolt") == "ERR usage REPLACE old-part new-part"
+  })
+}

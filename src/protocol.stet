@@ -16,7 +16,10 @@ pub type Request =
 
 pub type Query = parts(after: PartName?) | lines(assembly: PartName, after: Position?)
 
-pub type Edit = dates(Period) | set(slot: Slot, usage: Usage?)
+pub type Edit =
+  | dates(Period)
+  | set(slot: Slot, usage: Usage?)
+  | replace(outgoing: PartName, incoming: PartName)
 
 pub table Verb | shapes_change: Bool | form: Str {
   add          | false               | "ADD name product|part"
@@ -27,6 +30,7 @@ pub table Verb | shapes_change: Bool | form: Str {
   dates        | true                | "DATES first [last]"
   set          | true                | "SET assembly position part quantity"
   clear        | true                | "CLEAR assembly position"
+  replace      | true                | "REPLACE old-part new-part"
   resume       | false               | "RESUME"
   commit       | false               | "COMMIT"
   abort        | false               | "ABORT"
@@ -54,6 +58,8 @@ pub fn parse(command: Command) -> Request {
     (:set, [assembly, position, part, quantity]) =>
       :draft(:set(parse_slot(assembly, position), parse_usage(part, quantity)))
     (:clear, [assembly, position]) => :draft(:set(parse_slot(assembly, position), none))
+    (:replace, [outgoing, incoming]) if outgoing != incoming =>
+      :draft(:replace(parse_name(outgoing), parse_name(incoming)))
     (:resume, []) => :resume
     (:commit, []) => :commit
     (:abort, []) => :abort

@@ -2,9 +2,9 @@
 import server/saved_state
 import server/store
 import ./days { Day, Period }
-import ./parts { Kind, PartName, Slot, Usage }
+import ./parts { Kind, PartName, Position, Quantity, Slot, Usage }
 import ./refusal { Refusal }
-import ./schedules { Schedule }
+import ./schedules { Schedule, Span }
 
 const max_parts = 100_000
 
@@ -20,9 +20,25 @@ pub data Line { slot: Slot, period: Period, usage: Usage }
 // Changes what a position holds from `before` to `after`, on every day of a period.
 pub data Amendment { slot: Slot, period: Period, before: Usage?, after: Usage? }
 
+// A whole line, with its part first: (part, assembly, position, first day, last day, quantity). So
+// finding where a part is used doesn't read what else those positions have held.
+type UseKey = (PartName, PartName, Position, Day, Day, Quantity)
+
+data ScheduleIndexes { where_used: store.Index<UseKey> }
+
+ScheduleIndexes is store.Indexes<Slot, Schedule> {
+  fn add_keys(edit self, slot: Slot, schedule: Schedule) {
+    for span in schedule.spans() {
+      Span { period, usage } = span
+      @where_used.add((usage.part, slot.0, slot.1, period.first, period.last, usage.quantity))
+    }
+  }
+}
+
 pub type State {
   parts: store.Table<PartName, Part> = store.Table(max_rows: max_parts),
-  schedules: store.Table<Slot, Schedule> = store.Table(max_rows: max_entries),
+  schedules: store.Table<Slot, Schedule, store.InMemory, ScheduleIndexes> =
+    store.Table(max_rows: max_entries),
   entry_count: Int = 0,
 }
 
@@ -82,6 +98,20 @@ pub fn State.lines_in(self, assembly: PartName) -> List<Line> {
 
 fn lines_of(slot: Slot, schedule: Schedule) -> List<Line> {
   schedule.spans().map(span => Line { slot, period: span.period, usage: span.usage })
+}
+
+// The lines that use a part on any date, by assembly, then by position and then by date.
+pub fn State.lines_using(self, part: PartName) -> List<Line> {
+  @schedules.all_by(it => it.where_used).under(part).map(row => line_for(row.walk_key()))
+}
+
+fn line_for(key: UseKey) -> Line {
+  (part, assembly, position, first, last, quantity) = key
+  Line {
+    slot: (assembly, position),
+    period: Period { first, last },
+    usage: Usage { part, quantity },
+  }
 }
 
 // One test finds both kinds of conflict: a later change that's scheduled within the period, and a
