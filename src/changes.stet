@@ -95,7 +95,5 @@ fn check_for_cycles(state: State, amendments: [Amendment], edit budget: Budget) 
   period = days.hull(amendments.map(amendment => amendment.period)) else return
   below =
     structures.gather(state, amendments.filter_map(amendment => amendment.after?.part), period)
-  if cycles.find(below.links, period, edit budget) is some(cycle) {
-    fail Refusal.cycle(cycle.day, cycle.parts.map(part => below.name(part)))
-  }
+  cycles.refuse_any(below, period, edit budget)
 }

@@ -1,4 +1,5 @@
 // Carries out one client's requests. A write gets its reply only once it's on disk.
+import cores
 import server/rules
 import ./changes { Session }
 import ./protocol { Command, Edit, Request }
@@ -31,7 +32,10 @@ fn Client.run(edit self, request: Request) -> Text {
     :add(name, kind) => database.change(rules.no_caller(), (state, _) => state.add_part(name, kind))
     :mark(name, kind) =>
       database.change(rules.no_caller(), (state, _) => state.mark_part(name, kind))
-    :query(query) => return queries.answer(@view(), query)
+    :query(query) => {
+      view = @view()
+      return cores.compute(() => queries.answer(view, query)) else fail Refusal.busy
+    }
     :begin(period) => {
       if @session is not none { fail Refusal.in_session }
       @session = Session(database.state(), period)

@@ -7,19 +7,23 @@ import graph
 import ./budget { Budget }
 import ./days { Day, Period }
 import ./refusal { Refusal }
-import ./structures { Link }
+import ./structures { Link, Structure }
 
 // On this day each of these parts contains the next, and the last contains the first.
-pub data Cycle { day: Day, parts: List<Size> }
+data Cycle { day: Day, parts: List<Size> }
+
+pub fn refuse_any(structure: Structure, period: Period, edit budget: Budget) {
+  claim if succeeds { is_free_of_cycles(structure.links, period) }
+
+  if find(structure.links, period, edit budget) is some(cycle) {
+    fail Refusal.cycle(cycle.day, cycle.parts.map(part => structure.name(part)))
+  }
+}
 
 // Returns a cycle on the earliest day of the period that has one.
-pub fn find(links: [Link], period: Period, edit budget: Budget) -> Cycle? fails Refusal {
+fn find(links: [Link], period: Period, edit budget: Budget) -> Cycle? fails Refusal {
   // **No cycle is missed,** on any day of the period, however long the cycle is.
-  claim if succeeds and result is none {
-    every ring: [Link] {
-      every day: Day { not (period.has(day) and is_cycle(links, ring, day)) }
-    }
-  }
+  claim if succeeds and result is none { is_free_of_cycles(links, period) }
 
   budget.spend(links.size)
   suspects = links_on_loops(links.filter(link => link.period.overlaps(period)))
@@ -35,6 +39,12 @@ pub fn find(links: [Link], period: Period, edit budget: Budget) -> Cycle? fails 
   // allow(may-not-terminate): Each half has at most half of the later starts.
   find(suspects, Period { first: period.first, last: middle - 1 }, edit budget)
     else find(suspects, Period { first: middle, last: period.last }, edit budget)
+}
+
+spec fn is_free_of_cycles(links: [Link], period: Period) -> Bool {
+  every ring: [Link] {
+    every day: Day { not (period.has(day) and is_cycle(links, ring, day)) }
+  }
 }
 
 spec fn is_cycle(links: [Link], ring: [Link], day: Day) -> Bool {

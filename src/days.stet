@@ -8,6 +8,8 @@ pub const end_of_time: Day = 2_932_896  // 9999-12-31, where a period with no en
 // Both days are included.
 pub data Period { first: Day, last: Day } where first <= last
 
+pub fn Period.only(day: Day) -> Period { Period { first: day, last: day } }
+
 pub fn Period.has(self, day: Day) -> Bool { @first <= day <= @last }
 
 pub fn Period.overlaps(self, other: Period) -> Bool {

@@ -297,3 +297,23 @@ test "a replacement needs two different parts that exist" {
     expect send("ann", "REPLACE bolt bolt") == "ERR usage REPLACE old-part new-part"
   })
 }
+
+// ## Totals
+
+test "totals add up a shared part, as of the build date" {
+  with_bikes(() => {
+    send_all("ann", ["BEGIN 2027-03-01", "SET hub 10 screw 6", "COMMIT"])
+    expect send("bo", "TOTALS bike 2026-12-31") == "OK 0"
+    expect send("bo", "TOTALS bike 2027-02-28") == rows(["bolt 13", "hub 2", "spoke 64", "wheel 2"])
+    expect send("bo", "TOTALS bike 2027-03-01 10")
+      == rows(["bolt 50", "hub 20", "screw 120", "spoke 640", "wheel 20"])
+    expect send("bo", "TOTALS car 2027-03-01") == "ERR no_part car"
+  })
+}
+
+test "a draft with a cycle has no totals" {
+  with_bikes(() => {
+    send_all("ann", ["BEGIN 2027-03-01", "SET hub 20 wheel 1"])
+    expect send("ann", "TOTALS bike 2027-04-01") == "ERR cycle 2027-04-01 wheel hub"
+  })
+}

@@ -14,7 +14,10 @@ pub type Request =
   | commit
   | abort
 
-pub type Query = parts(after: PartName?) | lines(assembly: PartName, after: Position?)
+pub type Query =
+  | parts(after: PartName?)
+  | lines(assembly: PartName, after: Position?)
+  | totals(assembly: PartName, day: Day, count: Quantity)
 
 pub type Edit =
   | dates(Period)
@@ -34,6 +37,7 @@ pub table Verb | shapes_change: Bool | form: Str {
   resume       | false               | "RESUME"
   commit       | false               | "COMMIT"
   abort        | false               | "ABORT"
+  totals       | false               | "TOTALS assembly date [count]"
 }
 
 // A line whose first word is a command. Its arguments haven't been checked yet.
@@ -63,6 +67,8 @@ pub fn parse(command: Command) -> Request {
     (:resume, []) => :resume
     (:commit, []) => :commit
     (:abort, []) => :abort
+    (:totals, [assembly, day] | [assembly, day, _]) =>
+      :query(:totals(parse_name(assembly), parse_day(day), parse_count(command.arguments.get(2))))
     else => fail Refusal.usage(command.verb.form)
   }
 }
@@ -82,6 +88,9 @@ fn parse_position(word: Str) -> Position {
 fn parse_quantity(word: Str) -> Quantity {
   Quantity.of(parse_number(word, "quantity")) else fail Refusal.bad("quantity")
 }
+
+// How many are being built.
+fn parse_count(word: Str?) -> Quantity { parse_quantity(word else "1") }
 
 fn parse_slot(assembly: Str, position: Str) -> Slot {
   (parse_name(assembly), parse_position(position))

@@ -1,8 +1,14 @@
 // The requests that only read.
-import ./parts { PartName, Position }
+import ./budget { Budget }
+import ./cycles
+import ./days { Day, Period }
+import ./parts { PartName, Position, Quantity }
 import ./protocol { Query }
+import ./refusal { Refusal }
 import ./replies
 import ./state { Line, State }
+import ./structures
+import ./totals
 
 const page_size = 1_000
 
@@ -10,6 +16,7 @@ pub fn answer(state: State, query: Query) -> Text {
   match query {
     :parts(after) => replies.parts(state.parts_after(after, page_size))
     :lines(assembly, after) => replies.lines(page_of_lines(state, assembly, after))
+    :totals(assembly, day, count) => replies.totals(totals_for(state, assembly, day, count))
   }
 }
 
@@ -24,4 +31,22 @@ fn page_of_lines(state: State, assembly: PartName, after: Position?) -> List<Lin
   }
 
   page
+}
+
+// Every part and assembly below this one, by name.
+fn totals_for(
+  state: State,
+  assembly: PartName,
+  day: Day,
+  count: Quantity,
+) -> List<(PartName, i128)> {
+  state.check_part(assembly)
+  below = structures.gather(state, [assembly], Period.only(day))
+
+  // A session's draft may have a cycle.
+  var budget = Budget()
+  cycles.refuse_any(below, Period.only(day), edit budget)
+
+  amounts = totals.add_up(below.links, below.size(), count) else fail Refusal.overflow
+  List.filled_by(below.size(), part => (below.name(part), amounts[part]))[1..].sorted()
 }

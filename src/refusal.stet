@@ -13,6 +13,8 @@ pub type Refusal =
   | conflict(slot: Slot, day: Day)
   | cycle(day: Day, path: List<PartName>)
   | too_complex
+  | overflow
+  | busy
   | full(quota: Text)
 
 // What the client is sent after "ERR".
@@ -28,6 +30,8 @@ pub fn Refusal.words(self) -> Text {
     :conflict((assembly, position), day) => "conflict {assembly} {position} {show(day)}"
     :cycle(day, path) => "cycle {show(day)} {path.join(" ")}"
     :too_complex => "too_complex"
+    :overflow => "overflow"
+    :busy => "busy"
     :full(quota) => "full {quota}"
   }
 }

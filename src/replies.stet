@@ -16,6 +16,10 @@ pub fn displaced(amendments: [Amendment]) -> Text {
   listing(amendments.filter_map(each => line_row(each.slot, try each.before, each.period)))
 }
 
+pub fn totals(found: [(PartName, i128)]) -> Text {
+  listing(found.map(((name, total)) => "{name} {total}"))
+}
+
 fn line_row(slot: Slot, usage: Usage, period: Period) -> Text {
   "{slot.0} {slot.1} {usage.part} {usage.quantity} {show(period.first)} {show(period.last)}"
 }
