@@ -1,15 +1,22 @@
 // Carries out one client's requests. A write gets its reply only once it's on disk.
 import cores
+import tasks
 import server/rules
 import ./changes { Session }
-import ./protocol { Command, Edit, Request }
+import ./cursors { Cursor, Row }
+import ./protocol { Browse, Command, CursorId, Edit, Request }
 import ./queries
 import ./refusal { Refusal }
 import ./replies
 import ./state { State, database }
 
+const max_cursors = 16
+const read_time_limit = 30s
+
 // What the server remembers about a connection.
 pub type Client {
+  cursors: Map<CursorId, Cursor> = Map(),
+  cursors_opened: Int = 0,
   session: Session? = none,
 
   // A script may send a whole change without reading the replies. If one of its edits was refused,
@@ -34,8 +41,9 @@ fn Client.run(edit self, request: Request) -> Text {
       database.change(rules.no_caller(), (state, _) => state.mark_part(name, kind))
     :query(query) => {
       view = @view()
-      return cores.compute(() => queries.answer(view, query)) else fail Refusal.busy
+      return long_read(() => queries.answer(view, query))
     }
+    :browse(wanted) => return @browse(wanted)
     :begin(period) => {
       if @session is not none { fail Refusal.in_session }
       @session = Session(database.state(), period)
@@ -56,6 +64,45 @@ fn Client.run(edit self, request: Request) -> Text {
 // What this client's reads see. A copy of a State shares its rows, and never sees a later change.
 fn Client.view(self) -> State {
   if @session is some(session) { copy session.draft } else { copy database.state().value }
+}
+
+// Other clients are served while this runs.
+fn long_read<T: Copy + Owned>(work: pure fn() -> T fails Refusal) -> T {
+  tasks.limit_waits(read_time_limit, () => cores.compute(work)) else fail Refusal.busy
+}
+
+fn Client.browse(edit self, wanted: Browse) -> Text {
+  match wanted {
+    :open(start) => {
+      if @cursors.size >= max_cursors { fail Refusal.full("cursors") }
+      cursor = Cursor(@view(), start)
+      @cursors_opened += 1
+      @cursors[CursorId(@cursors_opened)] = cursor
+      return "OK {@cursors_opened}"
+    }
+    :next(id, count) => return replies.tree(advance(edit @cursor(id), count))
+    :skip(id, level) => @cursor(id).skip(level)
+    :close(id) => if @cursors.swap_remove(id) is none { fail Refusal.no_cursor }
+  }
+
+  "OK"
+}
+
+fn Client.cursor(edit self, id: CursorId) -> edit Cursor fails Refusal {
+  edit cursor = @cursors.get(id) else fail Refusal.no_cursor
+  cursor
+}
+
+// It moves a copy, so a cursor that runs out of time stays where it was, and no row is lost.
+fn advance(edit cursor: Cursor, count: Int) -> List<Row> {
+  (rows, moved) = long_read(() => {
+    var moving = copy cursor
+    found = moving.next_rows(count)
+    (found, moving)
+  })
+
+  cursor = moved
+  rows
 }
 
 fn Client.draft(edit self, wanted: Edit) -> Text {

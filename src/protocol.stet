@@ -1,13 +1,21 @@
 // Parses a line into a request.
 import time
+import ./cursors { Start }
 import ./days { Day, Period, end_of_time }
 import ./parts { Kind, PartName, Position, Quantity, Slot, Usage }
 import ./refusal { Refusal }
+import ./state { Direction }
+
+const default_rows = 100
+const max_rows = 1_000
+
+pub type CursorId = distinct Int
 
 pub type Request =
   | add(name: PartName, kind: Kind)
   | mark(name: PartName, kind: Kind)
   | query(Query)
+  | browse(Browse)
   | begin(Period)
   | draft(Edit)
   | resume
@@ -18,6 +26,12 @@ pub type Query =
   | parts(after: PartName?)
   | lines(assembly: PartName, after: Position?)
   | totals(assembly: PartName, day: Day, count: Quantity)
+
+pub type Browse =
+  | open(Start)
+  | next(id: CursorId, rows: Int)
+  | skip(id: CursorId, level: Size?)
+  | close(id: CursorId)
 
 pub type Edit =
   | dates(Period)
@@ -38,6 +52,11 @@ pub table Verb | shapes_change: Bool | form: Str {
   commit       | false               | "COMMIT"
   abort        | false               | "ABORT"
   totals       | false               | "TOTALS assembly date [count]"
+  expand       | false               | "EXPAND assembly date [count]"
+  used         | false               | "USED part date"
+  next         | false               | "NEXT cursor [rows]"
+  skip         | false               | "SKIP cursor [level]"
+  close        | false               | "CLOSE cursor"
 }
 
 // A line whose first word is a command. Its arguments haven't been checked yet.
@@ -69,6 +88,13 @@ pub fn parse(command: Command) -> Request {
     (:abort, []) => :abort
     (:totals, [assembly, day] | [assembly, day, _]) =>
       :query(:totals(parse_name(assembly), parse_day(day), parse_count(command.arguments.get(2))))
+    (:expand, [_, _] | [_, _, _]) => :browse(:open(parse_start(:down, command.arguments)))
+    (:used, [_, _]) => :browse(:open(parse_start(:up, command.arguments)))
+    (:next, [id]) => :browse(:next(parse_cursor(id), default_rows))
+    (:next, [id, rows]) => :browse(:next(parse_cursor(id), parse_rows(rows)))
+    (:skip, [id]) => :browse(:skip(parse_cursor(id), none))
+    (:skip, [id, level]) => :browse(:skip(parse_cursor(id), parse_level(level)))
+    (:close, [id]) => :browse(:close(parse_cursor(id)))
     else => fail Refusal.usage(command.verb.form)
   }
 }
@@ -110,4 +136,26 @@ fn parse_period(words: [Text]) -> Period {
   last = if words.get(1) is some(word) { parse_day(word) } else { end_of_time }
   if last < first { fail Refusal.bad("period") }
   Period { first, last }
+}
+
+// Reads a part, a day, and a count if there is one.
+fn parse_start(direction: Direction, words: [Text]) -> Start {
+  Start {
+    direction,
+    part: parse_name(words[0]),
+    day: parse_day(words[1]),
+    count: parse_count(words.get(2)),
+  }
+}
+
+fn parse_cursor(word: Str) -> CursorId { CursorId(parse_number(word, "cursor")) }
+
+fn parse_rows(word: Str) -> Int {
+  rows = parse_number(word, "rows")
+  if not (1 <= rows <= max_rows) { fail Refusal.bad("rows") }
+  rows
+}
+
+fn parse_level(word: Str) -> Size {
+  Size.of(parse_number(word, "level")) else fail Refusal.bad("level")
 }

@@ -15,6 +15,7 @@ pub type Refusal =
   | too_complex
   | overflow
   | busy
+  | no_cursor
   | full(quota: Text)
 
 // What the client is sent after "ERR".
@@ -32,6 +33,7 @@ pub fn Refusal.words(self) -> Text {
     :too_complex => "too_complex"
     :overflow => "overflow"
     :busy => "busy"
+    :no_cursor => "no_cursor"
     :full(quota) => "full {quota}"
   }
 }

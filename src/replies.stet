@@ -1,4 +1,5 @@
 // The replies that list rows. Each is "OK n", followed by the n rows.
+import ./cursors { Row }
 import ./days { Period, show }
 import ./parts { Kind, PartName, Slot, Usage }
 import ./state { Amendment, Line }
@@ -18,6 +19,13 @@ pub fn displaced(amendments: [Amendment]) -> Text {
 
 pub fn totals(found: [(PartName, i128)]) -> Text {
   listing(found.map(((name, total)) => "{name} {total}"))
+}
+
+pub fn tree(rows: [Row]) -> Text {
+  listing(rows.map(row => {
+    extended = if row.extended is some(amount) { "{amount}" } else { "overflow" }
+    "{row.level} {row.position} {row.part} {row.quantity} {extended} {row.shape.name}"
+  }))
 }
 
 fn line_row(slot: Slot, usage: Usage, period: Period) -> Text {

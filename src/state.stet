@@ -17,6 +17,16 @@ data Part { kind: Kind }
 // One line of a parts list: what a position holds, and when.
 pub data Line { slot: Slot, period: Period, usage: Usage }
 
+// Down is from an assembly to its parts, and up is from a part to the assemblies that use it.
+pub type Direction = down | up
+
+pub fn Line.far_end(self, direction: Direction) -> PartName {
+  match direction {
+    :down => @usage.part
+    :up => @slot.0
+  }
+}
+
 // Changes what a position holds from `before` to `after`, on every day of a period.
 pub data Amendment { slot: Slot, period: Period, before: Usage?, after: Usage? }
 
@@ -112,6 +122,31 @@ fn line_for(key: UseKey) -> Line {
     period: Period { first, last },
     usage: Usage { part, quantity },
   }
+}
+
+// The first line that leads on from a part on this day, among those whose slots come after `after`.
+pub fn State.next_line(
+  self,
+  direction: Direction,
+  part: PartName,
+  day: Day,
+  after: Slot?,
+) -> Line? {
+  match direction {
+    :down => for row in @schedules.all().under(part).after(after) {
+      lines = lines_of(row.key(), row.value())
+      if lines.first_where(line => line.period.has(day)) is some(line) { return line }
+    }
+    :up => {
+      passed = after.map(slot => (part, slot.0, slot.1))
+      for row in @schedules.all_by(it => it.where_used).under(part).after(passed) {
+        line = line_for(row.walk_key())
+        if line.period.has(day) { return line }
+      }
+    }
+  }
+
+  none
 }
 
 // One test finds both kinds of conflict: a later change that's scheduled within the period, and a
