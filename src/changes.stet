@@ -2,6 +2,7 @@
 import ./budget { Budget }
 import ./cycles
 import ./days { Period }
+import ./impact { Affected, Source }
 import ./parts { PartName, Slot, Usage }
 import ./refusal { Refusal }
 import ./state { Amendment, State }
@@ -62,8 +63,9 @@ fn Session.check_room(self, steps: Int) {
 }
 
 // Makes the change in the latest state, which may have other people's changes that the session
-// never saw. If this fails, discard the state.
-pub fn Change.apply(self, edit state: State) {
+// never saw, and returns the products that it affects there. If this fails, discard the state.
+pub fn Change.apply(self, edit state: State) -> List<Affected> {
+  before = copy state
   var budget = Budget(), amendments = List<Amendment>()
   for step in @steps {
     match step {
@@ -77,6 +79,23 @@ pub fn Change.apply(self, edit state: State) {
 
   // Only the outcome has to be free of cycles, so the order of the edits doesn't matter.
   check_for_cycles(state, amendments, edit budget)
+  impact.products(state, net_changes(before, state, amendments), edit budget)
+}
+
+// What `apply` would do now.
+pub fn Change.rehearse(self, saved: State) -> List<Affected> {
+  var scratch = copy saved
+
+  // allow(lost-edit): This is a dry run.
+  @apply(edit scratch)
+}
+
+// The assemblies that end up different, and when. An edit that was undone affects nothing.
+fn net_changes(before: State, after: State, amendments: [Amendment]) -> List<Source> {
+  Set.of(amendments.map(amendment => amendment.slot)).keys().flat_map(slot => {
+    periods = before.schedule(slot).differences(after.schedule(slot))
+    periods.map(period => Source { part: slot.0, period })
+  })
 }
 
 fn check_unused(state: State, part: PartName, period: Period, edit budget: Budget) {
@@ -93,7 +112,11 @@ fn check_unused(state: State, part: PartName, period: Period, edit budget: Budge
 // they put in, on one of their days.
 fn check_for_cycles(state: State, amendments: [Amendment], edit budget: Budget) {
   period = days.hull(amendments.map(amendment => amendment.period)) else return
-  below =
-    structures.gather(state, amendments.filter_map(amendment => amendment.after?.part), period)
+  below = structures.gather(
+    state,
+    :down,
+    amendments.filter_map(amendment => amendment.after?.part),
+    period,
+  )
   cycles.refuse_any(below, period, edit budget)
 }

@@ -2,7 +2,7 @@
 import cores
 import tasks
 import server/rules
-import ./changes { Session }
+import ./changes { Change, Session }
 import ./cursors { Cursor, Row }
 import ./protocol { Browse, Command, CursorId, Edit, Request }
 import ./queries
@@ -54,6 +54,7 @@ fn Client.run(edit self, request: Request) -> Text {
       if @session is none { fail Refusal.no_session }
       @has_refused_edit = false
     }
+    :check => return @check()
     :commit => return @commit()
     :abort => if @session.take() is none { fail Refusal.no_session }
   }
@@ -117,11 +118,22 @@ fn Client.draft(edit self, wanted: Edit) -> Text {
   }
 }
 
+fn Client.whole_change(self) -> Change {
+  session = @session else fail Refusal.no_session
+  if @has_refused_edit { fail Refusal.incomplete }
+  session.change
+}
+
+fn Client.check(self) -> Text {
+  change = @whole_change()
+  saved = database.state()
+  long_read(() => replies.products(change.rehearse(saved)))
+}
+
 // A commit that's refused leaves the session open, so that the engineer can mend it.
 fn Client.commit(edit self) -> Text {
-  change = @session?.change else fail Refusal.no_session
-  if @has_refused_edit { fail Refusal.incomplete }
-  database.change(rules.no_caller(), (state, _) => change.apply(edit state))
+  change = @whole_change()
+  affected = database.change(rules.no_caller(), (state, _) => change.apply(edit state))
   @session = none
-  "OK"
+  replies.products(affected)
 }

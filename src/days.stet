@@ -28,6 +28,20 @@ pub fn hull(periods: [Period]) -> Period? {
   Period { first, last }
 }
 
+// The same days, as the fewest periods, in order.
+pub fn merge(periods: [Period]) -> List<Period> {
+  var merged = List<Period>()
+  for period in periods.sorted_by(each => each.first) {
+    if merged.last() is some(latest) and period.first <= latest.last + 1 {
+      merged[merged.size - 1].last = max(latest.last, period.last)
+    } else {
+      merged.push(period)
+    }
+  }
+
+  merged
+}
+
 pub fn show(day: Day) -> Text { "{time.Date.from_day_number(day)}" }
 
 expect show(end_of_time) == "9999-12-31"

@@ -401,3 +401,39 @@ test "a quantity that's too large is reported, and never shown wrong" {
       == rows(["4 10 screw 1000000000 overflow leaf", "2 20 spoke 32 5472000000000 leaf"])
   })
 }
+
+// ## Affected products
+
+test "CHECK saves nothing, and COMMIT names the products that are affected by then" {
+  with_bikes(() => {
+    send_all("ann", ["BEGIN 2027-03-01", "SET hub 10 screw 4"])
+    expect send("ann", "CHECK") == rows(["bike 2027-03-01", "trike 2027-03-01"])
+    expect send("bo", "LINES hub") == original_hub
+
+    send_all("bo", ["ADD cart product", "BEGIN 2030-01-01", "SET cart 10 wheel 4", "COMMIT"])
+    expect send("ann", "COMMIT") == rows(["bike 2027-03-01", "cart 2030-01-01", "trike 2027-03-01"])
+  })
+}
+
+test "a product isn't affected unless its whole path is in effect on one day" {
+  with_bikes(() => {
+    send_all("ann", ["BEGIN 2027-06-01", "CLEAR trike 10", "SET hub 20 screw 1", "COMMIT"])
+    expect send("ann", "PRODUCTS screw 2027-01-01") == rows(["bike 2027-06-01"])
+    expect send("ann", "PRODUCTS screw 2027-01-01 2027-05-31") == "OK 0"
+  })
+}
+
+test "a product inside another is affected, and so is the outer one" {
+  with_bikes(() => {
+    send_all("ann", ["MARK wheel product", "BEGIN 2027-03-01", "SET wheel 20 spoke 36"])
+    expect send("ann", "COMMIT")
+      == rows(["bike 2027-03-01", "trike 2027-03-01", "wheel 2027-03-01"])
+  })
+}
+
+test "an edit that's undone affects nothing" {
+  with_bikes(() => {
+    send_all("ann", ["BEGIN 2027-03-01", "CLEAR hub 10", "SET hub 10 bolt 4"])
+    expect send("ann", "COMMIT") == "OK 0"
+  })
+}

@@ -19,6 +19,7 @@ pub type Request =
   | begin(Period)
   | draft(Edit)
   | resume
+  | check
   | commit
   | abort
 
@@ -26,6 +27,7 @@ pub type Query =
   | parts(after: PartName?)
   | lines(assembly: PartName, after: Position?)
   | totals(assembly: PartName, day: Day, count: Quantity)
+  | products(part: PartName, period: Period)
 
 pub type Browse =
   | open(Start)
@@ -49,9 +51,11 @@ pub table Verb | shapes_change: Bool | form: Str {
   clear        | true                | "CLEAR assembly position"
   replace      | true                | "REPLACE old-part new-part"
   resume       | false               | "RESUME"
+  check        | false               | "CHECK"
   commit       | false               | "COMMIT"
   abort        | false               | "ABORT"
   totals       | false               | "TOTALS assembly date [count]"
+  products     | false               | "PRODUCTS part first [last]"
   expand       | false               | "EXPAND assembly date [count]"
   used         | false               | "USED part date"
   next         | false               | "NEXT cursor [rows]"
@@ -84,10 +88,13 @@ pub fn parse(command: Command) -> Request {
     (:replace, [outgoing, incoming]) if outgoing != incoming =>
       :draft(:replace(parse_name(outgoing), parse_name(incoming)))
     (:resume, []) => :resume
+    (:check, []) => :check
     (:commit, []) => :commit
     (:abort, []) => :abort
     (:totals, [assembly, day] | [assembly, day, _]) =>
       :query(:totals(parse_name(assembly), parse_day(day), parse_count(command.arguments.get(2))))
+    (:products, [part, _] | [part, _, _]) =>
+      :query(:products(parse_name(part), parse_period(command.arguments[1..])))
     (:expand, [_, _] | [_, _, _]) => :browse(:open(parse_start(:down, command.arguments)))
     (:used, [_, _]) => :browse(:open(parse_start(:up, command.arguments)))
     (:next, [id]) => :browse(:next(parse_cursor(id), default_rows))

@@ -2,6 +2,7 @@
 import ./budget { Budget }
 import ./cycles
 import ./days { Day, Period }
+import ./impact { Affected, Source }
 import ./parts { PartName, Position, Quantity }
 import ./protocol { Query }
 import ./refusal { Refusal }
@@ -17,6 +18,7 @@ pub fn answer(state: State, query: Query) -> Text {
     :parts(after) => replies.parts(state.parts_after(after, page_size))
     :lines(assembly, after) => replies.lines(page_of_lines(state, assembly, after))
     :totals(assembly, day, count) => replies.totals(totals_for(state, assembly, day, count))
+    :products(part, period) => replies.products(products_using(state, part, period))
   }
 }
 
@@ -41,7 +43,7 @@ fn totals_for(
   count: Quantity,
 ) -> List<(PartName, i128)> {
   state.check_part(assembly)
-  below = structures.gather(state, [assembly], Period.only(day))
+  below = structures.gather(state, :down, [assembly], Period.only(day))
 
   // A session's draft may have a cycle.
   var budget = Budget()
@@ -49,4 +51,10 @@ fn totals_for(
 
   amounts = totals.add_up(below.links, below.size(), count) else fail Refusal.overflow
   List.filled_by(below.size(), part => (below.name(part), amounts[part]))[1..].sorted()
+}
+
+fn products_using(state: State, part: PartName, period: Period) -> List<Affected> {
+  state.check_part(part)
+  var budget = Budget()
+  impact.products(state, [Source { part, period }], edit budget)
 }

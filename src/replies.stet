@@ -1,6 +1,7 @@
 // The replies that list rows. Each is "OK n", followed by the n rows.
 import ./cursors { Row }
 import ./days { Period, show }
+import ./impact { Affected }
 import ./parts { Kind, PartName, Slot, Usage }
 import ./state { Amendment, Line }
 
@@ -19,6 +20,10 @@ pub fn displaced(amendments: [Amendment]) -> Text {
 
 pub fn totals(found: [(PartName, i128)]) -> Text {
   listing(found.map(((name, total)) => "{name} {total}"))
+}
+
+pub fn products(found: [Affected]) -> Text {
+  listing(found.map(each => "{each.product} {show(each.first_day)}"))
 }
 
 pub fn tree(rows: [Row]) -> Text {

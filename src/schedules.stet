@@ -79,6 +79,20 @@ pub fn Schedule.first_difference(self, period: Period, expected: Usage?) -> Day?
   @entries.first_where(entry => period.has(entry.day) and entry.usage != expected)?.day
 }
 
+// The days on which the two schedules hold different things.
+pub fn Schedule.differences(self, other: Schedule) -> List<Period> {
+  var starts = (@entries.map(entry => entry.day) + other.entries.map(entry => entry.day)).sorted()
+  starts.dedup()
+
+  var periods = List<Period>()
+  for at, first in starts {
+    last = if at + 1 < starts.size { starts[at + 1] - 1 } else { end_of_time }
+    if @on(first) != other.on(first) { periods.push(Period { first, last }) }
+  }
+
+  periods
+}
+
 pub fn Schedule.set(edit self, period: Period, usage: Usage?) {
   // **Only its own days.** It changes every day of the period, and no other day.
   claim every day: Day {

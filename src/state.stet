@@ -81,6 +81,8 @@ pub fn State.check_part(self, name: PartName) {
   if not @parts.has(name) { fail Refusal.no_part(name) }
 }
 
+pub fn State.is_product(self, name: PartName) -> Bool { @parts.get(name)?.kind == :product }
+
 pub fn State.add_part(edit self, name: PartName, kind: Kind) {
   if @parts.has(name) { fail Refusal.exists(name) }
   if @parts.size() >= max_parts { fail Refusal.full("parts") }
