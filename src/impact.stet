@@ -21,7 +21,7 @@ pub fn products(state: State, sources: [Source], edit budget: Budget) -> List<Af
   for source in sources { starts[above.number(source.part)].push(source.period) }
 
   var affected = List<Affected>()
-  for part, periods in spread(above.links, starts, edit budget) {
+  for part, periods in spread(above.links, edit starts, edit budget) {
     if periods.first() is some(earliest) and state.is_product(above.name(part)) {
       affected.push(Affected { product: above.name(part), first_day: earliest.first })
     }
@@ -30,10 +30,11 @@ pub fn products(state: State, sources: [Source], edit budget: Budget) -> List<Af
   affected.sorted_by(each => each.product[..])
 }
 
-// Returns the days that reach each part, in order. `arriving` has those that it starts with.
+// Returns the days that reach each part, in order. It uses up `arriving`, which has each part's
+// own.
 fn spread(
   links: [Link],
-  take arriving: List<List<Period>>,
+  edit arriving: List<List<Period>>,
   edit budget: Budget,
 ) -> List<List<Period>> {
   part_count = arriving.size
