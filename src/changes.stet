@@ -30,12 +30,12 @@ pub fn Session.set(edit self, slot: Slot, usage: Usage?) -> Amendment {
   @check_room(1)
   before = @draft.schedule(slot).on(@period.first)
   amendment = Amendment { slot, period: @period, before, after: usage }
-  @draft.amend(amendment)
-  @change.steps.push(:amend(amendment))
+  @record(amendment)
   amendment
 }
 
 // Puts one part in place of another, wherever and whenever that's used in the session's period.
+// A quota may refuse it partway, so call it on a copy.
 pub fn Session.replace(edit self, outgoing: PartName, incoming: PartName) -> List<Amendment> {
   @draft.check_part(outgoing)
   @draft.check_part(incoming)
@@ -48,14 +48,14 @@ pub fn Session.replace(edit self, outgoing: PartName, incoming: PartName) -> Lis
 
   @check_room(amendments.size + 1)
 
-  // A quota may refuse one of them, and then none may be left in the draft.
-  var draft = copy @draft
-  for amendment in amendments { draft.amend(amendment) }
-
-  @draft = draft
-  for amendment in amendments { @change.steps.push(:amend(amendment)) }
+  for amendment in amendments { @record(amendment) }
   @change.steps.push(:confirm_unused(outgoing, @period))
   amendments
+}
+
+fn Session.record(edit self, amendment: Amendment) {
+  @draft.amend(amendment)
+  @change.steps.push(:amend(amendment))
 }
 
 fn Session.check_room(self, steps: Int) {

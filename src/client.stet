@@ -3,7 +3,7 @@ import cores
 import tasks
 import server/rules
 import ./changes { Change, Session }
-import ./cursors { Cursor, Row }
+import ./cursors { Cursor }
 import ./protocol { Browse, Command, CursorId, Edit, Request }
 import ./queries
 import ./refusal { Refusal }
@@ -72,6 +72,22 @@ fn long_read<T: Copy + Owned>(work: pure fn() -> T fails Refusal) -> T {
   tasks.limit_waits(read_time_limit, () => cores.compute(work)) else fail Refusal.busy
 }
 
+// The same, for work that edits a value. If it's refused or runs out of time, the value is
+// unchanged.
+fn long_edit<V: Copy + Owned, T: Copy + Owned>(
+  edit value: V,
+  work: pure fn(edit V) -> T fails Refusal,
+) -> T {
+  (answer, edited) = long_read(() => {
+    var scratch = copy value
+    outcome = work(edit scratch)
+    (outcome, scratch)
+  })
+
+  value = edited
+  answer
+}
+
 fn Client.browse(edit self, wanted: Browse) -> Text {
   match wanted {
     :open(start) => {
@@ -81,7 +97,8 @@ fn Client.browse(edit self, wanted: Browse) -> Text {
       @cursors[CursorId(@cursors_opened)] = cursor
       return "OK {@cursors_opened}"
     }
-    :next(id, count) => return replies.tree(advance(edit @cursor(id), count))
+    :next(id, count) =>
+      return long_edit(edit @cursor(id), cursor => replies.tree(cursor.next_rows(count)))
     :skip(id, level) => @cursor(id).skip(level)
     :close(id) => if @cursors.swap_remove(id) is none { fail Refusal.no_cursor }
   }
@@ -94,18 +111,6 @@ fn Client.cursor(edit self, id: CursorId) -> edit Cursor fails Refusal {
   cursor
 }
 
-// It moves a copy, so a cursor that runs out of time stays where it was, and no row is lost.
-fn advance(edit cursor: Cursor, count: Int) -> List<Row> {
-  (rows, moved) = long_read(() => {
-    var moving = copy cursor
-    found = moving.next_rows(count)
-    (found, moving)
-  })
-
-  cursor = moved
-  rows
-}
-
 fn Client.draft(edit self, wanted: Edit) -> Text {
   edit session = @session else fail Refusal.no_session
   match wanted {
@@ -114,7 +119,8 @@ fn Client.draft(edit self, wanted: Edit) -> Text {
       "OK"
     }
     :set(slot, usage) => replies.displaced([session.set(slot, usage)])
-    :replace(outgoing, incoming) => replies.displaced(session.replace(outgoing, incoming))
+    :replace(outgoing, incoming) =>
+      long_edit(edit session, it => replies.displaced(it.replace(outgoing, incoming)))
   }
 }
 

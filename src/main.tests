@@ -289,6 +289,16 @@ test "a change can make an exception to its own replacement" {
   })
 }
 
+test "a replacement that a quota refuses partway leaves the draft as it was" {
+  with_bikes(() => {
+    fill_hub = List.filled_by(199, n => "DATES {2100 + n}-01-01\nSET hub 10 bolt {n + 10}")
+    expect not send("ann", "BEGIN 2027-03-01\n{fill_hub.join("\n")}").contains("ERR")
+    send_all("ann", ["DATES 2027-03-01"])
+    expect send("ann", "REPLACE bolt screw") == "ERR full position"
+    expect send("ann", "LINES bike 10") == rows(["bike 20 bolt 5 2027-01-01 9999-12-31"])
+  })
+}
+
 test "a replacement needs two different parts that exist" {
   with_bikes(() => {
     send_all("ann", ["BEGIN 2027-03-01"])

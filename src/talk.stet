@@ -11,6 +11,7 @@ pub const options: listener.Options = listener.Options {
   idle_timeout: 1h,  // An engineer may think for a long time in the middle of a change.
   request_read_timeout: 30s,
   shutdown_timeout: 4s,
+  memory_per_connection: 1 << 20,  // A usual session, with its cursors.
   limits: tasks.Limits { cpu: :per_slice(10s), memory: 256 << 20 },
 }
 
