@@ -62,9 +62,11 @@ fn Client.run(edit self, request: Request) -> Text {
   "OK"
 }
 
-// What this client's reads see. A copy of a State shares its rows, and never sees a later change.
-fn Client.view(self) -> State {
-  if @session is some(session) { copy session.draft } else { copy database.state().value }
+// What this client's reads see. A copy of a draft shares the saved rows but not its own edits, so
+// it's frozen, and a cursor doesn't copy it again to move. The draft itself isn't kept frozen,
+// since every edit would then copy it.
+fn Client.view(self) -> Frozen<State> {
+  if @session is some(session) { Frozen.of(copy session.draft) } else { database.state() }
 }
 
 // Other clients are served while this runs.

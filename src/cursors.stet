@@ -21,7 +21,7 @@ pub data Row {
 data Frame { part: PartName, extended: i128?, upcoming: Line?, is_repeat: Bool }
 
 pub type Cursor {
-  snapshot: State,  // Later commits don't reach this, so a walk never shows half of a change.
+  snapshot: Frozen<State>,  // No later commit reaches this, so a walk never shows half of one.
   direction: Direction,
   day: Day,
   path: List<Frame> = [],
@@ -30,7 +30,7 @@ pub type Cursor {
 
 pub data Start { direction: Direction, part: PartName, day: Day, count: Quantity }
 
-pub fn Cursor.new(take snapshot: State, start: Start) -> Cursor {
+pub fn Cursor.new(snapshot: Frozen<State>, start: Start) -> Cursor {
   snapshot.check_part(start.part)
   var cursor = Cursor { snapshot, direction: start.direction, day: start.day }
   _ = cursor.enter(start.part, i128(start.count))
