@@ -23,6 +23,10 @@ pub fn Period.intersection(self, other: Period) -> Period? {
 
 // The shortest period that covers all of these, or none if there aren't any.
 pub fn hull(periods: [Period]) -> Period? {
+  claim every period in periods {
+    result is some(whole) and whole.first <= period.first and period.last <= whole.last
+  }
+
   first = try periods.map(period => period.first).min()
   last = try periods.map(period => period.last).max()
   Period { first, last }
@@ -30,8 +34,21 @@ pub fn hull(periods: [Period]) -> Period? {
 
 // The same days, as the fewest periods, in order.
 pub fn merge(periods: [Period]) -> List<Period> {
+  claim every day: Day {
+    result.any(each => each.has(day)) == periods.any(each => each.has(day))
+  }
+
+  claim every i in 1..result.size { result[i - 1].last + 1 < result[i].first }
+
   var merged = List<Period>()
-  for period in periods.sorted_by(each => each.first) {
+  sorted = periods.sorted_by(each => each.first)
+  for at, period in sorted {
+    invariant every day: Day {
+      merged.any(each => each.has(day)) == sorted[..at].any(each => each.has(day))
+    }
+
+    invariant every each in merged { at > 0 and each.first <= sorted[at - 1].first }
+
     if merged.last() is some(latest) and period.first <= latest.last + 1 {
       merged[merged.size - 1].last = max(latest.last, period.last)
     } else {

@@ -7,6 +7,9 @@ import ./parts { PartName }
 import ./state { State }
 import ./structures { Link }
 
+// A period that's passed up is held in memory, so it costs more than its time alone would.
+const steps_per_period = 5
+
 // A part, and some days on which it's changed.
 pub data Source { part: PartName, period: Period }
 
@@ -52,7 +55,7 @@ fn spread(
     if periods == reached[part] { return false }
 
     for link in outgoing[part] {
-      budget.spend(periods.size)
+      budget.spend(steps_per_period * periods.size)
       arriving[link.to].append(periods.filter_map(period => period.intersection(link.period)))
     }
 

@@ -99,6 +99,8 @@ pub fn Schedule.set(edit self, period: Period, usage: Usage?) {
     @on(day) == if period.first <= day <= period.last { usage } else { (old self).on(day) }
   }
 
+  claim @size() <= (old self).size() + 2
+
   // An entry that would repeat the one before it is left out, so undoing a change frees its room.
   var entries = @entries.filter(entry => entry.day < period.first)
   if entries.last()?.usage != usage { entries.push(Entry { day: period.first, usage }) }

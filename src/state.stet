@@ -173,6 +173,18 @@ pub fn State.amend(edit self, amendment: Amendment) {
     }
   }
 
+  // It isn't refused without a reason.
+  spec found = (old self).schedule(amendment.slot)
+  spec has_parts = (old @parts).has(amendment.slot.0)
+    and (if amendment.after is some(usage) { (old @parts).has(usage.part) } else { true })
+  spec has_room =
+    found.size() + 2 <= max_entries_per_position and old @entry_count + 2 <= max_entries
+  spec is_as_expected = every day: Day {
+    if amendment.period.has(day) { found.on(day) == amendment.before }
+  }
+
+  claim if has_parts and has_room and is_as_expected { succeeds }
+
   Amendment { slot, period, before, after } = amendment
   @check_part(slot.0)
   if after is some(usage) { @check_part(usage.part) }

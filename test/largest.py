@@ -1,0 +1,223 @@
+#!/usr/bin/env python3
+"""Runs the built server on large and awkward structures, and prints how long each request takes.
+
+With --full it also fills every quota, which takes longer. slow/full.sh does that.
+"""
+import datetime
+import os
+import socket
+import subprocess
+import sys
+import time
+from concurrent.futures import ThreadPoolExecutor
+
+IS_FULL = "--full" in sys.argv
+PORT = int(os.environ["PORT"])
+PARTS = 100_000 if IS_FULL else 5_000
+MAX_EDITS = 20_000
+MAX_ENTRIES = 500_000
+
+
+def name(number):
+    return f"{number:040}"
+
+
+def day(offset):
+    return datetime.date(2027, 1, 1) + datetime.timedelta(offset)
+
+
+class Client:
+    def __init__(self):
+        self.socket = socket.create_connection(("127.0.0.1", PORT), timeout=120)
+        self.lines = self.socket.makefile()
+
+    def read(self, request):
+        """Returns the rows of a listing, or else the reply's one line."""
+        head = self.lines.readline().rstrip()
+        if not head.startswith("OK ") or request.startswith(("EXPAND", "USED")):
+            return head
+        return [self.lines.readline().rstrip() for _ in range(int(head[3:]))]
+
+    def ask(self, request):
+        began = time.monotonic()
+        self.socket.sendall(f"{request}\n".encode())
+        reply = self.read(request)
+        elapsed = time.monotonic() - began
+        if elapsed > 0.1:
+            print(f"  {request.split()[0]} took {elapsed:.1f} s", flush=True)
+        return reply
+
+    def do(self, requests):
+        """Sends requests in batches. All of them have to succeed."""
+        for start in range(0, len(requests), 200):
+            batch = requests[start:start + 200]
+            self.socket.sendall("".join(f"{request}\n" for request in batch).encode())
+            for request in batch:
+                reply = self.read(request)
+                assert isinstance(reply, list) or reply == "OK", (request, reply)
+
+    def commit_all(self, dates, edits):
+        for start in range(0, len(edits), MAX_EDITS):
+            self.do([f"BEGIN {dates}", *edits[start:start + MAX_EDITS]])
+            reply = self.ask("COMMIT")
+            assert isinstance(reply, list), reply
+
+    def walk(self, request):
+        cursor = self.ask(request).split()[1]
+        rows = []
+        while page := self.ask(f"NEXT {cursor} 1000"):
+            assert isinstance(page, list), page
+            rows += page
+        self.do([f"CLOSE {cursor}"])
+        return rows
+
+
+def add_parts(client):
+    requests = [f"ADD {name(n)} {'part' if n else 'product'}" for n in range(PARTS)]
+    with ThreadPoolExecutor(16) as pool:
+        list(pool.map(lambda share: Client().do(requests[share::16]), range(16)))
+    assert client.ask(f"PARTS {name(0)}") == [f"{name(n)} part" for n in range(1, 1001)]
+    if IS_FULL:
+        assert client.ask("ADD another part") == "ERR full parts"
+
+
+def deepest_chain(client):
+    top, bottom = name(0), name(PARTS - 1)
+    client.commit_all(day(0), [f"SET {name(n)} 1 {name(n + 1)} 1" for n in range(PARTS - 1)])
+    assert client.ask(f"TOTALS {top} {day(0)} 7") == [f"{name(n)} 7" for n in range(1, PARTS)]
+    assert client.walk(f"EXPAND {top} {day(0)}")[-1] == f"{PARTS - 1} 1 {bottom} 1 1 leaf"
+    assert client.walk(f"USED {bottom} {day(0)}")[-1] == f"{PARTS - 1} 1 {top} 1 1 leaf"
+    assert client.ask(f"PRODUCTS {bottom} {day(-5)}") == [f"{top} {day(0)}"]
+
+    client.do([f"BEGIN {day(-5)}", f"SET {bottom} 1 {top} 1"])
+    words = client.ask("COMMIT").split()
+    assert words[:3] == ["ERR", "cycle", str(day(0))] and len(words) == 3 + PARTS, words[:3]
+    client.do(["ABORT"])
+
+
+def loop_that_never_closes(client):
+    """The chain's ends are joined on 99 separate days, and on just those its middle is cut."""
+    edits = []
+    for offset in range(2, 200, 2):
+        edits += [
+            f"DATES {day(offset)} {day(offset)}",
+            f"SET {name(PARTS - 1)} 1 {name(0)} 1",
+            f"CLEAR {name(PARTS // 2)} 1",
+        ]
+    client.do([f"BEGIN {day(0)}", *edits])
+    assert client.ask("CHECK") == ("ERR too_complex" if IS_FULL else [f"{name(0)} {day(2)}"])
+    if IS_FULL:
+        assert client.ask("COMMIT") == "ERR too_complex"
+
+    # However large the structure, a change to a single day can be checked.
+    client.do(["ABORT", f"BEGIN {day(0)}", *edits[:3]])
+    assert client.ask("CHECK") == [f"{name(0)} {day(2)}"]
+    client.do(["ABORT"])
+
+
+def widest_change(client):
+    old, new = name(PARTS - 1), name(PARTS - 2)
+    edits = [f"SET {name(n)} {at} {old} 1000000000" for n in (1, 2) for at in range(2, 10_000)]
+    client.commit_all(day(-10), edits)
+    assert len(client.ask(f"LINES {name(1)} 8000")) == 1000
+    assert len(client.walk(f"USED {old} {day(-1)}")) == len(edits)
+    assert client.ask(f"TOTALS {name(0)} {day(0)}")[-1] == f"{old} {len(edits) * 10**9 + 1}"
+
+    client.do([f"BEGIN {day(-10)} {day(-1)}"])
+    assert len(client.ask(f"REPLACE {old} {new}")) == len(edits)
+    assert client.ask(f"REPLACE {new} {old}") == "ERR full edits"
+    client.do([f"CLEAR {name(3)} 2"] * 3)
+    assert client.ask(f"CLEAR {name(3)} 2") == "ERR full edits"
+    client.do(["RESUME"])
+    assert client.ask("COMMIT") == []
+    assert client.walk(f"USED {old} {day(-1)}") == []
+
+
+def longest_schedules(client):
+    """Gives positions 200 entries each. In a full run, that goes on until there's no more room."""
+    assembly, part = name(3), name(PARTS - 3)
+    room = MAX_ENTRIES - (PARTS - 1) - 4 * 9_998
+    entries = [(2 + n // 200, n % 200) for n in range(room if IS_FULL else 2_000)]
+    edits = []
+    for position, offset in entries:
+        edits += [f"DATES {day(offset)}", f"SET {assembly} {position} {part} {offset + 1}"]
+    client.commit_all(day(0), edits)
+    assert len(client.ask(f"LINES {assembly}")) == 1001
+    assert client.ask(f"PRODUCTS {part} {day(0)}") == [f"{name(0)} {day(0)}"]
+
+    client.do([f"BEGIN {day(200)}"])
+    before = client.ask(f"LINES {assembly}")
+    assert client.ask(f"CLEAR {assembly} 2") == "ERR full position"
+    if IS_FULL:
+        assert client.ask(f"CLEAR {assembly} 1") == "ERR full entries"
+    assert client.ask(f"LINES {assembly}") == before
+
+    # This rewrites every one of those schedules.
+    client.do(["ABORT", f"BEGIN {day(0)} {day(9)}", f"CLEAR {name(PARTS - 4)} 1"])
+    if IS_FULL:  # It has to split the last position's last line, which takes one more entry.
+        assert client.ask(f"REPLACE {part} {name(PARTS - 1)}") == "ERR full entries"
+        client.do(["RESUME", f"DATES {day(10)}", f"CLEAR {name(PARTS - 4)} 1"])
+        client.do([f"DATES {day(0)} {day(9)}"])
+    replaced = client.ask(f"REPLACE {part} {name(PARTS - 1)}")
+    assert len(replaced) == sum(offset < 10 for _, offset in entries)
+    assert client.ask("COMMIT") == [f"{name(0)} {day(0)}"]
+
+
+def densest_sharing(client):
+    """Each assembly uses the next in five positions, so the tree has 5^PARTS rows."""
+    top, bottom = name(0), name(PARTS - 1)
+    edits = [f"SET {name(n)} {at} {name(n + 1)} 1" for n in range(PARTS - 1) for at in range(1, 6)]
+    client.commit_all(day(0), edits)
+    assert client.ask(f"TOTALS {top} {day(0)}") == "ERR overflow"
+    assert client.ask(f"TOTALS {name(PARTS - 51)} {day(0)}")[-1] == f"{bottom} {5**50}"
+    assert client.ask(f"PRODUCTS {bottom} {day(0)}") == [f"{top} {day(0)}"]
+
+    # The largest draft, with a cycle through every part, and with every cursor on its own version.
+    client.do([f"BEGIN {day(1)}", f"SET {bottom} 1 {top} 1", f"DATES {day(0)}"])
+    client.do([f"{edit}0" for edit in edits[:MAX_EDITS - 17]])
+    for cursor in range(1, 17):
+        client.do([f"CLEAR {name(cursor)} 5"])
+        assert client.ask(f"EXPAND {top} {day(0)}") == f"OK {cursor}"
+        last_row = client.ask(f"NEXT {cursor} 1000")[-1]
+        assert last_row == f"1000 1 {name(1000)} 10 overflow branch"
+    assert client.ask("COMMIT").startswith(f"ERR cycle {day(1)}")
+    client.do(["ABORT"])
+
+
+def most_scattered_change(client):
+    """Changes a part on 5,000 separate days, when it's used in 9,994 positions."""
+    used, spare = name(PARTS - 2), name(PARTS - 1)
+    emptied = [*range(4_000), PARTS - 3]  # This makes room, and ends the part's other uses.
+    client.commit_all(day(0), [f"CLEAR {name(n)} {at}" for n in emptied for at in range(1, 6)])
+    client.commit_all(day(0), [f"SET {name(0)} {at} {used} 1" for at in range(6, 10_000)])
+    edits = []
+    for n in range(5_000):
+        edits += [f"DATES {day(2 * n)} {day(2 * n)}", f"SET {used} {6 + n} {spare} 1"]
+    client.do([f"BEGIN {day(0)}", *edits])
+    assert client.ask("CHECK") == client.ask("COMMIT") == "ERR too_complex"
+
+    # 195 of those days are close to the most that one request may check.
+    client.do(["ABORT", f"BEGIN {day(0)}", *edits[:2 * 195]])
+    assert client.ask("COMMIT") == [f"{name(0)} {day(0)}"]
+
+
+def serve(folder, *checks):
+    """Runs the checks on a newly started server, and returns the totals that they leave."""
+    command = [os.environ["PROGRAM"], "--listen", f"127.0.0.1:{PORT}", "--data", folder]
+    with subprocess.Popen(command, stdout=subprocess.PIPE) as server:
+        try:
+            assert server.stdout.readline().startswith(b"listening")
+            client = Client()
+            for check in checks:
+                print(check.__name__, flush=True)
+                check(client)
+            return client.ask(f"TOTALS {name(0)} {day(5)}")
+        finally:
+            server.kill()
+
+
+totals = serve(
+    "chain", add_parts, deepest_chain, loop_that_never_closes, widest_change, longest_schedules
+)
+assert isinstance(totals, list) and serve("chain") == totals, "a restart changed the totals"
+serve("dense", add_parts, densest_sharing, most_scattered_change)
