@@ -25,6 +25,9 @@ pub fn Session.new(saved: State, period: Period) -> Session {
   Session { period, draft: copy saved }
 }
 
+// A session keeps the parts lists that it began with, but can use parts that were added since.
+pub fn Session.adopt_parts(edit self, latest: State) { @draft.adopt_parts(latest) }
+
 // Puts a part in a position, or empties it.
 pub fn Session.set(edit self, slot: Slot, usage: Usage?) -> Amendment {
   @check_room(1)

@@ -28,6 +28,7 @@ pub fn Client.new() -> Client { Client {} }
 
 // Returns the reply, without its last newline. It only fails if the store does.
 pub fn Client.respond(edit self, command: Command) -> Text {
+  if edit @session is some(session) { session.adopt_parts(database.state()) }
   @run(protocol.parse(command)) catch Refusal(refusal) {
     if command.verb.shapes_change { @has_refused_edit = true }
     "ERR {refusal.words()}"

@@ -127,6 +127,14 @@ test "a change is private until its commit, and covers just its own days" {
   })
 }
 
+test "a session can use a part that was added after it began" {
+  with_bikes(() => {
+    send_all("ann", ["BEGIN 2027-03-01"])
+    send_all(each("ann", "bo"), ["ADD rivet part"])
+    send_all("ann", ["SET hub 10 rivet 4", "USED rivet 2027-03-01", "COMMIT"])
+  })
+}
+
 test "an abort or a lost connection discards the change" {
   with_bikes(() => {
     send_all("ann", ["BEGIN 2027-03-01", "CLEAR hub 10"])

@@ -93,6 +93,9 @@ pub fn State.mark_part(edit self, name: PartName, kind: Kind) {
   if not @parts.update(name, part => { part.kind = kind }) { fail Refusal.no_part(name) }
 }
 
+// For a draft. Parts are never removed, so all that its lines name are still there.
+pub fn State.adopt_parts(edit self, latest: State) { @parts = copy latest.parts }
+
 pub fn State.parts_after(self, after: PartName?, count: Int) -> List<(PartName, Kind)> {
   @parts.all().after(after).limit(count).map(row => (row.key(), row.value().kind))
 }
