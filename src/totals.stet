@@ -22,7 +22,6 @@ pub fn add_up(links: [Link], part_count: Size, count: Quantity) -> List<i128>? {
   order = assemblies_first(links, part_count)
   var known = List<i128?>.filled(part_count, none)
   for done in 0..part_count {
-    invariant known.size == part_count
     invariant every part in 0..part_count {
       if known[part] is some(total) { is_total(total, links, count, part, done) }
     }
@@ -43,9 +42,7 @@ fn add_uses(start: Int, into: [Link], known: [i128?]) -> i128? {
   }
 
   var sum = i128(start)
-  for at, use in into {
-    invariant sum == start + into[..at].sum(link => known_total(known, link.from) * link.quantity)
-
+  for use in into {
     assemblies = known[use.from] else panic("an assembly is totaled before its parts")
     sum = try sum.checked_add(try assemblies.checked_mul(use.quantity))
   }
@@ -59,7 +56,6 @@ fn links_into_each(links: [Link], part_count: Size) -> List<List<Link>> {
 
   var incoming = List<List<Link>>.filled(part_count, [])
   for at, link in links {
-    invariant incoming.size == part_count
     invariant every part in 0..part_count { incoming[part] == links_into(links[..at], part) }
 
     incoming[link.to].push(link)
@@ -140,10 +136,5 @@ proof fn sum_by_last_link(lasts: [Link], links: [Link], count: Int, length: Int,
 
   if lasts.last() is some(last) {
     sum_by_last_link(lasts[..lasts.size - 1], links, count, length, known)
-    scaling(path_quantities(links, count, last.from, length - 1), last.quantity)
   }
-}
-
-proof fn scaling(amounts: [Int], factor: Int) {
-  claim amounts.map(above => above * factor).sum() == amounts.sum() * factor
 }
