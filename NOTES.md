@@ -11,5 +11,17 @@
 2. Each position in an assembly has at most one part in effect on a given day.
 3. A part's total equals the exact sum of its quantities along every path.
 4. My change takes effect whole or not at all, nobody sees half of it, and once it's confirmed it isn't lost.
-5. My change touches only the days that it covers, and never wipes out someone else's without my being shown it first.
+5. My change touches only the days that it covers, and displaces only what the server told me it would.
 6. I'm told of every finished product that my change affects, and of no others.
+
+## Other rules
+- A session reads the parts lists as they were at its BEGIN, plus its own edits. Only CHECK and COMMIT look at later commits.
+- A cursor shows what its connection saw when it was opened, even after more edits, a commit or an abort.
+- A refused commit leaves the session open. More edits can mend a cycle, but after a conflict the engineer has to abort and begin again.
+- A session and its cursors end with their connection, which is closed after an hour of silence.
+- ADD and MARK are saved at once, even in a session, and ABORT doesn't undo them.
+- An edit that begins on a scheduled change's own first day supersedes it. Setting the earlier part and quantity again cancels it. No record is kept of who changed what.
+- A product counts as affected by a change to its own parts list, and PRODUCTS of a product includes itself. An edit that changes nothing affects nothing.
+- A refused BEGIN or DATES in a session counts as a refused edit, since later edits would get the wrong dates.
+- A REPLACE uses one edit of the quota for each line that it changes, and one more.
+- Commands may be in either case, but names are case-sensitive. Blank lines are ignored, and a line may have 1,024 bytes.
