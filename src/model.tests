@@ -27,12 +27,24 @@ type Action =
 data Edit { action: Action, one_end: Date, other_end: Date }
 
 // What a commit has to find, cell by cell, and what it then leaves there.
-type Expectation = cell(Cell, seen: Held?, wanted: Held?) | unused(Part, Date)
+type Expectation = cell(Cell, seen: Held?, wanted: Held?) | unused(Cell, Part)
 
 // ## The model
 
 // A row of an expanded tree.
 data Visit { level: Int, place: Place, part: Part, count: Count, extended: Int }
+
+// Every cell of a period, by assembly, then by place and then by date.
+fn cells_between(first: Date, last: Date) -> List<Cell> {
+  var cells = List<Cell>()
+  for assembly in 0..part_count {
+    for place in 1..=2 {
+      for date in first..=last { cells.push(Cell { assembly, place, date }) }
+    }
+  }
+
+  cells
+}
 
 fn Model.put(edit self, cell: Cell, held: Held?) {
   if held is some(value) { @cells[cell] = value } else { @cells.swap_remove(cell) }
@@ -96,26 +108,46 @@ fn products_reply(is_affected: fn(Part, Date) -> Bool) -> Text {
   rows(found)
 }
 
-// Returns none if the edit would run over a scheduled change.
-fn Model.plan(self, action: Action, first: Date, last: Date) -> List<Expectation>? {
-  var planned = List<Expectation>()
-  for date in first..=last {
-    if action is :replace(outgoing, incoming) {
-      for cell, held in @cells {
-        if cell.date != date or held.part != outgoing { continue }
-        planned.push(:cell(cell, held, Held { part: incoming, count: held.count }))
-      }
-
-      planned.push(:unused(outgoing, date))
+// Has a row for each run of days on which a place holds the same thing.
+fn lines_reply(filled: [(Cell, Held)]) -> Text {
+  var lines = List<Text>(), first: Date? = none
+  for at, (cell, held) in filled {
+    since = first.take() else cell.date
+    if cell.date < day_count
+        and filled.get(at + 1) == (Cell { ..cell, date: cell.date + 1 }, held) {
+      first = since
     } else {
-      (assembly, place, wanted) = target(action)
-      seen = @cells.get(Cell { assembly, place, date: first })
-      if @cells.get(Cell { assembly, place, date }) != seen { return none }
-      planned.push(:cell(Cell { assembly, place, date }, seen, wanted))
+      dates = "{show(since)} {show(cell.date)}"
+      lines.push("p{cell.assembly} {cell.place} p{held.part} {held.count} {dates}")
     }
   }
 
-  planned
+  rows(lines)
+}
+
+fn displaced_reply(planned: [Expectation]) -> Text {
+  lines_reply(planned.filter_map(expectation => {
+    if expectation is :cell(cell, some(seen), _) { (cell, seen) } else { none }
+  }))
+}
+
+// A SET or a CLEAR expects all of its days to hold what the first one does.
+fn Model.plan(self, action: Action, first: Date, last: Date) -> List<Expectation> {
+  cells = cells_between(first, last)
+  if action is :replace(outgoing, incoming) {
+    swaps = cells.filter_map(cell => {
+      held = try @cells.get(cell)
+      if held.part != outgoing { return none }
+      Expectation.cell(cell, held, Held { ..held, part: incoming })
+    })
+
+    return swaps + cells.map(cell => Expectation.unused(cell, outgoing))
+  }
+
+  (assembly, place, wanted) = target(action)
+  seen = @cells.get(Cell { assembly, place, date: first })
+  own = cells.filter(cell => cell.assembly == assembly and cell.place == place)
+  own.map(cell => Expectation.cell(cell, seen, wanted))
 }
 
 fn target(action: Action) -> (Part, Place, Held?) {
@@ -128,41 +160,40 @@ fn target(action: Action) -> (Part, Place, Held?) {
   }
 }
 
-// Returns false if something isn't as expected.
-fn Model.follow(edit self, expectations: [Expectation]) -> Bool {
+// Returns the first cell that isn't as expected, and then changes nothing.
+fn Model.follow(edit self, expectations: [Expectation]) -> Cell? {
+  var after = copy self
   for expectation in expectations {
     match expectation {
       :cell(cell, seen, wanted) => {
-        if @cells.get(cell) != seen { return false }
-        @put(cell, wanted)
+        if after.cells.get(cell) != seen { return cell }
+        after.put(cell, wanted)
       }
-      :unused(part, date) => if @cells.any(
-        (cell, held) => cell.date == date and held.part == part
-      ) {
-        return false
-      }
+      :unused(cell, part) => if after.cells.get(cell)?.part == part { return cell }
     }
+  }
+
+  self = after
+  none
+}
+
+fn conflict_reply(cell: Cell) -> Text {
+  "ERR conflict p{cell.assembly} {cell.place} {show(cell.date)}"
+}
+
+// A day may have several cycles, and the server may name any of them, starting from any part.
+fn Model.is_cycle_reply(self, reply: Str, date: Date) -> Bool {
+  ring = (reply.strip_prefix("ERR cycle {show(date)} ") else return false).split(' ').list()
+  for at, name in ring {
+    next = ring[(at + 1) % ring.size]
+    contains_next = @cells.any((cell, held) => {
+      cell.date == date and "p{cell.assembly}" == name and "p{held.part}" == next
+    })
+
+    if not contains_next or ring[..at].has(name) { return false }
   }
 
   true
-}
-
-// Returns how the reply has to begin.
-fn Model.commit(edit self, expectations: [Expectation]) -> Text {
-  var after = copy self
-  if not after.follow(expectations) { return "ERR conflict" }
-  for date in 1..=day_count {
-    for part in 0..part_count {
-      if after.contains(part, part, date) { return "ERR cycle {show(date)}" }
-    }
-  }
-
-  // A product is affected if its expanded tree is any different.
-  before = replace(edit self, after)
-  products_reply(
-    (product, date) => before.walk(product, date, is_up: false)
-      != @walk(product, date, is_up: false)
-  )
 }
 
 // ## The comparison
@@ -191,16 +222,42 @@ fn draft(engineer: Str, saved: Model, edits: [Edit]) -> List<Expectation> {
     (first, last) = (min(wanted.one_end, wanted.other_end), max(wanted.one_end, wanted.other_end))
     reply = send(engineer, "DATES {show(first)} {show(last)}\n{request_for(wanted.action)}\nRESUME")
     planned = model.plan(wanted.action, first, last)
-    expect reply.starts_with(if planned is none { "OK\nERR conflict" } else { "OK\nOK" })
-
-    if planned is some(more) {
-      is_followed = model.follow(more)
-      expect is_followed
-      expectations.extend(more)
+    if model.follow(planned) is some(cell) {
+      expect reply == "OK\n{conflict_reply(cell)}\nOK"
+    } else {
+      expect reply == "OK\n{displaced_reply(planned)}\nOK"
+      expectations.extend(planned)
     }
   }
 
   expectations
+}
+
+fn commit(engineer: Str, edit saved: Model, expectations: [Expectation]) {
+  reply = send(engineer, "CHECK")
+  expect send(engineer, "COMMIT") == reply
+  if not reply.starts_with("OK") { expect send(engineer, "ABORT") == "OK" }
+
+  var after = copy saved
+  if after.follow(expectations) is some(cell) {
+    expect reply == conflict_reply(cell)
+    return
+  }
+
+  for date in 1..=day_count {
+    for part in 0..part_count {
+      if not after.contains(part, part, date) { continue }
+      expect after.is_cycle_reply(reply, date)
+      return
+    }
+  }
+
+  // A product is affected if its expanded tree is any different.
+  expect reply == products_reply((product, date) => {
+    saved.walk(product, date, is_up: false) != after.walk(product, date, is_up: false)
+  })
+
+  saved = after
 }
 
 fn compare_reads(model: Model) {
@@ -239,17 +296,7 @@ test "the server agrees with the model" (rounds: [([Edit; 3], [Edit; 2]); 5]) {
     var model = Model {}
     for (anns, bos) in rounds {
       drafts = [("ann", draft("ann", model, anns)), ("bo", draft("bo", model, bos))]
-      for (engineer, expectations) in drafts {
-        expected = model.commit(expectations)
-        checked = send(engineer, "CHECK")
-        expect send(engineer, "COMMIT") == checked
-        if expected.starts_with("OK") {
-          expect checked == expected
-        } else {
-          expect checked.starts_with(expected)
-          expect send(engineer, "ABORT") == "OK"
-        }
-      }
+      for (engineer, expectations) in drafts { commit(engineer, edit model, expectations) }
     }
 
     compare_reads(model)
