@@ -1,13 +1,12 @@
 // Compares the whole server with a plain model, which keeps a separate parts list for each day and
 // walks every path. The model calls none of the server's code.
-import server/scenarios { write_bytes }
+import server/scenarios { close, power_loss, start, write_bytes }
 import ./main as program
 
 with scenarios
 
 const part_count = 5
-const product_count = 3  // The first parts are the products.
-const day_count = 4
+const day_count = 5  // The last date stands for every day from then to the end of time.
 
 type Part = Int where 0 <= it < part_count
 type Place = Int where 1 <= it <= 2
@@ -16,7 +15,7 @@ type Count = Int where 2 <= it <= 3
 
 data Held { part: Part, count: Count }
 data Cell { assembly: Part, place: Place, date: Date }
-data Model { cells: Map<Cell, Held> = Map() }
+data Model { cells: Map<Cell, Held> = Map(), is_product: [Bool; part_count] }
 
 type Action =
   | set(assembly: Part, place: Place, held: Held)
@@ -26,13 +25,24 @@ type Action =
 
 data Edit { action: Action, one_end: Date, other_end: Date }
 
+// A cursor's moves. A skip with no level is under the latest row.
+type Level = Int where 0 <= it <= 3
+type Move = next_one | next(Count) | skip(Level?)
+
+// Two engineers draft their changes from the same state. A part may then change its kind, and they
+// both commit.
+data Round { anns: [Edit; 4], bos: [Edit; 2], marked: Part?, moves: [Move; 4] }
+
+// A request, and the reply that it has to get.
+type Exchange = (Text, Text)
+
 // What a commit has to find, cell by cell, and what it then leaves there.
 type Expectation = cell(Cell, seen: Held?, wanted: Held?) | unused(Cell, Part)
 
 // ## The model
 
 // A row of an expanded tree.
-data Visit { level: Int, place: Place, part: Part, count: Count, extended: Int }
+data Visit { level: Int, place: Place, part: Part, count: Count, extended: Int, shape: Text }
 
 // Every cell of a period, by assembly, then by place and then by date.
 fn cells_between(first: Date, last: Date) -> List<Cell> {
@@ -50,25 +60,35 @@ fn Model.put(edit self, cell: Cell, held: Held?) {
   if held is some(value) { @cells[cell] = value } else { @cells.swap_remove(cell) }
 }
 
-// Every path from a part, cut off at a length that only a cycle allows.
+// Every path from a part. One that comes back to a part that's on it stops there.
 fn Model.walk(
   self,
   from: Part,
   date: Date,
   is_up: Bool,
-  level: Int = 1,
+  passed: [Part] = [],
   above: Int = 1,
 ) -> List<Visit> {
+  path = passed + [from]
   var visits = List<Visit>()
-  if level > part_count { return visits }
-  for assembly in 0..part_count {
-    for place in 1..=2 {
-      held = @cells.get(Cell { assembly, place, date }) else continue
-      (near, part) = if is_up { (held.part, Part(assembly)) } else { (Part(assembly), held.part) }
-      if near != from { continue }
-      visits.push(Visit { level, place, part, count: held.count, extended: above * held.count })
-      visits.append(@walk(part, date, is_up, level + 1, above * held.count))
-    }
+  for cell in cells_between(date, date) {
+    held = @cells.get(cell) else continue
+    (near, part) = if is_up { (held.part, cell.assembly) } else { (cell.assembly, held.part) }
+    if near != from { continue }
+
+    extended = above * held.count
+    under = if path.has(part) { List<Visit>() } else { @walk(part, date, is_up, path, extended) }
+    shape = if path.has(part) { "cycle" } else if under.is_empty() { "leaf" } else { "branch" }
+    visits.push(Visit {
+      level: path.size,
+      place: cell.place,
+      part,
+      count: held.count,
+      extended,
+      shape,
+    })
+
+    visits.append(under)
   }
 
   visits
@@ -78,11 +98,33 @@ fn Model.contains(self, outer: Part, inner: Part, date: Date) -> Bool {
   @walk(outer, date, is_up: false).any(visit => visit.part == inner)
 }
 
-fn Model.tree_reply(self, from: Part, date: Date, is_up: Bool) -> Text {
-  rows(@walk(from, date, is_up).map(visit => {
-    shape = if @walk(visit.part, date, is_up).is_empty() { "leaf" } else { "branch" }
-    "{visit.level} {visit.place} p{visit.part} {visit.count} {visit.extended} {shape}"
+fn tree_reply(visits: [Visit]) -> Text {
+  rows(visits.map(visit => {
+    "{visit.level} {visit.place} p{visit.part} {visit.count} {visit.extended} {visit.shape}"
   }))
+}
+
+// Makes these moves with a new cursor on the tree, and then reads the rest and closes it.
+fn browse(cursor: Int, tree: [Visit], moves: [Move]) -> List<Exchange> {
+  var exchanges = List<Exchange>(), at = 0, latest_level = 0, is_over = false
+  for move in moves {
+    if move is :skip(level) {
+      under = level else latest_level
+      request = if level is none { "SKIP {cursor}" } else { "SKIP {cursor} {under}" }
+      is_valid = under <= latest_level or is_over
+      exchanges.push((request, if is_valid { "OK" } else { "ERR bad level" }))
+      while is_valid and at < tree.size and tree[at].level > under { at += 1 }
+    } else {
+      count = if move is :next(more) { Int(more) } else { 1 }
+      page = tree[at..].first_items(count)
+      exchanges.push(("NEXT {cursor} {count}", tree_reply(page)))
+      at += page.size
+      latest_level = page.last()?.level else latest_level
+      is_over = page.size < count
+    }
+  }
+
+  exchanges + [("NEXT {cursor} 1000", tree_reply(tree[at..])), ("CLOSE {cursor}", "OK")]
 }
 
 fn Model.totals_reply(self, from: Part, date: Date) -> Text {
@@ -95,11 +137,11 @@ fn Model.totals_reply(self, from: Part, date: Date) -> Text {
 }
 
 // Lists each product with the first date that passes the test.
-fn products_reply(is_affected: fn(Part, Date) -> Bool) -> Text {
+fn Model.products_reply(self, is_affected: fn(Part, Date) -> Bool) -> Text {
   var found = List<Text>()
-  for product in 0..product_count {
+  for product in 0..part_count {
     for date in 1..=day_count {
-      if not is_affected(product, date) { continue }
+      if not (@is_product[product] and is_affected(product, date)) { continue }
       found.push("p{product} {show(date)}")
       break
     }
@@ -117,7 +159,7 @@ fn lines_reply(filled: [(Cell, Held)]) -> Text {
         and filled.get(at + 1) == (Cell { ..cell, date: cell.date + 1 }, held) {
       first = since
     } else {
-      dates = "{show(since)} {show(cell.date)}"
+      dates = "{show(since)} {show_last(cell.date)}"
       lines.push("p{cell.assembly} {cell.place} p{held.part} {held.count} {dates}")
     }
   }
@@ -200,6 +242,18 @@ fn Model.is_cycle_reply(self, reply: Str, date: Date) -> Bool {
 
 fn show(date: Date) -> Text { "2027-01-0{date}" }
 
+fn show_last(date: Date) -> Text {
+  if date == day_count { "9999-12-31" } else { show(date) }
+}
+
+fn show_period(first: Date, last: Date) -> Text {
+  if last == day_count { show(first) } else { "{show(first)} {show(last)}" }
+}
+
+fn Model.kind(self, part: Part) -> Str {
+  if @is_product[part] { "product" } else { "part" }
+}
+
 fn rows(lines: [Text]) -> Text { (["OK {lines.size}"] + lines).join("\n") }
 
 fn send(connection: Str, request: Str) -> Text {
@@ -214,13 +268,14 @@ fn request_for(action: Action) -> Text {
   }
 }
 
-fn draft(engineer: Str, saved: Model, edits: [Edit]) -> List<Expectation> {
+// Returns the parts lists as the session shows them, and what its commit has to find.
+fn draft(engineer: Str, saved: Model, edits: [Edit]) -> (Map<Cell, Held>, List<Expectation>) {
   var model = copy saved, expectations = List<Expectation>()
   expect send(engineer, "BEGIN {show(1)}") == "OK"
   for wanted in edits {
     if wanted.action is :replace(outgoing, incoming) and outgoing == incoming { continue }
     (first, last) = (min(wanted.one_end, wanted.other_end), max(wanted.one_end, wanted.other_end))
-    reply = send(engineer, "DATES {show(first)} {show(last)}\n{request_for(wanted.action)}\nRESUME")
+    reply = send(engineer, "DATES {show_period(first, last)}\n{request_for(wanted.action)}\nRESUME")
     planned = model.plan(wanted.action, first, last)
     if model.follow(planned) is some(cell) {
       expect reply == "OK\n{conflict_reply(cell)}\nOK"
@@ -230,7 +285,7 @@ fn draft(engineer: Str, saved: Model, edits: [Edit]) -> List<Expectation> {
     }
   }
 
-  expectations
+  (model.cells, expectations)
 }
 
 fn commit(engineer: Str, edit saved: Model, expectations: [Expectation]) {
@@ -253,52 +308,81 @@ fn commit(engineer: Str, edit saved: Model, expectations: [Expectation]) {
   }
 
   // A product is affected if its expanded tree is any different.
-  expect reply == products_reply((product, date) => {
+  expect reply == after.products_reply((product, date) => {
     saved.walk(product, date, is_up: false) != after.walk(product, date, is_up: false)
   })
 
   saved = after
 }
 
-fn compare_reads(model: Model) {
-  var requests = List<Text>(), replies = List<Text>(), cursor = 0
+// This has to open the connection's first cursors.
+fn compare_reads(connection: Str, model: Model, moves: [Move]) {
+  kinds = List.filled_by(part_count, part => "p{part} {model.kind(part)}")
+  var exchanges: List<Exchange> = [("PARTS", rows(kinds))], cursor = 0
   for part in 0..part_count {
-    requests.push("PRODUCTS p{part} {show(2)}")
-    replies.push(
-      products_reply(
-        (product, date) => date >= 2 and (product == part or model.contains(product, part, date))
-      )
-    )
+    own = cells_between(1, day_count).filter(cell => cell.assembly == part)
+    filled = own.filter_map(cell => (cell, try model.cells.get(cell)))
+    exchanges.push(("LINES p{part}", lines_reply(filled)))
+    exchanges.push(("LINES p{part} 1", lines_reply(filled.filter(((cell, _)) => cell.place > 1))))
+
+    for (first, last) in [(1, 3), (2, day_count), (4, 4)] {
+      products = model.products_reply((product, date) => {
+        first <= date <= last and (product == part or model.contains(product, part, date))
+      })
+
+      exchanges.push(("PRODUCTS p{part} {show_period(first, last)}", products))
+    }
 
     for date in 1..=day_count {
-      requests.push("TOTALS p{part} {show(date)}")
-      replies.push(model.totals_reply(part, date))
+      if model.walk(part, date, is_up: false).any(visit => visit.shape == "cycle") {
+        expect model.is_cycle_reply(send(connection, "TOTALS p{part} {show(date)}"), date)
+      } else {
+        exchanges.push(("TOTALS p{part} {show_last(date)}", model.totals_reply(part, date)))
+      }
+
       for verb in ["EXPAND", "USED"] {
-        cursor += 1
-        requests.push("{verb} p{part} {show(date)}\nNEXT {cursor}\nCLOSE {cursor}")
-        replies.push("OK {cursor}\n{model.tree_reply(part, date, is_up: verb == "USED")}\nOK")
+        tree = model.walk(part, date, is_up: verb == "USED")
+        for made in [moves[..0], moves] {
+          cursor += 1
+          exchanges.push(("{verb} p{part} {show_last(date)}", "OK {cursor}"))
+          exchanges.append(browse(cursor, tree, made))
+        }
       }
     }
   }
 
-  expect send("reader", requests.join("\n")) == replies.join("\n")
+  expect send(connection, exchanges.map(exchange => exchange.0).join("\n"))
+    == exchanges.map(exchange => exchange.1).join("\n")
 }
 
-// In each round, two engineers draft their changes from the same state, and then both commit.
-test "the server agrees with the model" (rounds: [([Edit; 3], [Edit; 2]); 5]) {
+fn play(edit saved: Model, round: Round) {
+  drafts = [("ann", draft("ann", saved, round.anns)), ("bo", draft("bo", saved, round.bos))]
+  if round.marked is some(part) {
+    saved.is_product[part] = not saved.is_product[part]
+    expect send("reader", "MARK p{part} {saved.kind(part)}") == "OK"
+  }
+
+  // Bo reads after Ann's commit, and mustn't see it. Both see the latest kinds.
+  for (engineer, (cells, expectations)) in drafts {
+    compare_reads(engineer, Model { cells, is_product: saved.is_product }, round.moves)
+    commit(engineer, edit saved, expectations)
+    close(engineer)
+  }
+}
+
+test "the server agrees with the model" (rounds: [Round; 5], last_moves: [Move; 4]) {
   set_time_limit(120s)
   scenarios.run(program.main, settings: ["--listen", "127.0.0.1:8090"], () => {
+    var saved = Model { is_product: [true, true, true, false, false] }
     for part in 0..part_count {
-      kind = if part < product_count { "product" } else { "part" }
-      expect send("reader", "ADD p{part} {kind}") == "OK"
+      expect send("reader", "ADD p{part} {saved.kind(part)}") == "OK"
     }
 
-    var model = Model {}
-    for (anns, bos) in rounds {
-      drafts = [("ann", draft("ann", model, anns)), ("bo", draft("bo", model, bos))]
-      for (engineer, expectations) in drafts { commit(engineer, edit model, expectations) }
-    }
+    for round in rounds { play(edit saved, round) }
 
-    compare_reads(model)
+    // The where-used index has to come back with the parts lists.
+    power_loss()
+    start([])
+    compare_reads("latecomer", saved, last_moves)
   })
 }
