@@ -81,16 +81,37 @@ pub fn Schedule.first_difference(self, period: Period, expected: Usage?) -> Day?
 
 // The days on which the two schedules hold different things.
 pub fn Schedule.differences(self, other: Schedule) -> List<Period> {
+  claim every day: Day {
+    result.any(period => period.has(day)) == (@on(day) != other.on(day))
+  }
+
   var starts = (@entries.map(entry => entry.day) + other.entries.map(entry => entry.day)).sorted()
   starts.dedup()
+  prove every entry in @entries { starts.has(entry.day) }
+  prove every entry in other.entries { starts.has(entry.day) }
 
   var periods = List<Period>()
   for at, first in starts {
+    invariant every day: Day {
+      periods.any(period => period.has(day))
+        == (@on(day) != other.on(day) and (at == starts.size or day < starts[at]))
+    }
+
     last = if at + 1 < starts.size { starts[at + 1] - 1 } else { end_of_time }
+    prove every start in starts { start <= first or start > last }
+    proof @holds_still(first, last)
+    proof other.holds_still(first, last)
     if @on(first) != other.on(first) { periods.push(Period { first, last }) }
   }
 
   periods
+}
+
+proof fn Schedule.holds_still(self, first: Day, last: Int) {
+  require every entry in @entries { entry.day <= first or entry.day > last }
+  claim every day: Day {
+    if first <= day <= last { @on(day) == @on(first) }
+  }
 }
 
 pub fn Schedule.set(edit self, period: Period, usage: Usage?) {

@@ -27,6 +27,26 @@ test "a schedule agrees with a list of days" (edits: List<(Offset, Offset, Count
   }
 }
 
+fn schedule_of(start: Day, counts: [Count; 8]) -> Schedule {
+  var schedule = Schedule()
+  for at, count in counts { schedule.set(Period.only(start + at), bolts(count)) }
+  schedule
+}
+
+test "two schedules differ on just the days that their lists do" (
+  one: [Count; 8],
+  other: [Count; 8],
+) {
+  for start in [-719_528, 20_000, end_of_time - 7] {
+    periods = schedule_of(start, one).differences(schedule_of(start, other))
+    listed = periods.flat_map(period => {
+      List.filled_by(period.last - period.first + 1, at => period.first + at - start)
+    })
+
+    expect listed == List.filled_by(8, at => Int(at)).filter(at => one[at] != other[at])
+  }
+}
+
 test "undoing a change leaves no entries behind" {
   var schedule = Schedule()
   schedule.set(Period { first: 0, last: end_of_time }, bolts(1))
