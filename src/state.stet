@@ -27,6 +27,22 @@ pub fn Line.far_end(self, direction: Direction) -> PartName {
   }
 }
 
+pub spec fn near_end(slot: Slot, usage: Usage, direction: Direction) -> PartName {
+  match direction {
+    :down => slot.0
+    :up => usage.part
+  }
+}
+
+// No two of these lines are for the same position on the same day.
+pub spec fn has_no_repeats(lines: [Line]) -> Bool {
+  every j in 0..lines.size {
+    every i in 0..j {
+      lines[i].slot != lines[j].slot or not lines[i].period.overlaps(lines[j].period)
+    }
+  }
+}
+
 // Changes what a position holds from `before` to `after`, on every day of a period.
 pub data Amendment { slot: Slot, period: Period, before: Usage?, after: Usage? }
 
@@ -38,11 +54,22 @@ data ScheduleIndexes { where_used: store.Index<UseKey> }
 
 ScheduleIndexes is store.Indexes<Slot, Schedule> {
   fn add_keys(edit self, slot: Slot, schedule: Schedule) {
+    // The index is given a key for each of the position's lines, and no other key.
+    claim every key: UseKey {
+      @where_used.has(key)
+        == ((old @where_used).has(key) or schedule.spans().any(span => is_key_of(key, slot, span)))
+    }
+
     for span in schedule.spans() {
       Span { period, usage } = span
       @where_used.add((usage.part, slot.0, slot.1, period.first, period.last, usage.quantity))
     }
   }
+}
+
+// Whether `line_for` reads the key as this line.
+spec fn is_key_of(key: UseKey, slot: Slot, span: Span) -> Bool {
+  key.3 <= key.4 and line_for(key) == Line { slot, period: span.period, usage: span.usage }
 }
 
 pub type State {
@@ -104,19 +131,89 @@ pub fn State.parts_after(self, after: PartName?, count: Int) -> List<(PartName, 
 
 pub fn State.schedule(self, slot: Slot) -> Schedule { @schedules.get(slot) else Schedule() }
 
+// What a position holds on a day. The claims about the parts lists all come down to this.
+pub spec fn State.on(self, slot: Slot, day: Day) -> Usage? { @schedule(slot).on(day) }
+
+pub spec fn State.has_line(self, line: Line) -> Bool {
+  every day: Day {
+    if line.period.has(day) { @on(line.slot, day) == line.usage }
+  }
+}
+
+// These are the lines that lead on from a part, with none made up, missed or repeated.
+pub spec fn State.are_lines_from(
+  self,
+  part: PartName,
+  direction: Direction,
+  lines: [Line],
+) -> Bool {
+  are_real = every line in lines {
+    @has_line(line) and near_end(line.slot, line.usage, direction) == part
+  }
+
+  are_all = every slot: Slot {
+    every day: Day {
+      if @on(slot, day) is some(usage) and near_end(slot, usage, direction) == part {
+        any line in lines { line.slot == slot and line.period.has(day) }
+      }
+    }
+  }
+
+  are_real and are_all and has_no_repeats(lines)
+}
+
 // An assembly's lines for all dates, by position and then by date.
 pub fn State.lines_in(self, assembly: PartName) -> List<Line> {
+  claim @are_lines_from(assembly, :down, result)
+
   var lines = List<Line>()
-  for row in @schedules.all().under(assembly) { lines.append(lines_of(row.key(), row.value())) }
+  for row in @schedules.all().under(assembly) {
+    invariant every line in lines {
+      @has_line(line) and line.slot.0 == assembly and not _rest.rows_left().has(line.slot)
+    }
+
+    invariant every slot: Slot {
+      if slot.0 == assembly and not _rest.rows_left().has(slot) { @is_listed(slot, lines) }
+    }
+
+    invariant has_no_repeats(lines)
+
+    lines.append(lines_of(row.key(), row.value()))
+  }
+
   lines
 }
 
+spec fn State.is_listed(self, slot: Slot, lines: [Line]) -> Bool {
+  every day: Day {
+    if @on(slot, day) is not none {
+      any line in lines { line.slot == slot and line.period.has(day) }
+    }
+  }
+}
+
 fn lines_of(slot: Slot, schedule: Schedule) -> List<Line> {
+  claim has_no_repeats(result)
+  claim every line in result {
+    line.slot == slot and every day: Day {
+      if line.period.has(day) { schedule.on(day) == line.usage }
+    }
+  }
+
+  claim every day: Day {
+    if schedule.on(day) is not none {
+      any line in result { line.period.has(day) }
+    }
+  }
+
   schedule.spans().map(span => Line { slot, period: span.period, usage: span.usage })
 }
 
 // The lines that use a part on any date, by assembly, then by position and then by date.
 pub fn State.lines_using(self, part: PartName) -> List<Line> {
+  // The prover doesn't know what a walk of an index gives, if a row can have many keys in it.
+  tested claim @are_lines_from(part, :up, result)
+
   @schedules.all_by(it => it.where_used).under(part).map(row => line_for(row.walk_key()))
 }
 
