@@ -217,6 +217,13 @@ pub fn State.lines_using(self, part: PartName) -> List<Line> {
   @schedules.all_by(it => it.where_used).under(part).map(row => line_for(row.walk_key()))
 }
 
+// The claim on `lines_using`, which is only tested. A proof that needs it has this as a condition.
+pub spec fn State.is_index_right(self) -> Bool {
+  every part: PartName {
+    if @lines_using(part) returns lines { @are_lines_from(part, :up, lines) }
+  }
+}
+
 fn line_for(key: UseKey) -> Line {
   (part, assembly, position, first, last, quantity) = key
   Line {
