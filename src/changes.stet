@@ -1,9 +1,10 @@
 // An engineering change, from the session in which it's drafted to its commit.
 import ./budget { Budget }
 import ./cycles
-import ./days { Period }
+import ./days { Day, Period }
 import ./impact { Affected, Source }
 import ./parts { PartName, Slot, Usage }
+import ./paths
 import ./refusal { Refusal }
 import ./state { Amendment, State }
 import ./structures
@@ -68,9 +69,35 @@ fn Session.check_room(self, steps: Int) {
 // Makes the change in the latest state, which may have other people's changes that the session
 // never saw, and returns the products that it affects there. If this fails, discard the state.
 pub fn Change.apply(self, edit state: State) -> List<Affected> {
+  // **The whole change, and nothing else.**
+  claim if succeeds { is_amended(old state, state, amendments_in(@steps)) }
+
+  // **No assembly comes to contain itself.**
+  claim if succeeds and paths.has_no_cycle(old state) { paths.has_no_cycle(state) }
+
   before = copy state
-  var budget = Budget(), amendments = List<Amendment>()
-  for step in @steps {
+  var budget = Budget()
+  amendments = @make_edits(edit state, edit budget)
+
+  // Only the outcome has to be free of cycles, so the order of the edits doesn't matter.
+  check_for_cycles(state, amendments, edit budget)
+  prove if paths.has_no_cycle(before) { paths.has_no_cycle(state) } by {
+    stays_free_of_cycles(before, state, amendments)
+  }
+
+  impact.products(state, net_changes(before, state, amendments), edit budget)
+}
+
+fn Change.make_edits(self, edit state: State, edit budget: Budget) -> List<Amendment> {
+  claim if succeeds {
+    result == amendments_in(@steps) and is_amended(old state, state, result)
+  }
+
+  var amendments = List<Amendment>()
+  for at, step in @steps {
+    invariant amendments == amendments_in(@steps[..at])
+    invariant is_amended(old state, state, amendments)
+
     match step {
       :amend(amendment) => {
         state.amend(amendment)
@@ -80,9 +107,31 @@ pub fn Change.apply(self, edit state: State) -> List<Affected> {
     }
   }
 
-  // Only the outcome has to be free of cycles, so the order of the edits doesn't matter.
-  check_for_cycles(state, amendments, edit budget)
-  impact.products(state, net_changes(before, state, amendments), edit budget)
+  amendments
+}
+
+spec fn amendments_in(steps: [Step]) -> [Amendment] {
+  steps.flat_map(step => if step is :amend(amendment) { [amendment] } else { [] })
+}
+
+// On each day, each position holds what the last amendment that covers it put there. If none
+// covers it, it holds what it did before.
+spec fn is_amended(before: State, after: State, amendments: [Amendment]) -> Bool {
+  every slot: Slot {
+    every day: Day {
+      after.on(slot, day) == outcome(before.on(slot, day), amendments, slot, day)
+    }
+  }
+}
+
+spec fn outcome(held: Usage?, amendments: [Amendment], slot: Slot, day: Day) -> Usage? {
+  claim result == held or any each in amendments {
+    each.slot == slot and each.period.has(day) and each.after == result
+  }
+
+  last = amendments.last() else return held
+  if last.slot == slot and last.period.has(day) { return last.after }
+  outcome(held, amendments[..amendments.size - 1], slot, day)
 }
 
 // What `apply` would do now.
@@ -111,9 +160,9 @@ fn check_unused(state: State, part: PartName, period: Period, edit budget: Budge
   }
 }
 
-// The state had no cycle before these amendments. So any that it has now passes through a part that
-// they put in, on one of their days.
 fn check_for_cycles(state: State, amendments: [Amendment], edit budget: Budget) {
+  claim if succeeds { closes_no_cycle(state, amendments) }
+
   period = days.hull(amendments.map(amendment => amendment.period)) else return
   below = structures.gather(
     state,
@@ -122,4 +171,53 @@ fn check_for_cycles(state: State, amendments: [Amendment], edit budget: Budget) 
     period,
   )
   cycles.refuse_any(below, period, edit budget)
+
+  prove every each in amendments {
+    if each.after is some(usage) { below.has(usage.part) }
+  }
+
+  prove every path: [PartName] {
+    every day: Day {
+      if period.has(day) and paths.is_cycle(state, path, day) {
+        every part in path { not below.has(part) }
+      }
+    }
+  } by {
+    cycles.none_through(below, state, period, path, day)
+  }
+}
+
+// ## The proof
+
+// No cycle passes through a part that an amendment puts in, on one of that amendment's days.
+spec fn closes_no_cycle(state: State, amendments: [Amendment]) -> Bool {
+  every path: [PartName] {
+    every day: Day {
+      if paths.is_cycle(state, path, day) {
+        every part in path { not puts_in(amendments, part, day) }
+      }
+    }
+  }
+}
+
+spec fn puts_in(amendments: [Amendment], part: PartName, day: Day) -> Bool {
+  any each in amendments { each.period.has(day) and each.after?.part == part }
+}
+
+// Any other cycle is made of lines that were there before, and so was a cycle before.
+proof fn stays_free_of_cycles(before: State, after: State, amendments: [Amendment]) {
+  require paths.has_no_cycle(before), is_amended(before, after, amendments)
+  require closes_no_cycle(after, amendments)
+  claim paths.has_no_cycle(after)
+
+  prove every path: [PartName] {
+    every day: Day {
+      if paths.is_cycle(after, path, day) { paths.is_cycle(before, path, day) }
+    }
+  } by {
+    prove every i in 1..path.size { paths.has_part(before, path[i - 1], path[i], day) } by {
+      prove not puts_in(amendments, path[i], day)
+      prove paths.has_part(after, path[i - 1], path[i], day)
+    }
+  }
 }

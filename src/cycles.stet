@@ -6,7 +6,10 @@
 import graph
 import ./budget { Budget }
 import ./days { Day, Period }
+import ./parts { PartName }
+import ./paths
 import ./refusal { Refusal }
+import ./state { State }
 import ./structures { Link, Structure }
 
 // On this day each of these parts contains the next, and the last contains the first.
@@ -17,6 +20,53 @@ pub fn refuse_any(structure: Structure, period: Period, edit budget: Budget) {
 
   if find(structure.links, period, edit budget) is some(cycle) {
     fail Refusal.cycle(cycle.day, cycle.parts.map(part => structure.name(part)))
+  }
+}
+
+// If the gathered links have no cycle, then the parts lists have none through a gathered part.
+pub proof fn none_through(
+  below: Structure,
+  state: State,
+  period: Period,
+  path: [PartName],
+  day: Day,
+) {
+  require below.direction is :down, below.mirrors(state, period), period.has(day)
+  require is_free_of_cycles(below.links, period), paths.is_cycle(state, path, day)
+  claim every part in path { not below.has(part) }
+
+  if path.find_where(part => below.has(part)) is some(start) {
+    gathers_along(below, state, period, path, day, start, path.size - 1)
+    gathers_along(below, state, period, path, day, 0, path.size - 1)
+    ring = links_along(below, path, day)
+    prove ring.size == path.size - 1
+    prove every i in 0..ring.size { below.link_for(path[i], path[i + 1], day) == ring[i] }
+    prove is_cycle(below.links, ring, day)
+  }
+}
+
+spec fn links_along(below: Structure, path: [PartName], day: Day) -> [Link] {
+  missing = Link { from: 0, to: 0, quantity: 1, period: Period.only(day) }
+  range_list(0, path.size - 1).map(i => below.link_for(path[i], path[i + 1], day) else missing)
+}
+
+proof fn gathers_along(
+  below: Structure,
+  state: State,
+  period: Period,
+  path: [PartName],
+  day: Day,
+  start: Int,
+  end: Int,
+) {
+  require below.direction is :down, below.mirrors(state, period), period.has(day)
+  require paths.is_path(state, path, day), 0 <= start <= end < path.size, below.has(path[start])
+  claim below.has(path[end])
+  claim every i in start..end { below.link_for(path[i], path[i + 1], day) is not none }
+
+  if start < end {
+    gathers_along(below, state, period, path, day, start, end - 1)
+    below.has_link(state, period, path[end - 1], path[end], day)
   }
 }
 

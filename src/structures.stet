@@ -1,6 +1,7 @@
 // A piece of the saved parts lists, as a graph whose parts are numbered.
 import ./days { Day, Period }
 import ./parts { PartName, Quantity, Slot }
+import ./paths
 import ./state { Direction, Line, State, has_no_repeats, near_end }
 
 // One line of a parts list. It leads in the direction in which it was gathered.
@@ -84,6 +85,27 @@ pub spec fn Structure.stands_for(self, link: Link, line: Line) -> Bool {
     and @number_of(line.far_end(@direction)) == link.to
     and link.quantity == line.usage.quantity
     and link.period == line.period
+}
+
+// The link by which an assembly has a part on a day, if that was gathered.
+pub spec fn Structure.link_for(self, assembly: PartName, part: PartName, day: Day) -> Link? {
+  (from, to) = if @direction is :down { (assembly, part) } else { (part, assembly) }
+  @links.first_where(link => {
+    @number_of(from) == link.from and @number_of(to) == link.to and link.period.has(day)
+  })
+}
+
+pub proof fn Structure.has_link(
+  self,
+  state: State,
+  period: Period,
+  assembly: PartName,
+  part: PartName,
+  day: Day,
+) {
+  require @mirrors(state, period), period.has(day), paths.has_part(state, assembly, part, day)
+  require @has(if @direction is :down { assembly } else { part })
+  claim @link_for(assembly, part, day) is not none and @has(assembly) and @has(part)
 }
 
 pub fn Structure.size(self) -> Size { @numbers.size }
