@@ -3,6 +3,7 @@ import server/saved_state
 import server/store
 import ./days { Day, Period }
 import ./parts { Kind, PartName, Position, Quantity, Slot, Usage }
+import ./paths
 import ./refusal { Refusal }
 import ./schedules { Schedule, Span }
 
@@ -99,6 +100,22 @@ pub State is saved_state.Stored {
 
     added = after.schedules.total_change(before.schedules, schedule => schedule.size())
     tx.guard_rule("every entry is counted", added == after.entry_count - before.entry_count)
+
+    // **No assembly contains itself on any date.** This never runs. It's proved of every write,
+    // including any that's added later, and only tests may skip the proof (package.stet).
+    if not tx.skips_proof {
+      proved require if paths.has_no_cycle(before) { paths.has_no_cycle(after) }
+    }
+  }
+}
+
+pub proof fn new_state_has_no_cycle() {
+  claim paths.has_no_cycle(State {})
+
+  prove every path: [PartName] {
+    every day: Day {
+      if path.size > 1 { not paths.has_part(State {}, path[0], path[1], day) }
+    }
   }
 }
 
