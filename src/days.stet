@@ -59,6 +59,15 @@ pub fn merge(periods: [Period]) -> List<Period> {
   merged
 }
 
+// The days of these periods that are within the limits.
+pub fn clip(periods: [Period], limits: Period) -> List<Period> {
+  claim every day: Day {
+    result.any(each => each.has(day)) == (limits.has(day) and periods.any(each => each.has(day)))
+  }
+
+  periods.filter_map(period => period.intersection(limits))
+}
+
 pub fn show(day: Day) -> Text { "{time.Date.from_day_number(day)}" }
 
 expect show(end_of_time) == "9999-12-31"

@@ -13,6 +13,20 @@ pub spec fn is_path(state: State, path: [PartName], day: Day) -> Bool {
   path.size > 0 and every i in 1..path.size { has_part(state, path[i - 1], path[i], day) }
 }
 
+// On this day `outer` is `inner`, or has it somewhere below.
+pub spec fn reaches(state: State, outer: PartName, inner: PartName, day: Day) -> Bool {
+  any chain: Chain {
+    is_path(state, chain.parts, day) and chain.joins(outer, inner)
+  }
+}
+
+// A list with no limit on its size, so that a proof can always make it longer.
+pub spec data Chain { parts: List<PartName> }
+
+pub spec fn Chain.joins(self, first: PartName, last: PartName) -> Bool {
+  @parts.size > 0 and @parts[0] == first and @parts[@parts.size - 1] == last
+}
+
 pub spec fn is_cycle(state: State, path: [PartName], day: Day) -> Bool {
   is_path(state, path, day) and path.size > 1 and path[0] == path[path.size - 1]
 }
@@ -21,5 +35,34 @@ pub spec fn is_cycle(state: State, path: [PartName], day: Day) -> Bool {
 pub spec fn has_no_cycle(state: State) -> Bool {
   every path: [PartName] {
     every day: Day { not is_cycle(state, path, day) }
+  }
+}
+
+pub proof fn reaches_along(state: State, chain: Chain, day: Day) {
+  require is_path(state, chain.parts, day)
+  claim reaches(state, chain.parts[0], chain.parts[chain.parts.size - 1], day)
+}
+
+pub proof fn reaches_through(
+  state: State,
+  outer: PartName,
+  middle: PartName,
+  inner: PartName,
+  day: Day,
+) {
+  require has_part(state, outer, middle, day), reaches(state, middle, inner, day)
+  claim reaches(state, outer, inner, day)
+
+  prove every chain: Chain {
+    if is_path(state, chain.parts, day) and chain.joins(middle, inner) {
+      reaches(state, outer, inner, day)
+    }
+  } by {
+    longer = [outer] + chain.parts
+    prove every i in 1..longer.size { has_part(state, longer[i - 1], longer[i], day) } by {
+      prove if i > 1 { has_part(state, chain.parts[i - 2], chain.parts[i - 1], day) }
+    }
+
+    reaches_along(state, Chain { parts: longer }, day)
   }
 }

@@ -108,6 +108,18 @@ pub proof fn Structure.has_link(
   claim @link_for(assembly, part, day) is not none and @has(assembly) and @has(part)
 }
 
+pub proof fn Structure.link_is_real(self, state: State, period: Period, link: Link, day: Day) {
+  require @direction is :up, @mirrors(state, period), @links.has(link), link.period.has(day)
+  claim link.from < @size()
+    and link.to < @size()
+    and paths.has_part(state, @name(link.to), @name(link.from), day)
+
+  if @links.find(link) is some(at) {
+    line = @lines[at]
+    prove @stands_for(link, line) and state.on((line.slot.0, line.slot.1), day) == line.usage
+  }
+}
+
 pub fn Structure.size(self) -> Size { @numbers.size }
 
 pub fn Structure.name(self, number: Size) -> PartName { @numbers.key_at(number) }
