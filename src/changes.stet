@@ -75,6 +75,9 @@ pub fn Change.apply(self, edit state: State) -> List<Affected> {
   // **No assembly comes to contain itself.**
   claim if succeeds and paths.has_no_cycle(old state) { paths.has_no_cycle(state) }
 
+  // **Every product that it affects, and no others.**
+  claim if succeeds and state.is_index_right() { are_the_changed(result, old state, state) }
+
   before = copy state
   var budget = Budget()
   amendments = @make_edits(edit state, edit budget)
@@ -85,7 +88,14 @@ pub fn Change.apply(self, edit state: State) -> List<Affected> {
     stays_free_of_cycles(before, state, amendments)
   }
 
-  impact.products(state, net_changes(before, state, amendments), edit budget)
+  sources = net_changes(before, state, amendments)
+  affected = impact.products(state, sources, edit budget)
+  proof sources_are_the_changes(sources, before, state, amendments)
+  affected
+}
+
+spec fn are_the_changed(listed: [Affected], before: State, after: State) -> Bool {
+  impact.lists_just(listed, after, (product, day) => paths.is_changed(before, after, product, day))
 }
 
 fn Change.make_edits(self, edit state: State, edit budget: Budget) -> List<Amendment> {
@@ -144,10 +154,18 @@ pub fn Change.rehearse(self, saved: State) -> List<Affected> {
 
 // The assemblies that end up different, and when. An edit that was undone affects nothing.
 fn net_changes(before: State, after: State, amendments: [Amendment]) -> List<Source> {
-  Set.of(amendments.map(amendment => amendment.slot)).keys().flat_map(slot => {
+  claim are_net_changes(result, before, after, amendments.map(amendment => amendment.slot))
+
+  slots = Set.of(amendments.map(amendment => amendment.slot)).keys()
+  var sources = List<Source>()
+  for at, slot in slots {
+    invariant are_net_changes(sources, before, after, slots[..at])
+
     periods = before.schedule(slot).differences(after.schedule(slot))
-    periods.map(period => Source { part: slot.0, period })
-  })
+    sources.append(periods.map(period => Source { part: slot.0, period }))
+  }
+
+  sources
 }
 
 fn check_unused(state: State, part: PartName, period: Period, edit budget: Budget) {
@@ -219,5 +237,39 @@ proof fn stays_free_of_cycles(before: State, after: State, amendments: [Amendmen
       prove not puts_in(amendments, path[i], day)
       prove paths.has_part(after, path[i - 1], path[i], day)
     }
+  }
+}
+
+spec fn are_net_changes(sources: [Source], before: State, after: State, slots: [Slot]) -> Bool {
+  every part: PartName {
+    every day: Day {
+      sources.any(source => source.part == part and source.period.has(day))
+        == slots.any(slot => slot.0 == part and before.on(slot, day) != after.on(slot, day))
+    }
+  }
+}
+
+proof fn sources_are_the_changes(
+  sources: [Source],
+  before: State,
+  after: State,
+  amendments: [Amendment],
+) {
+  require is_amended(before, after, amendments)
+  require are_net_changes(sources, before, after, amendments.map(amendment => amendment.slot))
+  claim every part: PartName {
+    every day: Day {
+      impact.is_affected(after, sources, part, day) == paths.is_changed(before, after, part, day)
+    }
+  }
+
+  prove every slot: Slot {
+    every day: Day {
+      if before.on(slot, day) != after.on(slot, day) {
+        sources.any(source => source.part == slot.0 and source.period.has(day))
+      }
+    }
+  } by {
+    prove amendments.map(amendment => amendment.slot).has(slot)
   }
 }

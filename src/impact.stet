@@ -25,15 +25,23 @@ pub spec fn is_affected(state: State, sources: [Source], part: PartName, day: Da
   }
 }
 
-// Every product that's affected is listed with the first day that it is, and no other part is.
 pub spec fn are_the_products(listed: [Affected], state: State, sources: [Source]) -> Bool {
+  lists_just(listed, state, (product, day) => is_affected(state, sources, product, day))
+}
+
+// Every product that counts on some day is listed with the first such day, and no other part is.
+pub spec fn lists_just(
+  listed: [Affected],
+  state: State,
+  counts: fn(PartName, Day) -> Bool,
+) -> Bool {
   are_real = every each in listed {
-    state.is_product(each.product) and is_affected(state, sources, each.product, each.first_day)
+    state.is_product(each.product) and counts(each.product, each.first_day)
   }
 
   are_all = every product: PartName {
     every day: Day {
-      if state.is_product(product) and is_affected(state, sources, product, day) {
+      if state.is_product(product) and counts(product, day) {
         any each in listed { each.product == product and each.first_day <= day }
       }
     }

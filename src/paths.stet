@@ -1,7 +1,7 @@
 // What it means for one part to contain another. These terms are only for claims. They read the
 // parts lists one position and one day at a time, and share nothing with the searches.
 import ./days { Day }
-import ./parts { PartName, Position }
+import ./parts { PartName, Position, Slot }
 import ./state { State }
 
 pub spec fn has_part(state: State, assembly: PartName, part: PartName, day: Day) -> Bool {
@@ -36,6 +36,31 @@ pub spec fn has_no_cycle(state: State) -> Bool {
   every path: [PartName] {
     every day: Day { not is_cycle(state, path, day) }
   }
+}
+
+// On this day, some position in the part's new tree holds something else than it did.
+pub spec fn is_changed(before: State, after: State, part: PartName, day: Day) -> Bool {
+  any slot: Slot {
+    before.on(slot, day) != after.on(slot, day) and reaches(after, part, slot.0, day)
+  }
+}
+
+// Nobody goes on building from a parts list that's out of date: if a product doesn't count as
+// changed, then every position in its old tree still holds what it did.
+pub proof fn unchanged_keeps_its_tree(before: State, after: State, path: [PartName], day: Day) {
+  require is_path(before, path, day), not is_changed(before, after, path[0], day)
+  claim is_path(after, path, day) and every position: Position {
+    after.on((path[path.size - 1], position), day)
+      == before.on((path[path.size - 1], position), day)
+  }
+
+  if path.size > 1 {
+    unchanged_keeps_its_tree(before, after, path[..path.size - 1], day)
+    prove has_part(before, path[path.size - 2], path[path.size - 1], day)
+    prove has_part(after, path[path.size - 2], path[path.size - 1], day)
+  }
+
+  reaches_along(after, Chain { parts: path }, day)
 }
 
 pub proof fn reaches_along(state: State, chain: Chain, day: Day) {
