@@ -1,7 +1,7 @@
 // What it means for one part to contain another. These terms are only for claims. They read the
 // parts lists one position and one day at a time, and share nothing with the searches.
 import ./days { Day }
-import ./parts { PartName, Position, Slot }
+import ./parts { PartName, Position, Quantity, Slot }
 import ./state { State }
 
 pub spec fn has_part(state: State, assembly: PartName, part: PartName, day: Day) -> Bool {
@@ -62,6 +62,27 @@ pub proof fn unchanged_keeps_its_tree(before: State, after: State, path: [PartNa
 
   reaches_along(after, Chain { parts: path }, day)
 }
+
+pub data Build { assembly: PartName, day: Day, count: Quantity }
+
+// The sum, over every path of at most `length` lines from the build's assembly down to the part, of
+// the count times the quantities along that path. The paths are grouped by their last position.
+pub spec fn total(state: State, build: Build, part: PartName, length: Int) -> Int {
+  decreases max(length + 1, 0)
+
+  if length < 0 { return 0 }
+  used = state.slots().sum(slot => {
+    if state.on(slot, build.day) is some(usage) and usage.part == part {
+      total(state, build, slot.0, length - 1) * usage.quantity
+    } else {
+      0
+    }
+  })
+
+  if part == build.assembly { build.count + used } else { used }
+}
+
+// ## Lemmas
 
 pub proof fn reaches_along(state: State, chain: Chain, day: Day) {
   require is_path(state, chain.parts, day)

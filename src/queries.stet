@@ -4,6 +4,7 @@ import ./cycles
 import ./days { Day, Period }
 import ./impact { Affected, Source }
 import ./parts { PartName, Position, Quantity }
+import ./paths { Build }
 import ./protocol { Query }
 import ./refusal { Refusal }
 import ./replies
@@ -42,6 +43,10 @@ fn totals_for(
   day: Day,
   count: Quantity,
 ) -> List<(PartName, i128)> {
+  // **Exact totals,** of the parts lists as they stand on the day.
+  spec build = Build { assembly, day, count }
+  claim if succeeds { totals.are_exact(result, state, build) }
+
   state.check_part(assembly)
   below = structures.gather(state, :down, [assembly], Period.only(day))
 
@@ -49,8 +54,9 @@ fn totals_for(
   var budget = Budget()
   cycles.refuse_any(below, Period.only(day), edit budget)
 
-  amounts = totals.add_up(below.links, below.size(), count) else fail Refusal.overflow
-  List.filled_by(below.size(), part => (below.name(part), amounts[part]))[1..].sorted()
+  listed = totals.by_name(below, count) else fail Refusal.overflow
+  proof totals.gathering_is_enough(listed, below, state, build)
+  listed
 }
 
 fn products_using(state: State, part: PartName, period: Period) -> List<Affected> {

@@ -151,6 +151,16 @@ pub fn State.schedule(self, slot: Slot) -> Schedule { @schedules.get(slot) else 
 // What a position holds on a day. The claims about the parts lists all come down to this.
 pub spec fn State.on(self, slot: Slot, day: Day) -> Usage? { @schedule(slot).on(day) }
 
+// Each position that ever holds a part, once.
+pub spec fn State.slots(self) -> [Slot] {
+  claim result.all_distinct(slot => slot)
+  claim every slot: Slot {
+    every day: Day { @on(slot, day) is none or result.has(slot) }
+  }
+
+  @schedules.contents().keys()
+}
+
 pub spec fn State.has_line(self, line: Line) -> Bool {
   every day: Day {
     if line.period.has(day) { @on(line.slot, day) == line.usage }

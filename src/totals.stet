@@ -1,12 +1,27 @@
 // How many of each part a build takes. Shared assemblies can make far more paths than could ever be
 // walked, so each part's total is worked out once, from the totals of the assemblies that use it.
+part proofs/totals
+
 import graph
-import ./parts { Quantity }
-import ./structures { Link }
+import ./days { Period }
+import ./parts { PartName, Quantity, Slot }
+import ./paths { Build }
+import ./state { State }
+import ./structures { Link, Structure }
+
+// The totals of everything below the build's assembly, by name, or none if one is too large.
+pub fn by_name(below: Structure, count: Quantity) -> List<(PartName, i128)>? {
+  claim if result is some(listed) { names_the_totals(listed, below, count) }
+
+  amounts = try add_up(below.links, below.size(), count)
+  rows = List.filled_by(below.size(), part => (below.name(part), amounts[part]))
+  prove every part in 1..below.size() { rows[1..][part - 1] == (below.name(part), amounts[part]) }
+  rows[1..].sorted()
+}
 
 // Returns each part's total for a build of `count` of part 0, or none if one doesn't fit in an
 // i128. The links mustn't have a cycle.
-pub fn add_up(links: [Link], part_count: Size, count: Quantity) -> List<i128>? {
+fn add_up(links: [Link], part_count: Size, count: Quantity) -> List<i128>? {
   // **Exact totals.** A total is the sum over all the paths to that part, however long they are.
   claim if result is some(totals) {
     totals.size == part_count and every part in 0..part_count {
@@ -71,6 +86,21 @@ fn assemblies_first(links: [Link], part_count: Size) -> List<u32> {
 }
 
 // ## What a total means
+
+// Each listed total is the sum over every path in the parts lists, and no path leads to a part
+// that's left out. Once `length` is more than the number of parts, it makes no difference.
+pub spec fn are_exact(listed: [(PartName, i128)], state: State, build: Build) -> Bool {
+  every length: Int {
+    if length > listed.size {
+      (every (part, amount) in listed { amount == paths.total(state, build, part, length) })
+        and every part: PartName {
+          part == build.assembly
+            or listed.any(row => row.0 == part)
+            or paths.total(state, build, part, length) == 0
+        }
+    }
+  }
+}
 
 // Has an item for each path of at most `length` links from part 0 to `part`. The item is `count`
 // times all the quantities along that path.
