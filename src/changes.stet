@@ -31,6 +31,16 @@ pub fn Session.adopt_parts(edit self, latest: State) { @draft.adopt_parts(latest
 
 // Puts a part in a position, or empties it.
 pub fn Session.set(edit self, slot: Slot, usage: Usage?) -> Amendment {
+  // The change gains just the edit that was asked for, which is the one that's reported.
+  claim if succeeds {
+    result.slot == slot
+      and result.period == old @period
+      and result.after == usage
+      and amendments_in(@change.steps) == amendments_in(old @change.steps) + [result]
+  } else {
+    @change == old @change
+  }
+
   @check_room(1)
   before = @draft.schedule(slot).on(@period.first)
   amendment = Amendment { slot, period: @period, before, after: usage }
@@ -41,6 +51,15 @@ pub fn Session.set(edit self, slot: Slot, usage: Usage?) -> Amendment {
 // Puts one part in place of another, wherever and whenever that's used in the session's period.
 // A quota may refuse it partway, so call it on a copy.
 pub fn Session.replace(edit self, outgoing: PartName, incoming: PartName) -> List<Amendment> {
+  // The change gains just the edits that are reported, and each is such a swap.
+  claim if succeeds {
+    amendments_in(@change.steps) == amendments_in(old @change.steps) + result
+  }
+
+  claim if succeeds and (old @draft).is_index_right() {
+    every each in result { is_swap(each, outgoing, incoming, old @period) }
+  }
+
   @draft.check_part(outgoing)
   @draft.check_part(incoming)
   amendments = @draft.lines_using(outgoing).filter_map(line => Amendment {
@@ -52,9 +71,27 @@ pub fn Session.replace(edit self, outgoing: PartName, incoming: PartName) -> Lis
 
   @check_room(amendments.size + 1)
 
-  for amendment in amendments { @record(amendment) }
+  for at, amendment in amendments {
+    invariant amendments_in(@change.steps) == amendments_in(old @change.steps) + amendments[..at]
+
+    @record(amendment)
+  }
+
   @change.steps.push(:confirm_unused(outgoing, @period))
   amendments
+}
+
+spec fn is_swap(
+  amendment: Amendment,
+  outgoing: PartName,
+  incoming: PartName,
+  limits: Period,
+) -> Bool {
+  amendment.before is some(usage)
+    and usage.part == outgoing
+    and amendment.after == Usage { part: incoming, quantity: usage.quantity }
+    and limits.has(amendment.period.first)
+    and limits.has(amendment.period.last)
 }
 
 fn Session.record(edit self, amendment: Amendment) {
@@ -71,6 +108,9 @@ fn Session.check_room(self, steps: Int) {
 pub fn Change.apply(self, edit state: State) -> List<Affected> {
   // **The whole change, and nothing else.**
   claim if succeeds { is_amended(old state, state, amendments_in(@steps)) }
+
+  // **It displaces only what was reported,** whatever has been committed since.
+  claim if succeeds { finds_as_reported(old state, amendments_in(@steps)) }
 
   // **No assembly comes to contain itself.**
   claim if succeeds and paths.has_no_cycle(old state) { paths.has_no_cycle(state) }
@@ -103,10 +143,13 @@ fn Change.make_edits(self, edit state: State, edit budget: Budget) -> List<Amend
     result == amendments_in(@steps) and is_amended(old state, state, result)
   }
 
+  claim if succeeds { finds_as_reported(old state, result) }
+
   var amendments = List<Amendment>()
   for at, step in @steps {
     invariant amendments == amendments_in(@steps[..at])
     invariant is_amended(old state, state, amendments)
+    invariant finds_as_reported(old state, amendments)
 
     match step {
       :amend(amendment) => {
@@ -130,6 +173,17 @@ spec fn is_amended(before: State, after: State, amendments: [Amendment]) -> Bool
   every slot: Slot {
     every day: Day {
       after.on(slot, day) == outcome(before.on(slot, day), amendments, slot, day)
+    }
+  }
+}
+
+// On all of its days, each amendment finds its `before` there, once the earlier ones are made.
+spec fn finds_as_reported(before: State, amendments: [Amendment]) -> Bool {
+  last = amendments.last() else return true
+  earlier = amendments[..amendments.size - 1]
+  finds_as_reported(before, earlier) and every day: Day {
+    if last.period.has(day) {
+      outcome(before.on(last.slot, day), earlier, last.slot, day) == last.before
     }
   }
 }
