@@ -60,6 +60,14 @@ fn totals_for(
 }
 
 fn products_using(state: State, part: PartName, period: Period) -> List<Affected> {
+  claim if succeeds and state.is_index_right() {
+    impact.lists_just(
+      result,
+      state,
+      (product, day) => period.has(day) and paths.reaches(state, product, part, day),
+    )
+  }
+
   state.check_part(part)
   var budget = Budget()
   impact.products(state, [Source { part, period }], edit budget)
