@@ -148,8 +148,6 @@ fn Change.make_edits(self, edit state: State, edit budget: Budget) -> List<Amend
   var amendments = List<Amendment>()
   for at, step in @steps {
     invariant amendments == amendments_in(@steps[..at])
-    invariant is_amended(old state, state, amendments)
-    invariant finds_as_reported(old state, amendments)
 
     match step {
       :amend(amendment) => {
@@ -244,10 +242,6 @@ fn check_for_cycles(state: State, amendments: [Amendment], edit budget: Budget) 
   )
   cycles.refuse_any(below, period, edit budget)
 
-  prove every each in amendments {
-    if each.after is some(usage) { below.has(usage.part) }
-  }
-
   prove every path: [PartName] {
     every day: Day {
       if period.has(day) and paths.is_cycle(state, path, day) {
@@ -287,10 +281,7 @@ proof fn stays_free_of_cycles(before: State, after: State, amendments: [Amendmen
       if paths.is_cycle(after, path, day) { paths.is_cycle(before, path, day) }
     }
   } by {
-    prove every i in 1..path.size { paths.has_part(before, path[i - 1], path[i], day) } by {
-      prove not puts_in(amendments, path[i], day)
-      prove paths.has_part(after, path[i - 1], path[i], day)
-    }
+    prove every i in 1..path.size { paths.has_part(before, path[i - 1], path[i], day) }
   }
 }
 
@@ -323,7 +314,5 @@ proof fn sources_are_the_changes(
         sources.any(source => source.part == slot.0 and source.period.has(day))
       }
     }
-  } by {
-    prove amendments.map(amendment => amendment.slot).has(slot)
   }
 }

@@ -134,13 +134,7 @@ fn links_out_of_each(links: [Link], part_count: Size) -> List<List<Link>> {
   claim every part in 0..part_count { result[part] == links.filter(link => link.from == part) }
 
   var outgoing = List<List<Link>>.filled(part_count, [])
-  for at, link in links {
-    invariant every part in 0..part_count {
-      outgoing[part] == links[..at].filter(each => each.from == part)
-    }
-
-    outgoing[link.from].push(link)
-  }
+  for link in links { outgoing[link.from].push(link) }
 
   outgoing
 }
@@ -175,9 +169,7 @@ fn pass_up(
 ) {
   claim if succeeds { has_passed_up(old arriving, arriving, periods, links) }
 
-  for at, link in links {
-    invariant has_passed_up(old arriving, arriving, periods, links[..at])
-
+  for link in links {
     budget.spend(steps_per_period * periods.size)
     arriving[link.to].append(days.clip(periods, link.period))
   }

@@ -56,11 +56,7 @@ pub proof fn unchanged_keeps_its_tree(before: State, after: State, path: [PartNa
 
   if path.size > 1 {
     unchanged_keeps_its_tree(before, after, path[..path.size - 1], day)
-    prove has_part(before, path[path.size - 2], path[path.size - 1], day)
-    prove has_part(after, path[path.size - 2], path[path.size - 1], day)
   }
-
-  reaches_along(after, Chain { parts: path }, day)
 }
 
 pub data Build { assembly: PartName, day: Day, count: Quantity }

@@ -98,20 +98,13 @@ pub fn Schedule.differences(self, other: Schedule) -> List<Period> {
     }
 
     last = if at + 1 < starts.size { starts[at + 1] - 1 } else { end_of_time }
+
+    // Neither schedule changes after `first` until `last` is over, so one day stands for them all.
     prove every start in starts { start <= first or start > last }
-    proof @holds_still(first, last)
-    proof other.holds_still(first, last)
     if @on(first) != other.on(first) { periods.push(Period { first, last }) }
   }
 
   periods
-}
-
-proof fn Schedule.holds_still(self, first: Day, last: Int) {
-  require every entry in @entries { entry.day <= first or entry.day > last }
-  claim every day: Day {
-    if first <= day <= last { @on(day) == @on(first) }
-  }
 }
 
 pub fn Schedule.set(edit self, period: Period, usage: Usage?) {

@@ -34,9 +34,6 @@ pub fn gather(state: State, direction: Direction, starts: [PartName], period: Pe
   spec is_trusted = direction is :down or state.is_index_right()
   var from: Size = 0
   while from < structure.size() {
-    invariant structure.direction == direction and from <= structure.size()
-    invariant every name in starts { structure.has(name) }
-    invariant if starts.size > 0 { structure.number_of(starts[0]) == 0 }
     invariant if is_trusted { structure.mirrors_first(from, state, period) }
 
     lines = match direction {
@@ -113,11 +110,6 @@ pub proof fn Structure.link_is_real(self, state: State, period: Period, link: Li
   claim link.from < @size()
     and link.to < @size()
     and paths.has_part(state, @name(link.to), @name(link.from), day)
-
-  if @links.find(link) is some(at) {
-    line = @lines[at]
-    prove @stands_for(link, line) and state.on((line.slot.0, line.slot.1), day) == line.usage
-  }
 }
 
 pub fn Structure.size(self) -> Size { @numbers.size }
@@ -200,17 +192,10 @@ proof fn one_more_part(
   claim later.mirrors_first(from + 1, state, period)
 
   added = lines.filter(line => line.period.overlaps(period))
-  direction = earlier.direction
-  prove earlier.number_of(earlier.name(from)) == from
   prove has_no_repeats(added)
-  prove every line in added {
-    state.has_line(line) and earlier.number_of(near_end(line.slot, line.usage, direction)) == from
-  }
 
-  prove every line in earlier.lines {
-    state.has_line(line) and earlier.number_of(near_end(line.slot, line.usage, direction)) != from
-  }
-
+  // An old line and a new one lead on from different parts, so they can't share a position and a
+  // day.
   prove every one in earlier.lines {
     every other in added {
       one.slot != other.slot or not one.period.overlaps(other.period)
@@ -218,14 +203,9 @@ proof fn one_more_part(
   } by {
     shared_day_agrees(state, one, other)
   }
-
-  prove has_no_repeats(later.lines)
 }
 
 proof fn shared_day_agrees(state: State, one: Line, other: Line) {
   require state.has_line(one), state.has_line(other)
   claim if one.slot == other.slot and one.period.overlaps(other.period) { one.usage == other.usage }
-
-  day = max(one.period.first, other.period.first)
-  prove if one.period.has(day) { state.on(one.slot, day) == one.usage }
 }

@@ -15,7 +15,6 @@ pub fn by_name(below: Structure, count: Quantity) -> List<(PartName, i128)>? {
 
   amounts = try add_up(below.links, below.size(), count)
   rows = List.filled_by(below.size(), part => (below.name(part), amounts[part]))
-  prove every part in 1..below.size() { rows[1..][part - 1] == (below.name(part), amounts[part]) }
   rows[1..].sorted()
 }
 

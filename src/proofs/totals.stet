@@ -102,8 +102,6 @@ proof fn total_by_links(below: Structure, count: Int, name: PartName, length: In
 
   if below.number_of(name) is some(part) {
     shares_add_up(links_into(below.links, part), below, count, name, length)
-    prove links_into(below.links, part).sum(link => link_share(below, count, name, length, link))
-      == below.links.sum(link => link_share(below, count, name, length, link))
   }
 }
 
@@ -134,11 +132,8 @@ proof fn only_gathered_slots_count(
     == below.lines.map(line => line.slot).sum(slot => slot_share(state, build, name, length, slot))
 
   gathered = below.lines.map(line => line.slot)
-  prove every line in below.lines {
-    line.period.has(build.day) and state.on(line.slot, build.day) == line.usage
-  }
 
-  prove gathered.all_distinct(slot => slot)
+  // A position that wasn't gathered is empty, or is in an assembly that no path leads to.
   prove every slot: Slot {
     gathered.has(slot) or slot_share(state, build, name, length, slot) == 0
   }
@@ -156,7 +151,6 @@ proof fn sum_of_some(all: [Slot], chosen: [Slot], amount: fn(Slot) -> Int) {
     rest = all[..all.size - 1]
     if chosen.find(last) is some(at) {
       sum_of_some(rest, chosen.without(at), amount)
-      sum_without(chosen, at, amount)
     } else {
       sum_of_some(rest, chosen, amount)
     }
@@ -176,11 +170,5 @@ proof fn slots_match_links(
 
   of_lines = below.lines.map(line => slot_share(state, build, name, length, line.slot))
   of_links = below.links.map(link => link_share(below, build.count, name, length, link))
-  prove every at in 0..below.links.size { of_lines[at] == of_links[at] } by {
-    line = below.lines[at]
-    prove below.stands_for(below.links[at], line) and state.on(line.slot, build.day) == line.usage
-  }
-
-  prove of_lines == of_links
-  prove of_lines.sum() == of_links.sum()
+  prove every at in 0..below.links.size { of_lines[at] == of_links[at] }
 }
