@@ -107,14 +107,22 @@ With those quotas full, the slowest commit that we tried took 2 seconds, and the
 
 ## What's proved, and what isn't
 These are proved for every input, assuming that the store's tables work as documented:
+- **No assembly contains itself on any date.** A new store has no cycle, and no write can add one, whichever command makes it. Data that's on the disk already isn't searched again at startup. That a reported cycle is real, and is on the earliest day that has one, is only tested.
 - **One part at a time.** No two lines of a position share a day.
-- **An edit changes only its own position and days,** and only if they all hold what it expects to displace. If they do, its parts exist and the quotas have room, it isn't refused. That a session builds the right edits, and that a commit makes them all, is only tested.
-- **The search for cycles misses none** among the lines that it's given, on any day of its period. It checks a library's ordering of the parts on every call. Gathering the right lines and period for a commit is only tested, and so is that a reported cycle is real.
-- **A total that's worked out is the exact sum over every path** through the lines that it's given. Gathering that day's lines, printing the totals, and refusing only those that overflow are only tested.
+- **A total is the exact sum over every path** in that day's parts lists, and no part below the assembly is left out. That TOTALS has no extra or repeated rows, and refuses only what overflows or has a cycle, is only tested. So are a cursor's `extended` quantities.
+- **A change that's accepted makes all its edits, and touches no other position or day.** Each edit displaces just what its session reported, whatever has been committed since. A SET or a CLEAR adds just the edit that was asked for. That a refused commit saves nothing, and that a confirmed one is kept, is only tested.
+- **An edit isn't refused without a reason.** If its days hold what it expects to displace, its parts exist and the quotas have room, it's made. That a whole valid change is accepted is only tested.
 
-Every write is checked at run time: parts lists name only parts that exist, no part is removed, and the count of entries is right.
+These are proved too, but only **if the where-used index gives just the lines of the parts lists.** It's proved that the index is given a key for each line and no other. Reading them back is only tested (src/state.tests), since the prover can't follow an index that has many keys for one row.
+- **A change names every product that it affects, and no others,** each with its first day. A product is affected on a day if some position in its tree holds something else than it did.
+- **PRODUCTS names just the products that contain the part** in the period, or are that part, each with its first day. That these two lists are in order and have no repeats is only tested.
+- **A REPLACE only swaps the old part for the new,** within its period and in the same quantities. That it finds every use is only tested.
 
-The rest is only tested. Commits, affected products, cursors and totals are compared with a plain day-by-day model (src/model.tests). Skipping, racing commits, crashes and disk faults are in src/main.tests. test/largest.py runs the built server on large structures, and slow/full.sh does so with the quotas full.
+The proofs are about answers as values. Parsing a request, choosing the version of the data that it reads, and wording the reply are only tested.
+
+Some things are checked at run time. On every write, parts lists name only parts that exist, no part is removed, and the count of entries is right. The searches for cycles, totals and products each take an order of visits from a library, and check on every call that it was good enough.
+
+The rest is only tested. src/model.tests compares the server with a plain day-by-day model: the replies to edits and commits, and PARTS, LINES, TOTALS, PRODUCTS and cursors with skips, both inside a session and after a restart. Racing commits, crashes and disk faults are in src/main.tests. src/client.tests reaches `ERR busy` by cutting a request short, and no test really works for 30 seconds or overloads the server. test/largest.py runs the built server on large structures, and slow/full.sh does so with the quotas full.
 
 ## The code
-In src/, `talk` reads lines, `protocol` parses them, `client` and `queries` carry them out, and `replies` words the answers. `state` has the saved tables, with one of `schedules` for each position. `changes` drafts and commits, and `cursors` walks the tables. `structures` gathers a graph for `cycles`, `totals` and `impact` to work on.
+In src/, `talk` reads lines, `protocol` parses them, `client` and `queries` carry them out, and `replies` words the answers. `state` has the saved tables, with one of `schedules` for each position. `changes` drafts and commits, and `cursors` walks the tables. `structures` gathers a graph for `cycles`, `totals` and `impact` to work on. `paths` says what the claims mean by a cycle, a total and a changed product, and src/proofs/ has the two longest proofs.
