@@ -116,7 +116,7 @@ These are proved for every input, assuming that the store's tables work as docum
 These are proved too, but only **if the where-used index gives just the lines of the parts lists.** It's proved that the index is given a key for each line and no other. Reading them back is only tested (src/state.tests), since the prover can't follow an index that has many keys for one row.
 - **A change names every product that it affects, and no others,** each with its first day. A product is affected on a day if some position in its tree holds something else than it did.
 - **PRODUCTS names just the products that contain the part** in the period, or are that part, each with its first day. That these two lists are in order and have no repeats is only tested.
-- **A REPLACE only swaps the old part for the new,** within its period and in the same quantities. That it finds every use is only tested.
+- **A REPLACE swaps every use of the old part** that its session has in the period, keeps the quantities, and edits nothing else. That its commit is refused if someone has added a use since is only tested.
 
 The proofs are about answers as values. Parsing a request, choosing the version of the data that it reads, and wording the reply are only tested.
 

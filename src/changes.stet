@@ -60,6 +60,17 @@ pub fn Session.replace(edit self, outgoing: PartName, incoming: PartName) -> Lis
     every each in result { is_swap(each, outgoing, incoming, old @period) }
   }
 
+  // No use that the draft has in the period is passed over.
+  claim if succeeds and (old @draft).is_index_right() {
+    every slot: Slot {
+      every day: Day {
+        if (old @period).has(day) and (old @draft).on(slot, day)?.part == outgoing {
+          any each in result { each.slot == slot and each.period.has(day) }
+        }
+      }
+    }
+  }
+
   @draft.check_part(outgoing)
   @draft.check_part(incoming)
   amendments = @draft.lines_using(outgoing).filter_map(line => Amendment {
