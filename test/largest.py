@@ -14,6 +14,7 @@ from concurrent.futures import ThreadPoolExecutor
 IS_FULL = "--full" in sys.argv
 PORT = int(os.environ["PORT"])
 PARTS = 100_000 if IS_FULL else 5_000
+MAX_CURSORS = 16
 MAX_EDITS = 20_000
 MAX_ENTRIES = 500_000
 
@@ -163,6 +164,19 @@ def longest_schedules(client):
     assert client.ask("COMMIT") == [f"{name(0)} {day(0)}"]
 
 
+def deepest_cursors(client):
+    """Opens every cursor that a connection may have, and leaves each near the chain's end."""
+    depth = PARTS - 1_000
+    for cursor in range(1, MAX_CURSORS + 1):
+        assert client.ask(f"EXPAND {name(0)} {day(0)}") == f"OK {cursor}"
+        client.do([f"NEXT {cursor} 1000"] * (depth // 1_000 - 1))
+        assert client.ask(f"NEXT {cursor} 1000")[-1] == f"{depth} 1 {name(depth)} 1 1 branch"
+
+
+def fullest_connection(_):
+    deepest_cursors(Client())
+
+
 def densest_sharing(client):
     """Each assembly uses the next in five positions, so the tree has 5^PARTS rows."""
     top, bottom = name(0), name(PARTS - 1)
@@ -175,7 +189,7 @@ def densest_sharing(client):
     # The largest draft, with a cycle through every part, and with every cursor on its own version.
     client.do([f"BEGIN {day(1)}", f"SET {bottom} 1 {top} 1", f"DATES {day(0)}"])
     client.do([f"{edit}0" for edit in edits[:MAX_EDITS - 17]])
-    for cursor in range(1, 17):
+    for cursor in range(1, MAX_CURSORS + 1):
         client.do([f"CLEAR {name(cursor)} 5"])
         assert client.ask(f"EXPAND {top} {day(0)}") == f"OK {cursor}"
         last_row = client.ask(f"NEXT {cursor} 1000")[-1]
@@ -217,7 +231,8 @@ def serve(folder, *checks):
 
 
 totals = serve(
-    "chain", add_parts, deepest_chain, loop_that_never_closes, widest_change, longest_schedules
+    "chain", add_parts, deepest_chain, loop_that_never_closes, widest_change, longest_schedules,
+    fullest_connection,
 )
 assert isinstance(totals, list) and serve("chain") == totals, "a restart changed the totals"
 serve("dense", add_parts, densest_sharing, most_scattered_change)
