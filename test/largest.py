@@ -174,7 +174,22 @@ def deepest_cursors(client):
 
 
 def fullest_connection(_):
-    deepest_cursors(Client())
+    """Sends the heaviest request of each kind on a connection that has used up its quotas."""
+    client, assembly, part = Client(), name(3), name(PARTS - 3)
+    deepest_cursors(client)
+
+    # The draft rewrites each of the longest schedules, and has room for one more edit.
+    edits = [f"SET {assembly} {at} {part} 999" for at in range(2, 1_800 if IS_FULL else 12)]
+    edits += [f"CLEAR {part} 2"] * (MAX_EDITS - 1 - len(edits))
+    client.do([f"BEGIN {day(10)} {day(10)}", *edits, f"DATES {day(10)}"])
+
+    affected = [f"{name(0)} {day(10)}"]
+    assert len(client.ask(f"LINES {assembly}")) == 1001
+    assert len(client.ask(f"TOTALS {name(0)} {day(10)}")) == PARTS - 1
+    assert client.ask(f"PRODUCTS {part} {day(0)}") == affected
+    assert client.ask(f"REPLACE {part} {name(PARTS - 1)}") == "ERR full edits"
+    client.do(["RESUME"])
+    assert client.ask("CHECK") == client.ask("COMMIT") == affected
 
 
 def densest_sharing(client):
