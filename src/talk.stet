@@ -12,7 +12,10 @@ pub const options: listener.Options = listener.Options {
   request_read_timeout: 30s,
   shutdown_timeout: 4s,
   memory_per_connection: 1 << 20,  // A usual session, with its cursors.
-  limits: tasks.Limits { cpu: :per_slice(10s), memory: 256 << 20 },
+
+  // Passing one of these ends the connection and loses its session, so they're only for a bug. It's
+  // the quotas that bound what a client may hold.
+  limits: tasks.Limits { cpu: :per_slice(10s), memory: 2 << 30 },
 }
 
 pub fn handle_connection(edit connection: listener.Connection) {
