@@ -3,6 +3,7 @@
 
 With --full it also fills every quota, which takes longer. slow/full.sh does that.
 """
+import contextlib
 import datetime
 import os
 import socket
@@ -25,6 +26,14 @@ def name(number):
 
 def day(offset):
     return datetime.date(2027, 1, 1) + datetime.timedelta(offset)
+
+
+@contextlib.contextmanager
+def time_limit(seconds):
+    began = time.monotonic()
+    yield
+    elapsed = time.monotonic() - began
+    assert elapsed < seconds, f"that took {elapsed:.1f} s"
 
 
 class Client:
@@ -230,6 +239,17 @@ def most_scattered_change(client):
     assert client.ask("COMMIT") == [f"{name(0)} {day(0)}"]
 
 
+def retired_assembly(client):
+    """A connector has a pin in 1,000 positions, and its own 19,998 uses have all ended."""
+    pin, connector = name(1), name(2)
+    client.commit_all(day(0), [f"SET {connector} {at} {pin} 1" for at in range(1, 1_001)])
+    uses = [f"SET {name(n)} {at} {connector} 1" for n in (3, 4) for at in range(1, 10_000)]
+    client.commit_all(f"{day(0)} {day(9)}", uses)
+    with time_limit(3):
+        rows = client.walk(f"USED {pin} {day(10)}")
+    assert rows == [f"1 {at} {connector} 1 1 leaf" for at in range(1, 1_001)]
+
+
 def serve(folder, *checks):
     """Runs the checks on a newly started server, and returns the totals that they leave."""
     command = [os.environ["PROGRAM"], "--listen", f"127.0.0.1:{PORT}", "--data", folder]
@@ -251,3 +271,4 @@ totals = serve(
 )
 assert isinstance(totals, list) and serve("chain") == totals, "a restart changed the totals"
 serve("dense", add_parts, densest_sharing, most_scattered_change)
+serve("history", add_parts, retired_assembly)
