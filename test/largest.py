@@ -5,6 +5,7 @@ With --full it also fills every quota, which takes longer. slow/full.sh does tha
 """
 import contextlib
 import datetime
+import itertools
 import os
 import socket
 import subprocess
@@ -250,6 +251,30 @@ def retired_assembly(client):
     assert rows == [f"1 {at} {connector} 1 1 leaf" for at in range(1, 1_001)]
 
 
+def history_on_every_path(client):
+    """9,999 paths reach a part whose lines are nearly all for earlier or later days."""
+    positions = range(1, 10_000)
+    cases = itertools.product(["EXPAND", "USED"], [[], [9_999], [1, 5_000, 5_001]])
+    for number, (verb, current) in enumerate(cases):
+        start, shared, end = (name(10 + 3 * number + n) for n in range(3))
+
+        def links(near, far, places):
+            assembly, part = (near, far) if verb == "EXPAND" else (far, near)
+            return [f"SET {assembly} {at} {part} 1" for at in places]
+
+        client.commit_all(f"{day(0)} {day(0)}", links(shared, end, positions[::2]))
+        client.commit_all(day(2), links(shared, end, positions[1::2]))
+        today = links(start, shared, positions) + links(shared, end, current)
+        client.commit_all(f"{day(1)} {day(1)}", today)
+
+        expected = []
+        for at in positions:
+            expected.append(f"1 {at} {shared} 1 1 {'branch' if current else 'leaf'}")
+            expected += [f"2 {below} {end} 1 1 leaf" for below in current]
+        with time_limit(3):
+            assert client.walk(f"{verb} {start} {day(1)}") == expected, (verb, current)
+
+
 def serve(folder, *checks):
     """Runs the checks on a newly started server, and returns the totals that they leave."""
     command = [os.environ["PROGRAM"], "--listen", f"127.0.0.1:{PORT}", "--data", folder]
@@ -271,4 +296,4 @@ totals = serve(
 )
 assert isinstance(totals, list) and serve("chain") == totals, "a restart changed the totals"
 serve("dense", add_parts, densest_sharing, most_scattered_change)
-serve("history", add_parts, retired_assembly)
+serve("history", add_parts, retired_assembly, history_on_every_path)
