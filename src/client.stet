@@ -95,7 +95,8 @@ fn Client.browse(edit self, wanted: Browse) -> Text {
   match wanted {
     :open(start) => {
       if @cursors.size >= max_cursors { fail Refusal.full("cursors") }
-      cursor = Cursor(@view(), start)
+      view = @view()
+      cursor = long_read(() => Cursor(view, start))
       @cursors_opened += 1
       @cursors[CursorId(@cursors_opened)] = cursor
       return "OK {@cursors_opened}"

@@ -32,7 +32,13 @@ fn client_at_work() -> Client {
 test "a request that runs out of time is refused as busy, and changes nothing" {
   with saved_state.Store = database.open_in("data") {
     var client = client_at_work()
-    request = each("REPLACE bolt screw", "NEXT 1", "CHECK", "TOTALS bike 2027-01-01")
+    request = each(
+      "REPLACE bolt screw",
+      "NEXT 1",
+      "CHECK",
+      "TOTALS bike 2027-01-01",
+      "USED bolt 2027-01-01",
+    )
 
     // Either its deadline has passed already, or it's canceled when it first waits.
     reply = if each(true, false) {

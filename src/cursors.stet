@@ -1,9 +1,13 @@
-// A depth-first walk of the tree below or above a part, on one day. A cursor keeps only the path to
-// its latest row, so the tree may be of any size, and a branch that's skipped is never read.
+// A depth-first walk of the tree below or above a part, on one day. A cursor keeps the path to its
+// latest row and not the tree, which may be of any size. A branch that's skipped is never read.
 import ./days { Day }
-import ./parts { PartName, Position, Quantity }
+import ./parts { PartName, Position, Quantity, Slot }
 import ./refusal { Refusal }
-import ./state { Direction, Line, State }
+import ./state { Direction, Line, Search, State }
+
+// A search that reads this many lines is remembered. No two searches read the same line, so a
+// cursor holds at most one for every hundred lines in the store.
+const long_search = 100
 
 // Whether more rows follow under this one. A `cycle`, which only a draft can have, isn't entered.
 pub type Shape = branch | leaf | cycle
@@ -26,6 +30,7 @@ pub type Cursor {
   day: Day,
   path: List<Frame> = [],
   on_path: Set<PartName> = Set(),
+  long_searches: Map<(PartName, Slot?), Search> = Map(),
 }
 
 pub data Start { direction: Direction, part: PartName, day: Day, count: Quantity }
@@ -57,9 +62,9 @@ fn Cursor.next_row(edit self) -> Row? {
   if @path.is_empty() { return none }
 
   level = @path.size
-  edit parent = @path[level - 1]
-  line = parent.upcoming.take() else panic("the finished parts have been left")
-  parent.upcoming = @snapshot.next_line(@direction, parent.part, @day, after: line.slot)
+  parent = @path[level - 1]
+  line = parent.upcoming else panic("the finished parts have been left")
+  @path[level - 1].upcoming = @next_line(parent.part, after: line.slot)
 
   part = line.far_end(@direction)
   quantity = line.usage.quantity
@@ -67,11 +72,20 @@ fn Cursor.next_row(edit self) -> Row? {
   Row { level, position: line.slot.1, part, quantity, extended, shape: @enter(part, extended) }
 }
 
+// A part may be on thousands of paths, and have thousands of lines for other days to pass over.
+fn Cursor.next_line(edit self, part: PartName, after: Slot?) -> Line? {
+  if @long_searches.get((part, after)) is some(earlier) { return earlier.found }
+
+  search = @snapshot.next_line(@direction, part, @day, after)
+  if search.lines_read >= long_search { @long_searches[(part, after)] = search }
+  search.found
+}
+
 fn multiply(above: i128?, quantity: Quantity) -> i128? { (try above).checked_mul(quantity) }
 
 fn Cursor.enter(edit self, part: PartName, extended: i128?) -> Shape {
   is_repeat = not @on_path.add(part)
-  upcoming = if is_repeat { none } else { @snapshot.next_line(@direction, part, @day, after: none) }
+  upcoming = if is_repeat { none } else { @next_line(part, after: none) }
   @path.push(Frame { part, extended, upcoming, is_repeat })
   if is_repeat { :cycle } else if upcoming is none { :leaf } else { :branch }
 }

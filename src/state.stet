@@ -260,6 +260,8 @@ fn line_for(key: UseKey) -> Line {
   }
 }
 
+pub data Search { found: Line?, lines_read: Int }
+
 // The first line that leads on from a part on this day, among those whose slots come after `after`.
 pub fn State.next_line(
   self,
@@ -267,22 +269,27 @@ pub fn State.next_line(
   part: PartName,
   day: Day,
   after: Slot?,
-) -> Line? {
+) -> Search {
+  var lines_read = 0
   match direction {
     :down => for row in @schedules.all().under(part).after(after) {
       lines = lines_of(row.key(), row.value())
-      if lines.first_where(line => line.period.has(day)) is some(line) { return line }
+      lines_read += lines.size
+      if lines.first_where(line => line.period.has(day)) is some(line) {
+        return Search { found: line, lines_read }
+      }
     }
     :up => {
       passed = after.map(slot => (part, slot.0, slot.1))
       for row in @schedules.all_by(it => it.where_used).under(part).after(passed) {
         line = line_for(row.walk_key())
-        if line.period.has(day) { return line }
+        lines_read += 1
+        if line.period.has(day) { return Search { found: line, lines_read } }
       }
     }
   }
 
-  none
+  Search { found: none, lines_read }
 }
 
 // One test finds both kinds of conflict: a later change that's scheduled within the period, and a
