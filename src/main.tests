@@ -87,6 +87,14 @@ test "a line that isn't a command closes the connection, and the lines after it 
   })
 }
 
+test "a confirmation doesn't wait for the requests behind it" {
+  with_server(() => {
+    set_disk_fault(:slow(1s))
+    expect send("ann", "ADD bolt part\nADD nut part\nADD screw part") == "OK"
+    set_disk_fault(:ok)
+  })
+}
+
 test "when clients add the same name at once, only one succeeds" {
   with_server(() => {
     replies = simulate(only: [], () => tasks.map_index(2, i => send("client-{i}", "ADD bolt part")))

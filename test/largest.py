@@ -275,6 +275,19 @@ def history_on_every_path(client):
             assert client.walk(f"{verb} {start} {day(1)}") == expected, (verb, current)
 
 
+def longest_script(client):
+    """Sends many of the largest changes, and reads no reply until it has sent them all."""
+    script = []
+    for n in range(MAX_ENTRIES // MAX_EDITS if IS_FULL else 6):
+        edit = [f"DATES {day(0)} {day(9)}", f"SET {name(0)} 9999 {name(1)} {10**9 - n}"]
+        script += [f"BEGIN {day(0)}", *edit * MAX_EDITS, "COMMIT"]
+    client.socket.sendall("".join(f"{request}\n" for request in script).encode())
+    for request in script:
+        reply = client.read(request)
+        if request == "COMMIT":
+            assert reply == [f"{name(0)} {day(0)}"], reply
+
+
 def serve(folder, *checks):
     """Runs the checks on a newly started server, and returns the totals that they leave."""
     command = [os.environ["PROGRAM"], "--listen", f"127.0.0.1:{PORT}", "--data", folder]
@@ -297,3 +310,4 @@ totals = serve(
 assert isinstance(totals, list) and serve("chain") == totals, "a restart changed the totals"
 serve("dense", add_parts, densest_sharing, most_scattered_change)
 serve("history", add_parts, retired_assembly, history_on_every_path)
+serve("script", add_parts, longest_script)
