@@ -19,6 +19,7 @@
 - A cursor shows what its connection saw when it was opened, even after more edits, a commit or an abort.
 - A refused commit leaves the session open. More edits can mend a cycle, but after a conflict the engineer has to abort and begin again.
 - A session and its cursors end with their connection, which is closed after an hour of silence.
+- A client that hangs up without reading its replies may have its remaining requests dropped. Closing just its sending side is safe.
 - ADD and MARK are saved at once, even in a session, and ABORT doesn't undo them.
 - An edit that begins on a scheduled change's own first day supersedes it. Setting the earlier part and quantity again cancels it. No record is kept of who changed what.
 - A product counts as affected by a change to its own parts list, and PRODUCTS of a product includes itself. An edit that changes nothing affects nothing.

@@ -101,7 +101,7 @@ A request is one line of words. The reply is `OK`, or `ERR` and a reason. A comm
 | `unknown`, `too_long` | The line isn't a command. The connection closes |
 
 ## Limits
-A name is 1 to 40 of `A-Z a-z 0-9 - _ . /`. Positions go from 1 to 9,999, and quantities from 1 to 10^9. There's room for 100,000 `parts` and 500,000 `entries`, with 200 in one `position`, where an entry is a day on which a position changes. A change may have 20,000 `edits`, and a connection 16 `cursors`. NEXT reads up to 1,000 rows, and a page has about as many.
+A name is 1 to 40 of `A-Z a-z 0-9 - _ . /`. Positions go from 1 to 9,999, and quantities from 1 to 10^9. There's room for 100,000 `parts` and 500,000 `entries`, with 200 in one `position`, where an entry is a day on which a position changes. A change may have 20,000 `edits`, and a connection 16 `cursors`. NEXT reads up to 1,000 rows, and a page has about as many. A script may send 80 MB of requests before it has to read their replies.
 
 With those quotas full, the slowest commit that we tried took about 3 seconds, and the server took up to 1 GB for one client. An open session or cursor keeps the version of the data that it began with in memory, so close the ones that you've finished with.
 

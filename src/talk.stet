@@ -7,6 +7,9 @@ import ./protocol
 
 const max_line_size = 1_024
 
+// A script that fills the store's quotas, with a DATES for each edit, has about 72 MB.
+const max_read_ahead = 80_000_000
+
 pub const options: listener.Options = listener.Options {
   idle_timeout: 1h,  // An engineer may think for a long time in the middle of a change.
   request_read_timeout: 30s,
@@ -26,17 +29,23 @@ pub fn handle_connection(edit connection: listener.Connection) {
     if line.trim().is_empty() { continue }
 
     // The client may be speaking some other protocol, so its later lines mustn't run as commands.
-    command = protocol.split(line) else return connection.send("ERR unknown\n")
+    command = protocol.split(line) else return send_reply(edit connection, "ERR unknown")
 
     // allow(lost-edit): A session's draft is never saved. Its commit makes the edits again.
     reply = caller.respond(command) catch failure {
       Log.line("can't save a change: {failure}")
-      if not failure.had_no_effect() { return connection.send("ERR unconfirmed\n") }
+      if not failure.had_no_effect() { return send_reply(edit connection, "ERR unconfirmed") }
       "ERR not_saved"
     }
 
-    connection.send("{reply}\n")
+    send_reply(edit connection, reply)
   }
+}
+
+// The next request may be slow, so a reply goes at once. A script may not read it until it has sent
+// all its requests, so those have to be taken in meanwhile.
+fn send_reply(edit connection: listener.Connection, reply: Str) {
+  connection.send_while_reading("{reply}\n", max_read_ahead)
 }
 
 pub fn send_goodbye(socket: net.Conn, reason: listener.EndReason) {
