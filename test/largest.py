@@ -288,6 +288,20 @@ def longest_script(client):
             assert reply == [f"{name(0)} {day(0)}"], reply
 
 
+def restacked_chain(client):
+    """The chain is turned upside down on its second day, and a change is made at each day's foot."""
+    orders = [range(PARTS), range(PARTS)[::-1]]
+    edits = []
+    for offset, order in enumerate(orders):
+        dates = f"{day(offset)} {day(offset)}"
+        chain = [f"SET {name(a)} 1 {name(b)} 1" for a, b in zip(order, order[1:])]
+        client.commit_all(dates, chain)
+        edits += [f"DATES {dates}", f"{chain[-1]}0"]
+    client.do([f"BEGIN {day(0)}", *edits])
+    with time_limit(5):
+        assert client.ask("COMMIT") == [f"{name(0)} {day(0)}"]
+
+
 def serve(folder, *checks):
     """Runs the checks on a newly started server, and returns the totals that they leave."""
     command = [os.environ["PROGRAM"], "--listen", f"127.0.0.1:{PORT}", "--data", folder]
@@ -311,3 +325,4 @@ assert isinstance(totals, list) and serve("chain") == totals, "a restart changed
 serve("dense", add_parts, densest_sharing, most_scattered_change)
 serve("history", add_parts, retired_assembly, history_on_every_path)
 serve("script", add_parts, longest_script)
+serve("restacked", add_parts, restacked_chain)
