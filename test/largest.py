@@ -7,6 +7,7 @@ import contextlib
 import datetime
 import itertools
 import os
+import random
 import socket
 import subprocess
 import sys
@@ -289,17 +290,22 @@ def longest_script(client):
 
 
 def restacked_chain(client):
-    """The chain is turned upside down on its second day, and a change is made at each day's foot."""
-    orders = [range(PARTS), range(PARTS)[::-1]]
-    edits = []
-    for offset, order in enumerate(orders):
+    """The chain has another order on each day, so its links form loops that are never in effect."""
+    shuffled = [random.Random(seed).sample(range(PARTS), PARTS) for seed in range(2)]
+    edits, affected = [], [f"{name(0)} {day(0)}"]
+    for offset, order in enumerate([range(PARTS), range(PARTS)[::-1], *shuffled]):
         dates = f"{day(offset)} {day(offset)}"
         chain = [f"SET {name(a)} 1 {name(b)} 1" for a, b in zip(order, order[1:])]
         client.commit_all(dates, chain)
+
+        # This changes the foot of each chain so far.
         edits += [f"DATES {dates}", f"{chain[-1]}0"]
-    client.do([f"BEGIN {day(0)}", *edits])
-    with time_limit(5):
-        assert client.ask("COMMIT") == [f"{name(0)} {day(0)}"]
+        client.do([f"BEGIN {day(0)}", *edits])
+        with time_limit(5):
+            assert client.ask("CHECK") == affected, offset
+        client.do(["ABORT"])
+        with time_limit(5):
+            assert client.ask(f"PRODUCTS {name(order[-1])} {day(0)}") == affected, offset
 
 
 def serve(folder, *checks):
