@@ -9,6 +9,7 @@ import ./parts { PartName }
 import ./paths
 import ./state { State }
 import ./structures { Link, Structure }
+import ./worklist { Worklist }
 
 // A period that's passed up is held in memory, so it costs more than its time alone would.
 const steps_per_period = 5
@@ -112,19 +113,21 @@ fn spread(
 
   // In this order a part is visited just once, unless links from different dates form a loop.
   used_in = graph.Graph.of(outgoing, (edges, own) => edges.add_all(own.map(link => Int(link.to))))
-  order = used_in.postorder(List.filled_by(part_count, part => Int(part))).reversed()
+  var due = Worklist(used_in.postorder(List.filled_by(part_count, part => Int(part))).reversed())
 
   var reached = List<List<Period>>.filled(part_count, [])
-  used_in.iterate_to_fixed_point(order, List.filled(part_count, true), part => {
+  while due.next() is some(part) {
     invariant is_spreading(reached, arriving, old arriving, links)
 
     spec (was_reached, was_arriving) = (reached, arriving)
     has_grown = visit(part, outgoing[part], edit reached, edit arriving, edit budget)
     proof keeps_spreading(was_reached, was_arriving, reached, arriving, part, old arriving, links)
-    has_grown
-  })
+    if has_grown {
+      for link in outgoing[part] { due.add(link.to) }
+    }
+  }
 
-  // The proof rests on this test, and not on the order of the library's visits.
+  // The proof rests on this test, and not on the order of the visits.
   if arriving.any(periods => not periods.is_empty()) { panic("some days weren't passed up") }
   reached
 }

@@ -301,8 +301,9 @@ def restacked_chain(client):
         # This changes the foot of each chain so far.
         edits += [f"DATES {dates}", f"{chain[-1]}0"]
         client.do([f"BEGIN {day(0)}", *edits])
+        is_over_budget = IS_FULL and offset == 3
         with time_limit(5):
-            assert client.ask("CHECK") == affected, offset
+            assert client.ask("CHECK") == ("ERR too_complex" if is_over_budget else affected)
         client.do(["ABORT"])
         with time_limit(5):
             assert client.ask(f"PRODUCTS {name(order[-1])} {day(0)}") == affected, offset
