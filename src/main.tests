@@ -155,6 +155,20 @@ test "an abort or a lost connection discards the change" {
   })
 }
 
+test "an argument that isn't UTF-8 is refused like any other, and the change is kept" {
+  with_bikes(() => {
+    send_all("ann", ["BEGIN 2027-01-01", "CLEAR hub 10"])
+    var request = copy "SET hub 20 wh".bytes
+    request.push(0xe9)  // An é in Latin-1.
+    request.extend("el 1\n")
+    expect write_bytes("ann", request, 10s).bytes() == "ERR bad name\n"
+    expect send("ann", "COMMIT") == "ERR incomplete"
+
+    send_all("ann", ["RESUME", "COMMIT"])
+    expect send("bo", "LINES hub") == "OK 0"
+  })
+}
+
 test "a change can't run over one that's scheduled later, but can stop short of it" {
   with_bikes(() => {
     send_all("bo", ["BEGIN 2031-06-01", "SET hub 10 bolt 8", "COMMIT"])
