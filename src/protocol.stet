@@ -67,7 +67,8 @@ pub table Verb | shapes_change: Bool | form: Str {
 pub data Command { verb: Verb, arguments: List<Text> }
 
 pub fn split(line: [u8]) -> Command? {
-  words = (try line.utf8()).words().list()
+  text = line.utf8_lossy()
+  words = text.words().list()
   verb = try Verb.from_name((try words.first()).lower_ascii())
   Command { verb, arguments: words[1..].map(word => copy word) }
 }
