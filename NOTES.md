@@ -5,6 +5,10 @@
 - **Should the past be locked?** For now the server has no "today", so a change may begin on any date. That's how old parts lists get loaded, but it also lets someone rewrite what was built last year.
 - **Are fractions needed?** For now quantities are whole numbers, so glue or wire is counted in a small unit such as grams or millimetres.
 - **Who may make changes?** The spec names no roles, so there's no sign-in. Anyone who can reach the port can read and change everything.
+- **Should a mistyped command cost the whole draft?** For now `STE` for `SET` closes the connection, which guards against clients of other protocols. In a session it could count as a refused edit instead.
+- **Should REPLACE retire the old part?** For now it doesn't. A change that's committed afterward can use the part again with no warning, even if it was drafted before.
+- **Should a refused ADD or MARK hold up a commit?** For now it doesn't, so a script can be run twice. But a script whose new name is already taken then edits someone else's part.
+- **Are the quotas enough?** For now a part with over 19,999 lines in the period can't be replaced in one change. History is never archived, so a position that has changed 200 times can't change again unless its past is rewritten.
 
 ## Rules that must always hold
 1. No assembly contains itself on any date.

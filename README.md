@@ -111,14 +111,14 @@ These are proved for every input, assuming that the store's tables work as docum
 - **One part at a time.** No two lines of a position share a day.
 - **A total is the exact sum over every path** in that day's parts lists, and no part below the assembly is left out. That TOTALS has no extra or repeated rows, and refuses only what overflows or has a cycle, is only tested. So are a cursor's `extended` quantities.
 - **A change that's accepted makes all its edits, and touches no other position or day.** Each edit displaces just what its session reported, whatever has been committed since. A SET or a CLEAR adds just the edit that was asked for. That a refused commit saves nothing, and that a confirmed one is kept, is only tested.
-- **An edit isn't refused without a reason.** If its days hold what it expects to displace, its parts exist and the quotas have room, it's made. That a whole valid change is accepted is only tested.
+- **An edit isn't refused without a reason.** If its days hold what it expects to displace, its parts exist and there's room for two more entries, it's made. That a session expects the right thing, and that a whole valid change is accepted, is only tested.
 
 These are proved too, but only **if the where-used index gives just the lines of the parts lists.** It's proved that the index is given a key for each line and no other. Reading them back is only tested (src/state.tests), since the prover can't follow an index that has many keys for one row.
 - **A change names every product that it affects, and no others,** each with its first day. A product is affected on a day if some position in its tree holds something else than it did.
 - **PRODUCTS names just the products that contain the part** in the period, or are that part, each with its first day. That these two lists are in order and have no repeats is only tested.
 - **A REPLACE swaps every use of the old part** that its session has in the period, keeps the quantities, and edits nothing else. That its commit is refused if someone has added a use since is only tested.
 
-The proofs are about answers as values. Parsing a request, choosing the version of the data that it reads, and wording the reply are only tested.
+The proofs are about answers as values. Parsing a request, choosing the version of the data that it reads, telling a product from another part, and wording the reply are only tested.
 
 Some things are checked at run time. On every write, parts lists name only parts that exist, no part is removed, and the count of entries is right. The searches for cycles, totals and products each take an order of visits from code that isn't proved, and check on every call that it was good enough.
 
