@@ -98,7 +98,10 @@ A request is one line of words. The reply is `OK`, or `ERR` and a reason. A comm
 | `busy` | The work took over 30 seconds, or the server is overloaded. Nothing changed |
 | `not_saved` | The disk or the memory is full or failing. Nothing changed |
 | `unconfirmed` | The write may or may not have been saved. The connection closes |
-| `unknown`, `too_long` | The line isn't a command. The connection closes |
+| `unknown` | The line's first word isn't a command. The connection closes, unless it has had a reply that begins with `OK` |
+| `too_long` | The line has over 1,024 bytes. The connection closes |
+
+Once a connection has had an `OK`, a mistyped command leaves its session, draft, dates and cursors as they were. In a session it counts as a refused edit, since it may have been meant as one, so CHECK and COMMIT answer `ERR incomplete` until RESUME.
 
 ## Limits
 A name is 1 to 40 of `A-Z a-z 0-9 - _ . /`. Positions go from 1 to 9,999, and quantities from 1 to 10^9. There's room for 100,000 `parts` and 500,000 `entries`, with 200 in one `position`, where an entry is a day on which a position changes. A change may have 20,000 `edits`, and a connection 16 `cursors`. NEXT reads up to 1,000 rows, and a page has about as many. A script may send 80 MB of requests before it has to read their replies.

@@ -20,14 +20,20 @@ pub type Client {
   session: Session? = none,
 
   // A script may send a whole change without reading the replies. If one of its edits was refused,
-  // its COMMIT mustn't save the rest.
+  // its COMMIT mustn't save the rest. BEGIN clears this, so it means nothing outside a session.
   has_refused_edit: Bool = false,
 }
 
 pub fn Client.new() -> Client { Client {} }
 
-// Returns the reply, without its last newline. It only fails if the store does.
-pub fn Client.respond(edit self, command: Command) -> Text {
+// Returns the reply, without its last newline. `sent` is none for a line that isn't a command. It
+// only fails if the store does.
+pub fn Client.respond(edit self, sent: Command?) -> Text {
+  command = sent else {
+    @has_refused_edit = true  // It may have been meant as an edit.
+    return "ERR unknown"
+  }
+
   if edit @session is some(session) { session.adopt_parts(database.state()) }
   @run(protocol.parse(command)) catch Refusal(refusal) {
     if command.verb.shapes_change { @has_refused_edit = true }

@@ -77,7 +77,7 @@ test "a bad argument is explained, and the connection stays open" {
   })
 }
 
-test "a line that isn't a command closes the connection, and the lines after it aren't run" {
+test "a line that isn't a command closes a new connection, and the lines after it aren't run" {
   with_server(() => {
     (line, error) = each(("HELLO", "ERR unknown\n"), ("x".repeat(2_000), "ERR too_long\n"))
     reply = write_bytes("stranger", "{line}\nADD wheel part\n", 5s)
@@ -239,6 +239,116 @@ test "whatever fails, a change is saved whole or not at all, and a confirmed one
     was_saved = hub == "OK 0" and spoke == rows(["spoke 10 screw 1 2027-01-01 9999-12-31"])
     was_dropped = hub == original_hub and spoke == "OK 0"
     expect (was_saved and reply != "ERR not_saved") or (was_dropped and not reply.starts_with("OK"))
+  })
+}
+
+// ## Slips
+
+// Starts the server with a bike that has four bolts, and a rivet that isn't used yet.
+fn with_bolted_bike(scenario: fn()) {
+  with_server(() => {
+    send_all("setup", ["ADD bike product", "ADD bolt part", "ADD rivet part"])
+    send_all("setup", ["BEGIN 2027-01-01", "SET bike 10 bolt 4", "COMMIT"])
+    scenario()
+  })
+}
+
+test "a mistyped command keeps the draft and the cursors, and holds up the commit until RESUME" {
+  with_bolted_bike(() => {
+    send_all("ann", ["BEGIN 2027-03-01", "SET bike 10 rivet 6", "EXPAND bike 2027-03-01"])
+    expect send("ann", "STE bike 20 bolt 1") == "ERR unknown"
+    expect send("ann", "NEXT 1") == rows(["1 10 rivet 6 6 leaf"])
+    expect send("ann", "CHECK") == "ERR incomplete"
+    expect send("ann", "COMMIT") == "ERR incomplete"
+
+    expect send("ann", "SET bike 20 bolt 1") == "OK 0"
+    expect send("ann", "RESUME") == "OK"
+    expect send("ann", "COMMIT") == rows(["bike 2027-03-01"])
+    expect send("ann", "TOTALS bike 2027-03-01") == rows(["bolt 1", "rivet 6"])
+    expect send("ann", "TOTALS bike 2027-02-28") == rows(["bolt 4"])
+  })
+}
+
+test "a script with a mistyped DATES can't commit its edits on the wrong days" {
+  with_bolted_bike(() => {
+    expect send("ann", "BEGIN 2027-03-01\nDATSE 2027-06-01\nSET bike 10 rivet 6\nCOMMIT")
+      == "OK\nERR unknown\nOK 1\nbike 10 bolt 4 2027-03-01 9999-12-31\nERR incomplete"
+    send_all("ann", ["ABORT"])
+    expect send("ann", "TOTALS bike 2027-03-01") == rows(["bolt 4"])
+  })
+}
+
+test "a mistyped COMMIT doesn't let its change be saved with the next one" {
+  with_bolted_bike(() => {
+    send_all("ann", ["BEGIN 2027-03-01", "SET bike 10 rivet 6"])
+    expect send("ann", "COMIT") == "ERR unknown"
+    expect send("ann", "BEGIN 2027-06-01") == "ERR in_session"
+    expect send("ann", "SET bike 20 bolt 1") == "OK 0"
+    expect send("ann", "COMMIT") == "ERR incomplete"
+    send_all("ann", ["ABORT"])
+    expect send("ann", "TOTALS bike 2027-06-01") == rows(["bolt 4"])
+  })
+}
+
+test "a mistyped command outside a session keeps the cursors, and doesn't hold up a later one" {
+  with_bolted_bike(() => {
+    expect send("ann", "EXPAND bike 2027-01-01") == "OK 1"
+    expect send("ann", "NXET 1") == "ERR unknown"
+    expect send("ann", "NEXT 1") == rows(["1 10 bolt 4 4 leaf"])
+    send_all("ann", ["BEGIN 2027-03-01", "SET bike 10 rivet 6"])
+    expect send("ann", "COMMIT") == rows(["bike 2027-03-01"])
+  })
+}
+
+test "a client of another protocol is closed, even if its first word is one of our commands" {
+  with_bolted_bike(() => {
+    for (lines, errors) in [
+      ("HELLO", "ERR unknown\n"),
+      ("SET key value\nPING", "ERR usage SET assembly position part quantity\nERR unknown\n"),
+    ] {
+      reply = write_bytes("stranger", "{lines}\nADD stray part\n", 5s)
+      expect reply.bytes() == errors
+      expect reply.is_closed()
+      close("stranger")
+    }
+
+    expect send("ann", "PARTS") == rows(["bike product", "bolt part", "rivet part"])
+  })
+}
+
+test "after one OK, no unknown line closes the connection, but one that's too long does" {
+  with_server(() => {
+    expect send("ann", "PARTS") == "OK 0"
+    for line in ["HELLO", "POST / HTTP/1.1", "Host: bom", "SÉT", "x".repeat(1_024)] {
+      expect send("ann", line) == "ERR unknown"
+    }
+
+    expect write_bytes("ann", [0xff, 0, '\n'], 5s).bytes() == "ERR unknown\n"
+
+    reply = write_bytes("ann", "{"x".repeat(1_025)}\nADD wheel part\n", 5s)
+    expect reply.bytes() == "ERR too_long\n"
+    expect reply.is_closed()
+    expect send("bo", "PARTS") == "OK 0"
+  })
+}
+
+test "only a RESUME that's accepted after the slip, on its own connection, releases the commit" {
+  with_bolted_bike(() => {
+    send_all("ann", ["BEGIN 2027-03-01", "SET bike 10 rivet 6", "RESUME"])
+    send_all("bo", ["BEGIN 2027-03-01", "SET bike 20 bolt 1"])
+    expect send("ann", "RESMUE\nRESUME now") == "ERR unknown\nERR usage RESUME"
+    if each(true, false) { send_all("bo", ["RESUME"]) }
+
+    replies = simulate(only: [], () => tasks.map(["ann", "bo"], name => send(name, "COMMIT")))
+    expect replies == ["ERR incomplete", rows(["bike 2027-03-01"])]
+    expect send("cy", "TOTALS bike 2027-03-01") == rows(["bolt 5"])
+  })
+}
+
+test "a slip in an aborted session doesn't hold up the next one" {
+  with_bolted_bike(() => {
+    expect send("ann", "BEGIN 2027-03-01\nSTE bike 20 bolt 1\nABORT") == "OK\nERR unknown\nOK"
+    send_all("ann", ["BEGIN 2027-03-01", "SET bike 10 rivet 6", "COMMIT"])
   })
 }
 

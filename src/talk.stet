@@ -22,14 +22,13 @@ pub const options: listener.Options = listener.Options {
 }
 
 pub fn handle_connection(edit connection: listener.Connection) {
-  var caller = Client()
+  var caller = Client(), has_had_ok = false
   loop {
     connection.mark_idle()  // A shutdown doesn't wait for a connection that is between requests.
     line = connection.read_line(max_line_size)
     if line.trim().is_empty() { continue }
 
-    // The client may be speaking some other protocol, so its later lines mustn't run as commands.
-    command = protocol.split(line) else return send_reply(edit connection, "ERR unknown")
+    command = protocol.split(line)
 
     // allow(lost-edit): A session's draft is never saved. Its commit makes the edits again.
     reply = caller.respond(command) catch failure {
@@ -39,6 +38,10 @@ pub fn handle_connection(edit connection: listener.Connection) {
     }
 
     send_reply(edit connection, reply)
+    if reply.starts_with("OK") { has_had_ok = true }
+
+    // The client may be speaking some other protocol, so its later lines mustn't run as commands.
+    if command is none and not has_had_ok { return }
   }
 }
 
