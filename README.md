@@ -103,6 +103,8 @@ A request is one line of words. The reply is `OK`, or `ERR` and a reason. A comm
 
 Once a connection has had an `OK`, a mistyped command leaves its session, draft, dates and cursors as they were. In a session it counts as a refused edit, since it may have been meant as one, so CHECK and COMMIT answer `ERR incomplete` until RESUME.
 
+In a session, an ADD or a MARK that gets any `ERR` counts as a refused edit too, so that a script whose new name is taken doesn't fill someone else's part. If you did mean that part, send RESUME. **A script that's meant to be run twice should put its ADDs before its BEGIN,** where a refusal holds up nothing. An ADD or a MARK that succeeds is saved at once, and ABORT doesn't undo it. A refused read or cursor command never holds up a commit.
+
 ## Limits
 A name is 1 to 40 of `A-Z a-z 0-9 - _ . /`. Positions go from 1 to 9,999, and quantities from 1 to 10^9. There's room for 100,000 `parts` and 500,000 `entries`, with 200 in one `position`, where an entry is a day on which a position changes. A change may have 20,000 `edits`, and a connection 16 `cursors`. NEXT reads up to 1,000 rows, and a page has about as many. A script may send 80 MB of requests before it has to read their replies.
 

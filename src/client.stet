@@ -1,5 +1,6 @@
 // Carries out one client's requests. A write gets its reply only once it's on disk.
 import cores
+import error
 import tasks
 import server/rules
 import ./changes { Change, Session }
@@ -35,9 +36,13 @@ pub fn Client.respond(edit self, sent: Command?) -> Text {
   }
 
   if edit @session is some(session) { session.adopt_parts(database.state()) }
-  @run(protocol.parse(command)) catch Refusal(refusal) {
+  @run(protocol.parse(command)) catch failure {
+    // This includes an ADD or a MARK that the store couldn't save.
     if command.verb.shapes_change { @has_refused_edit = true }
-    "ERR {refusal.words()}"
+    match failure {
+      Refusal(refusal) => "ERR {refusal.words()}"
+      error.Error(problem) => fail problem
+    }
   }
 }
 

@@ -60,3 +60,17 @@ test "a request that runs out of time is refused as busy, and changes nothing" {
     expect afterward == ["OK 1\n1 2 bolt 5 5 leaf", lines, "OK 1\nbike 2027-01-01", lines]
   }
 }
+
+test "an ADD or a MARK that runs out of time holds up the commit" {
+  with saved_state.Store = database.open_in("data") {
+    var client = client_at_work()
+    request = each("ADD nut part", "MARK bolt product")
+    reply = tasks.limit_waits(0s, () => client.ask(request)) catch failure {
+      if failure.had_no_effect() { "no effect" } else { "unconfirmed" }
+    }
+
+    expect reply == "no effect"
+    afterward = ["COMMIT", "RESUME", "COMMIT"].map(next => client.ask(next))
+    expect afterward == ["ERR incomplete", "OK", "OK 1\nbike 2027-01-01"]
+  }
+}

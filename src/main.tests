@@ -352,6 +352,85 @@ test "a slip in an aborted session doesn't hold up the next one" {
   })
 }
 
+test "a script whose new name is taken can't commit its edits to someone else's part" {
+  with_bolted_bike(() => {
+    send_all("ann", ["BEGIN 2027-03-01"])
+    expect send("ann", "ADD bolt part") == "ERR exists bolt"
+    expect send("ann", "SET bolt 10 rivet 2") == "OK 0"
+    expect send("ann", "COMMIT") == "ERR incomplete"
+    send_all("ann", ["ABORT"])
+    expect send("ann", "TOTALS bike 2027-03-01") == rows(["bolt 4"])
+  })
+}
+
+test "a refused MARK holds up the commit until RESUME, and a refused read doesn't" {
+  with_bolted_bike(() => {
+    send_all("ann", ["BEGIN 2027-03-01"])
+    expect send("ann", "MARK trike product") == "ERR no_part trike"
+    send_all("ann", ["SET bike 10 rivet 6"])
+    expect send("ann", "CHECK") == "ERR incomplete"
+    expect send("ann", "RESUME") == "OK"
+    expect send("ann", "TOTALS trike 2027-03-01") == "ERR no_part trike"
+    expect send("ann", "COMMIT") == rows(["bike 2027-03-01"])
+  })
+}
+
+test "an ADD that's refused before BEGIN holds up nothing" {
+  with_bolted_bike(() => {
+    expect send("ann", "ADD bolt part") == "ERR exists bolt"
+    send_all("ann", ["BEGIN 2027-03-01", "SET bike 10 rivet 6"])
+    expect send("ann", "COMMIT") == rows(["bike 2027-03-01"])
+  })
+}
+
+test "an ADD or a MARK that can't be saved holds up the commit, even after it's sent again" {
+  with_bolted_bike(() => {
+    request = each("ADD nut part", "MARK rivet product")
+    send_all("ann", ["BEGIN 2027-03-01", "SET bike 10 rivet 6"])
+    set_disk_fault(:full)
+    expect send("ann", request) == "ERR not_saved"
+
+    set_disk_fault(:ok)
+    expect send("ann", request) == "OK"
+    expect send("ann", "COMMIT") == "ERR incomplete"
+    expect send("bo", "TOTALS bike 2027-03-01") == rows(["bolt 4"])
+    send_all("ann", ["RESUME", "COMMIT"])
+  })
+}
+
+test "an ADD or a MARK that succeeds is saved at once, even if the change is held up and aborted" {
+  with_bolted_bike(() => {
+    expect send("ann", "BEGIN 2027-03-01\nADD nut") == "OK\nERR usage ADD name product|part"
+    send_all("ann", ["ADD nut part", "MARK rivet product", "ABORT"])
+    expect send("bo", "PARTS") == rows(["bike product", "bolt part", "nut part", "rivet product"])
+  })
+}
+
+test "when scripts add and fill the same new assembly at once, only the one that added it commits" {
+  with_bolted_bike(() => {
+    for at in 1..=3 { send_all("script-{at}", ["BEGIN 2027-03-01"]) }
+    replies = simulate(only: [], () => tasks.map([1, 2, 3], at => {
+      script = ["ADD rack part", "SET rack {at} bolt 2", "COMMIT"]
+      script.map(request => send("script-{at}", request)).join("\n")
+    }))
+
+    expect replies.count(reply => reply == "ERR exists rack\nOK 0\nERR incomplete") == 2
+    winner = replies.find("OK\nOK 0\nOK 0") else panic("one of them commits")
+    expect send("cy", "LINES rack") == rows(["rack {winner + 1} bolt 2 2027-03-01 9999-12-31"])
+  })
+}
+
+test "whatever fails, a script's edits aren't saved without its ADD" {
+  with_bolted_bike(() => {
+    send_all("ann", ["BEGIN 2027-03-01", "SET bike 10 rivet 6"])
+    _ = simulate(() => send("ann", "ADD nut part\nCOMMIT"))
+
+    is_unchanged = send("bo", "TOTALS bike 2027-03-01") == rows(["bolt 4"])
+    has_nut = send("bo", "PARTS bolt") == rows(["nut part", "rivet part"])
+    expect is_unchanged or has_nut
+  })
+}
+
 // ## Cycles
 
 test "an assembly can't contain itself, directly or through others" {

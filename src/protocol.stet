@@ -41,8 +41,8 @@ pub type Edit =
   | replace(outgoing: PartName, incoming: PartName)
 
 pub table Verb | shapes_change: Bool | form: Str {
-  add          | false               | "ADD name product|part"
-  mark         | false               | "MARK name product|part"
+  add          | true                | "ADD name product|part"
+  mark         | true                | "MARK name product|part"
   parts        | false               | "PARTS [after-name]"
   lines        | false               | "LINES assembly [after-position]"
   begin        | true                | "BEGIN first [last]"
