@@ -23,15 +23,29 @@ type Action =
   | clear(assembly: Part, place: Place)
   | replace(outgoing: Part, incoming: Part)
 
-data Edit { action: Action, one_end: Date, other_end: Date }
+// A line that's always refused. If it may have been a part of the change, it holds up the commit.
+table Slip     | request: Str         | reply: Str       | holds_up: Bool {
+  typo         | "STE p0 1 p1 2"      | "ERR unknown"    | true
+  taken_name   | "ADD p4 part"        | "ERR exists p4"  | true
+  bad_add      | "ADD p9 round"       | "ERR bad kind"   | true
+  bad_mark     | "MARK p9 part"       | "ERR no_part p9" | true
+  bad_dates    | "DATES soon"         | "ERR bad date"   | true
+  second_begin | "BEGIN 2027-01-02"   | "ERR in_session" | true
+  bad_read     | "LINES p9"           | "ERR no_part p9" | false
+  bad_open     | "USED p9 2027-01-01" | "ERR no_part p9" | false
+  bad_move     | "NEXT 0"             | "ERR no_cursor"  | false
+}
+
+// An edit may be followed by a slip, and then by a RESUME.
+data Edit { action: Action, one_end: Date, other_end: Date, slip: Slip?, resumes: Bool }
 
 // A cursor's moves. A skip with no level is under the latest row.
 type Level = Int where 0 <= it <= 3
-type Move = next_one | next(Count) | skip(Level?)
+type Move = next_one | next(Count) | skip(Level?) | mistype
 
 // Two engineers draft their changes from the same state. A part may then change its kind, and they
 // both commit.
-data Round { anns: [Edit; 4], bos: [Edit; 2], marked: Part?, moves: [Move; 4] }
+data Round { anns: [Edit; 4], bos: [Edit; 2], marked: Part?, moves: [Move; 5] }
 
 // A request, and the reply that it has to get.
 type Exchange = (Text, Text)
@@ -108,7 +122,9 @@ fn tree_reply(visits: [Visit]) -> Text {
 fn browse(cursor: Int, tree: [Visit], moves: [Move]) -> List<Exchange> {
   var exchanges = List<Exchange>(), at = 0, latest_level = 0, is_over = false
   for move in moves {
-    if move is :skip(level) {
+    if move is :mistype {
+      exchanges.push(("NXET {cursor}", "ERR unknown"))
+    } else if move is :skip(level) {
       under = level else latest_level
       request = if level is none { "SKIP {cursor}" } else { "SKIP {cursor} {under}" }
       is_valid = under <= latest_level or is_over
@@ -268,24 +284,38 @@ fn request_for(action: Action) -> Text {
   }
 }
 
-// Returns the parts lists as the session shows them, and what its commit has to find.
-fn draft(engineer: Str, saved: Model, edits: [Edit]) -> (Map<Cell, Held>, List<Expectation>) {
-  var model = copy saved, expectations = List<Expectation>()
+// The parts lists as a session shows them, what its commit has to find, and whether that has to
+// wait for a RESUME.
+data Draft { cells: Map<Cell, Held>, expectations: List<Expectation>, is_held_up: Bool }
+
+fn draft(engineer: Str, saved: Model, edits: [Edit]) -> Draft {
+  var model = copy saved, expectations = List<Expectation>(), is_held_up = false
   expect send(engineer, "BEGIN {show(1)}") == "OK"
   for wanted in edits {
     if wanted.action is :replace(outgoing, incoming) and outgoing == incoming { continue }
     (first, last) = (min(wanted.one_end, wanted.other_end), max(wanted.one_end, wanted.other_end))
-    reply = send(engineer, "DATES {show_period(first, last)}\n{request_for(wanted.action)}\nRESUME")
+    reply = send(engineer, "DATES {show_period(first, last)}\n{request_for(wanted.action)}")
     planned = model.plan(wanted.action, first, last)
     if model.follow(planned) is some(cell) {
-      expect reply == "OK\n{conflict_reply(cell)}\nOK"
+      expect reply == "OK\n{conflict_reply(cell)}"
+      is_held_up = true
     } else {
-      expect reply == "OK\n{displaced_reply(planned)}\nOK"
+      expect reply == "OK\n{displaced_reply(planned)}"
       expectations.extend(planned)
+    }
+
+    if wanted.slip is some(slip) {
+      expect send(engineer, slip.request) == slip.reply
+      if slip.holds_up { is_held_up = true }
+    }
+
+    if wanted.resumes {
+      expect send(engineer, "RESUME") == "OK"
+      is_held_up = false
     }
   }
 
-  (model.cells, expectations)
+  Draft { cells: model.cells, expectations, is_held_up }
 }
 
 fn commit(engineer: Str, edit saved: Model, expectations: [Expectation]) {
@@ -363,14 +393,18 @@ fn play(edit saved: Model, round: Round) {
   }
 
   // Bo reads after Ann's commit, and mustn't see it. Both see the latest kinds.
-  for (engineer, (cells, expectations)) in drafts {
+  for (engineer, Draft { cells, expectations, is_held_up }) in drafts {
     compare_reads(engineer, Model { cells, is_product: saved.is_product }, round.moves)
+    if is_held_up or round.moves.has(:mistype) {
+      expect send(engineer, "CHECK\nCOMMIT\nRESUME") == "ERR incomplete\nERR incomplete\nOK"
+    }
+
     commit(engineer, edit saved, expectations)
     close(engineer)
   }
 }
 
-test "the server agrees with the model" (rounds: [Round; 5], last_moves: [Move; 4]) {
+test "the server agrees with the model" (rounds: [Round; 5], last_moves: [Move; 5]) {
   set_time_limit(120s)
   scenarios.run(program.main, settings: ["--listen", "127.0.0.1:8090"], () => {
     var saved = Model { is_product: [true, true, true, false, false] }
