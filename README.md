@@ -117,6 +117,8 @@ These are proved for every input, assuming that the store's tables work as docum
 - **A total is the exact sum over every path** in that day's parts lists, and no part below the assembly is left out. That TOTALS has no extra or repeated rows, and refuses only what overflows or has a cycle, is only tested. So are a cursor's `extended` quantities.
 - **A change that's accepted makes all its edits, and touches no other position or day.** Each edit displaces just what its session reported, whatever has been committed since. A SET or a CLEAR adds just the edit that was asked for. That a refused commit saves nothing, and that a confirmed one is kept, is only tested.
 - **An edit isn't refused without a reason.** If its days hold what it expects to displace, its parts exist and there's room for two more entries, it's made. That a session expects the right thing, and that a whole valid change is accepted, is only tested.
+- **A line that isn't a command alters no draft, dates or cursor.** That the connection stays open once it has had an `OK`, and closes until then, is only tested.
+- **A refused edit holds up its change until RESUME.** In a session, that's a line that isn't a command, or an ADD, MARK, BEGIN, DATES, SET, CLEAR or REPLACE that doesn't get `OK`. Nothing else holds up a change. One that's held up is never applied, and stays held up until a RESUME is accepted or an ABORT discards it. That CHECK and COMMIT answer `ERR incomplete`, that RESUME does release the change, and what happens to a request that's cut short, are only tested.
 
 These are proved too, but only **if the where-used index gives just the lines of the parts lists.** It's proved that the index is given a key for each line and no other. Reading them back is only tested (src/state.tests), since the prover can't follow an index that has many keys for one row.
 - **A change names every product that it affects, and no others,** each with its first day. A product is affected on a day if some position in its tree holds something else than it did.

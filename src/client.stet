@@ -30,6 +30,26 @@ pub fn Client.new() -> Client { Client {} }
 // Returns the reply, without its last newline. `sent` is none for a line that isn't a command. It
 // only fails if the store does.
 pub fn Client.respond(edit self, sent: Command?) -> Text {
+  // **A mistyped command loses nothing.**
+  claim if sent is none {
+    succeeds
+      and result == "ERR unknown"
+      and identical(self, Client { ..old self, has_refused_edit: true })
+  }
+
+  // **A refused edit holds up the commit,** whatever the reason was, and nothing else does.
+  spec is_refused = fails or not result.starts_with("OK")
+  claim if old @session is not none and may_be_edit(sent) and is_refused { @is_held_up() }
+  claim if @is_held_up() {
+    (old self).is_held_up() or (old @session is not none and may_be_edit(sent) and is_refused)
+  }
+
+  // **A change that's held up isn't saved.** It stays so until it's resumed or discarded.
+  claim if (old self).is_held_up() { Change.apply never called }
+  claim if (old self).is_held_up() and not @is_held_up() {
+    not is_refused and (sent?.verb == :resume or (sent?.verb == :abort and @session is none))
+  }
+
   command = sent else {
     @has_refused_edit = true  // It may have been meant as an edit.
     return "ERR unknown"
@@ -46,7 +66,20 @@ pub fn Client.respond(edit self, sent: Command?) -> Text {
   }
 }
 
+spec fn Client.is_held_up(self) -> Bool { @session is not none and @has_refused_edit }
+
+// Whether a line was, or may have been, a part of the change. This checks `Verb.shapes_change`.
+spec fn may_be_edit(sent: Command?) -> Bool {
+  command = sent else return true
+  command.verb is :add | :mark | :begin | :dates | :set | :clear | :replace
+}
+
 fn Client.run(edit self, request: Request) -> Text {
+  // An edit is only refused by failing, so `respond` can't miss it.
+  claim if succeeds and request is :add(_, _) | :mark(_, _) | :begin(_) | :draft(_) {
+    result.starts_with("OK")
+  }
+
   match request {
     :add(name, kind) => database.change(rules.no_caller(), (state, _) => state.add_part(name, kind))
     :mark(name, kind) =>

@@ -38,6 +38,8 @@ fn line_row(slot: Slot, usage: Usage, period: Period) -> Text {
 }
 
 fn listing(rows: [Text]) -> Text {
+  claim result.starts_with("OK")
+
   var reply = "OK {rows.size}"
   for row in rows { reply.add("\n{row}") }
   reply
