@@ -182,12 +182,13 @@ def deepest_cursors(client):
         assert client.ask(f"EXPAND {name(0)} {day(0)}") == f"OK {cursor}"
         client.do([f"NEXT {cursor} 1000"] * (depth // 1_000 - 1))
         assert client.ask(f"NEXT {cursor} 1000")[-1] == f"{depth} 1 {name(depth)} 1 1 branch"
+    return depth
 
 
 def fullest_connection(_):
     """Sends the heaviest request of each kind on a connection that has used up its quotas."""
     client, assembly, part = Client(), name(3), name(PARTS - 3)
-    deepest_cursors(client)
+    depth = deepest_cursors(client)
 
     # The draft rewrites each of the longest schedules, and has room for one more edit.
     edits = [f"SET {assembly} {at} {part} 999" for at in range(2, 1_800 if IS_FULL else 12)]
@@ -200,6 +201,20 @@ def fullest_connection(_):
     assert client.ask(f"PRODUCTS {part} {day(0)}") == affected
     assert client.ask(f"REPLACE {part} {name(PARTS - 1)}") == "ERR full edits"
     client.do(["RESUME"])
+
+    # No slip costs it anything that it holds, and none is slowed by all that.
+    for slip, reply in [
+        ("x" * 1_024, "ERR unknown"),
+        (f"ADD {part} part", f"ERR exists {part}"),
+        (f"MARK {name(PARTS)} part", f"ERR no_part {name(PARTS)}"),
+        *([(f"ADD {name(PARTS)} part", "ERR full parts")] if IS_FULL else []),
+    ]:
+        with time_limit(10):
+            assert {client.ask(slip) for _ in range(1_000)} == {reply}
+        assert client.ask("CHECK") == client.ask("COMMIT") == "ERR incomplete"
+        client.do(["RESUME"])
+    for cursor in range(1, MAX_CURSORS + 1):
+        assert client.ask(f"NEXT {cursor} 1") == [f"{depth + 1} 1 {name(depth + 1)} 1 1 branch"]
     assert client.ask("CHECK") == client.ask("COMMIT") == affected
 
 
