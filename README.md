@@ -129,7 +129,7 @@ The proofs are about answers as values. Parsing a request, choosing the version 
 
 Some things are checked at run time. On every write, parts lists name only parts that exist, no part is removed, and the count of entries is right. The searches for cycles, totals and products each take an order of visits from code that isn't proved, and check on every call that it was good enough.
 
-The rest is only tested. src/model.tests compares the server with a plain day-by-day model: the replies to edits and commits, and PARTS, LINES, TOTALS, PRODUCTS and cursors with skips, both inside a session and after a restart. Racing commits, crashes and disk faults are in src/main.tests. src/client.tests reaches `ERR busy` by cutting a request short, and no test really works for 30 seconds or overloads the server. test/largest.py runs the built server on large structures, and slow/full.sh does so with the quotas full.
+The rest is only tested. src/model.tests compares the server with a plain day-by-day model: the replies to edits, slips and commits, and PARTS, LINES, TOTALS, PRODUCTS and cursors with skips, both inside a session and after a restart. Racing commits, crashes and disk faults are in src/main.tests. src/client.tests reaches `ERR busy` by cutting a request short, and no test really works for 30 seconds or overloads the server. test/largest.py runs the built server on large structures, and slow/full.sh does so with the quotas full.
 
 ## The code
 In src/, `talk` reads lines, `protocol` parses them, `client` and `queries` carry them out, and `replies` words the answers. `state` has the saved tables, with one of `schedules` for each position. `changes` drafts and commits, and `cursors` walks the tables. `structures` gathers a graph for `cycles`, `totals` and `impact` to work on, and `worklist` orders the visits that `impact` makes. `paths` says what the claims mean by a cycle, a total and a changed product, and src/proofs/ has the two longest proofs.
