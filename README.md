@@ -70,6 +70,7 @@ A request is one line of words. The reply is `OK`, or `ERR` and a reason. A comm
 | `SET assembly position part quantity` | Fills a position | what it displaces, as in LINES |
 | `CLEAR assembly position` | Empties a position | the same |
 | `REPLACE old-part new-part` | Replaces every use in the period, and keeps the quantities | the same |
+| `SHOW` | Lists the session's net effect so far, by assembly, position and date. An empty position is `- 0` | `assembly position old-part old-quantity new-part new-quantity first last` |
 | `RESUME` | Acknowledges that an edit was refused, so that the rest can be committed | |
 | `CHECK` | Answers as COMMIT would now, but saves nothing | `product first-day` |
 | `COMMIT` | Saves all the edits together, and names the products affected | the same |

@@ -5,6 +5,7 @@ import ./days { Day, Period }
 import ./impact { Affected, Source }
 import ./parts { PartName, Slot, Usage }
 import ./paths
+import ./records
 import ./refusal { Refusal }
 import ./state { Amendment, State }
 import ./structures
@@ -13,7 +14,8 @@ const max_edits = 20_000
 
 pub type Session {
   pub period: Period,         // The days that the next edit covers.
-  pub readonly draft: State,  // The state when the session began, with its edits made.
+  base: State,                // The state when the session began.
+  pub readonly draft: State,  // The same, with its edits made.
   pub readonly change: Change = Change {},
 }
 
@@ -23,7 +25,7 @@ pub type Change { steps: List<Step> = [] }
 type Step = amend(Amendment) | confirm_unused(part: PartName, period: Period)
 
 pub fn Session.new(saved: State, period: Period) -> Session {
-  Session { period, draft: copy saved }
+  Session { period, base: copy saved, draft: copy saved }
 }
 
 // A session keeps the parts lists that it began with, but can use parts that were added since.
@@ -105,6 +107,12 @@ spec fn is_swap(
     and limits.has(amendment.period.last)
 }
 
+// What its edits come to so far, by assembly, then by position and then by date.
+pub fn Session.net_effect(self) -> List<Amendment> {
+  slots = @change.steps.filter_map(step => if step is :amend(each) { each.slot } else { none })
+  records.net_effect(@base, @draft, slots.sorted())
+}
+
 fn Session.record(edit self, amendment: Amendment) {
   @draft.amend(amendment)
   @change.steps.push(:amend(amendment))
@@ -139,7 +147,8 @@ pub fn Change.apply(self, edit state: State) -> List<Affected> {
     stays_free_of_cycles(before, state, amendments)
   }
 
-  sources = net_changes(before, state, amendments)
+  effect = records.net_effect(before, state, amendments.map(amendment => amendment.slot))
+  sources = effect.map(row => Source { part: row.slot.0, period: row.period })
   affected = impact.products(state, sources, edit budget)
   proof sources_are_the_changes(sources, before, state, amendments)
   affected
@@ -213,22 +222,6 @@ pub fn Change.rehearse(self, saved: State) -> List<Affected> {
 
   // allow(lost-edit): This is a dry run.
   @apply(edit scratch)
-}
-
-// The assemblies that end up different, and when. An edit that was undone affects nothing.
-fn net_changes(before: State, after: State, amendments: [Amendment]) -> List<Source> {
-  claim are_net_changes(result, before, after, amendments.map(amendment => amendment.slot))
-
-  slots = Set.of(amendments.map(amendment => amendment.slot)).keys()
-  var sources = List<Source>()
-  for at, slot in slots {
-    invariant are_net_changes(sources, before, after, slots[..at])
-
-    periods = before.schedule(slot).differences(after.schedule(slot))
-    sources.append(periods.map(period => Source { part: slot.0, period }))
-  }
-
-  sources
 }
 
 fn check_unused(state: State, part: PartName, period: Period, edit budget: Budget) {

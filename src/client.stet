@@ -95,6 +95,10 @@ fn Client.run(edit self, request: Request) -> Text {
       @has_refused_edit = false
     }
     :draft(wanted) => return @draft(wanted)
+    :show_draft => {
+      session = @session else fail Refusal.no_session
+      return long_read(() => replies.effect(session.net_effect()))
+    }
     :resume => {
       if @session is none { fail Refusal.no_session }
       @has_refused_edit = false

@@ -36,6 +36,7 @@ test "a request that runs out of time is refused as busy, and changes nothing" {
       "REPLACE bolt screw",
       "NEXT 1",
       "CHECK",
+      "SHOW",
       "TOTALS bike 2027-01-01",
       "USED bolt 2027-01-01",
     )

@@ -666,3 +666,24 @@ test "an edit that's undone affects nothing" {
     expect send("ann", "COMMIT") == "OK 0"
   })
 }
+
+// ## Named changes
+
+test "a bare SHOW lists the session's net effect, in order, and joins adjoining days" {
+  with_bikes(() => {
+    expect send("ann", "SHOW") == "ERR no_session"
+    send_all("ann", ["BEGIN 2027-03-01 2027-03-31"])
+    expect send("ann", "SHOW") == "OK 0"
+
+    send_all("ann", ["SET wheel 100 bolt 1", "CLEAR wheel 20", "SET bike 20 bolt 5"])
+    send_all("ann", ["REPLACE hub screw", "DATES 2027-04-01", "CLEAR wheel 20"])
+    send_all("ann", ["DATES 2027-03-10 2027-03-19", "SET wheel 10 hub 1"])
+    send_all("bo", ["BEGIN 2027-03-01", "CLEAR wheel 20", "CLEAR trike 10", "COMMIT"])
+    expect send("ann", "SHOW") == rows([
+      "wheel 10 hub 1 screw 1 2027-03-01 2027-03-09",
+      "wheel 10 hub 1 screw 1 2027-03-20 2027-03-31",
+      "wheel 20 spoke 32 - 0 2027-03-01 9999-12-31",
+      "wheel 100 - 0 bolt 1 2027-03-01 2027-03-31",
+    ])
+  })
+}

@@ -18,6 +18,7 @@ pub type Request =
   | browse(Browse)
   | begin(Period)
   | draft(Edit)
+  | show_draft
   | resume
   | check
   | commit
@@ -50,6 +51,7 @@ pub table Verb | shapes_change: Bool | form: Str {
   set          | true                | "SET assembly position part quantity"
   clear        | true                | "CLEAR assembly position"
   replace      | true                | "REPLACE old-part new-part"
+  show         | false               | "SHOW"
   resume       | false               | "RESUME"
   check        | false               | "CHECK"
   commit       | false               | "COMMIT"
@@ -88,6 +90,7 @@ pub fn parse(command: Command) -> Request {
     (:clear, [assembly, position]) => :draft(:set(parse_slot(assembly, position), none))
     (:replace, [outgoing, incoming]) if outgoing != incoming =>
       :draft(:replace(parse_name(outgoing), parse_name(incoming)))
+    (:show, []) => :show_draft
     (:resume, []) => :resume
     (:check, []) => :check
     (:commit, []) => :commit

@@ -18,6 +18,13 @@ pub fn displaced(amendments: [Amendment]) -> Text {
   listing(amendments.filter_map(each => line_row(each.slot, try each.before, each.period)))
 }
 
+pub fn effect(rows: [Amendment]) -> Text {
+  listing(rows.map(row => {
+    dates = "{show(row.period.first)} {show(row.period.last)}"
+    "{row.slot.0} {row.slot.1} {contents(row.before)} {contents(row.after)} {dates}"
+  }))
+}
+
 pub fn totals(found: [(PartName, i128)]) -> Text {
   listing(found.map(((name, total)) => "{name} {total}"))
 }
@@ -35,6 +42,10 @@ pub fn tree(rows: [Row]) -> Text {
 
 fn line_row(slot: Slot, usage: Usage, period: Period) -> Text {
   "{slot.0} {slot.1} {usage.part} {usage.quantity} {show(period.first)} {show(period.last)}"
+}
+
+fn contents(held: Usage?) -> Text {
+  if held is some(usage) { "{usage.part} {usage.quantity}" } else { "- 0" }
 }
 
 fn listing(rows: [Text]) -> Text {
