@@ -70,11 +70,17 @@ A request is one line of words. The reply is `OK`, or `ERR` and a reason. A comm
 | `SET assembly position part quantity` | Fills a position | what it displaces, as in LINES |
 | `CLEAR assembly position` | Empties a position | the same |
 | `REPLACE old-part new-part` | Replaces every use in the period, and keeps the quantities | the same |
+| `NAME name` | Names the change, so that its commit saves a record of its net effect. The last one accepted counts | |
 | `SHOW` | Lists the session's net effect so far, by assembly, position and date. An empty position is `- 0` | `assembly position old-part old-quantity new-part new-quantity first last` |
 | `RESUME` | Acknowledges that an edit was refused, so that the rest can be committed | |
 | `CHECK` | Answers as COMMIT would now, but saves nothing | `product first-day` |
 | `COMMIT` | Saves all the edits together, and names the products affected | the same |
 | `ABORT` | Discards the session | |
+
+| Named changes | What it does | Rows |
+|-|-|-|
+| `CHANGES [after-name]` | Lists a page of records. A `status` is `active` or `cancelled` | `name first-day status` |
+| `SHOW name` | Lists the whole record | as in a bare SHOW |
 
 | Cursors | What it does | Rows |
 |-|-|-|
@@ -91,8 +97,9 @@ A request is one line of words. The reply is `OK`, or `ERR` and a reason. A comm
 | `conflict assembly position date` | Another change takes effect there within the edit's period, or was committed there after the session began |
 | `cycle date part…` | On that day each of these would contain the next, and the last would contain the first |
 | `incomplete` | An edit was refused, and RESUME hasn't been sent since |
+| `empty` | The change has a name, but no net effect |
 | `usage …`, `bad argument` | The arguments are wrong |
-| `no_part name`, `exists name`, `no_cursor`, `no_session`, `in_session` | What the request needs isn't there, or is there already |
+| `no_part name`, `no_change name`, `exists name`, `no_cursor`, `no_session`, `in_session` | What the request needs isn't there, or is there already |
 | `overflow` | A total is 2^127 or more |
 | `full quota` | See the limits below |
 | `too_complex` | There are too many dates to check in so large a structure. Use shorter periods |
@@ -107,7 +114,7 @@ Once a connection has had an `OK`, a mistyped command leaves its session, draft,
 In a session, an ADD or a MARK that gets any `ERR` counts as a refused edit too, so that a script whose new name is taken doesn't fill someone else's part. If you did mean that part, send RESUME. **A script that's meant to be run twice should put its ADDs before its BEGIN,** where a refusal holds up nothing. An ADD or a MARK that succeeds is saved at once, and ABORT doesn't undo it. A refused read or cursor command never holds up a commit.
 
 ## Limits
-A name is 1 to 40 of `A-Z a-z 0-9 - _ . /`. Positions go from 1 to 9,999, and quantities from 1 to 10^9. There's room for 100,000 `parts` and 500,000 `entries`, with 200 in one `position`, where an entry is a day on which a position changes. A change may have 20,000 `edits`, and a connection 16 `cursors`. NEXT reads up to 1,000 rows, and a page has about as many. A script may send 80 MB of requests before it has to read their replies.
+A part's or a change's name is 1 to 40 of `A-Z a-z 0-9 - _ . /`. Positions go from 1 to 9,999, and quantities from 1 to 10^9. There's room for 100,000 `parts` and 500,000 `entries`, with 200 in one `position`, where an entry is a day on which a position changes. There's room for the records of 100,000 `changes`, with 500,000 rows in all. A change may have 20,000 `edits`, and a connection 16 `cursors`. NEXT reads up to 1,000 rows, and a page has about as many. A script may send 80 MB of requests before it has to read their replies.
 
 With those quotas full, the slowest commit that we tried took about 3 seconds, and the server took up to 1 GB for one client. An open session or cursor keeps the version of the data that it began with in memory, so close the ones that you've finished with.
 

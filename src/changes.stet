@@ -3,7 +3,7 @@ import ./budget { Budget }
 import ./cycles
 import ./days { Day, Period }
 import ./impact { Affected, Source }
-import ./parts { PartName, Slot, Usage }
+import ./parts { ChangeName, PartName, Slot, Usage }
 import ./paths
 import ./records
 import ./refusal { Refusal }
@@ -19,7 +19,7 @@ pub type Session {
   pub readonly change: Change = Change {},
 }
 
-pub type Change { steps: List<Step> = [] }
+pub type Change { steps: List<Step> = [], name: ChangeName? = none }
 
 // A replacement ends with `confirm_unused`, in case someone has found a new use for the old part.
 type Step = amend(Amendment) | confirm_unused(part: PartName, period: Period)
@@ -107,6 +107,11 @@ spec fn is_swap(
     and limits.has(amendment.period.last)
 }
 
+pub fn Session.name(edit self, name: ChangeName) {
+  @draft.check_name_is_free(name)
+  @change.name = name
+}
+
 // What its edits come to so far, by assembly, then by position and then by date.
 pub fn Session.net_effect(self) -> List<Amendment> {
   slots = @change.steps.filter_map(step => if step is :amend(each) { each.slot } else { none })
@@ -137,9 +142,13 @@ pub fn Change.apply(self, edit state: State) -> List<Affected> {
   // **Every product that it affects, and no others.**
   claim if succeeds and state.is_index_right() { are_the_changed(result, old state, state) }
 
+  if @name is some(name) { state.check_name_is_free(name) }
+
   before = copy state
   var budget = Budget()
   amendments = @make_edits(edit state, edit budget)
+  effect = records.net_effect(before, state, amendments.map(amendment => amendment.slot))
+  if @name is some(name) { state.add_record(name, effect) }
 
   // Only the outcome has to be free of cycles, so the order of the edits doesn't matter.
   check_for_cycles(state, amendments, edit budget)
@@ -147,7 +156,6 @@ pub fn Change.apply(self, edit state: State) -> List<Affected> {
     stays_free_of_cycles(before, state, amendments)
   }
 
-  effect = records.net_effect(before, state, amendments.map(amendment => amendment.slot))
   sources = effect.map(row => Source { part: row.slot.0, period: row.period })
   affected = impact.products(state, sources, edit budget)
   proof sources_are_the_changes(sources, before, state, amendments)

@@ -1,6 +1,7 @@
 // The names and numbers that a parts list is made of.
 
 pub type PartName = Text where is_part_name(it)
+pub type ChangeName = Text where is_part_name(it)
 pub type Position = Int where 1 <= it <= 9_999
 pub type Quantity = Int where 1 <= it <= 1_000_000_000
 

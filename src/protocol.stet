@@ -2,7 +2,7 @@
 import time
 import ./cursors { Start }
 import ./days { Day, Period, end_of_time }
-import ./parts { Kind, PartName, Position, Quantity, Slot, Usage }
+import ./parts { ChangeName, Kind, PartName, Position, Quantity, Slot, Usage }
 import ./refusal { Refusal }
 import ./state { Direction }
 
@@ -29,6 +29,8 @@ pub type Query =
   | lines(assembly: PartName, after: Position?)
   | totals(assembly: PartName, day: Day, count: Quantity)
   | products(part: PartName, period: Period)
+  | changes(after: ChangeName?)
+  | show(ChangeName)
 
 pub type Browse =
   | open(Start)
@@ -40,6 +42,7 @@ pub type Edit =
   | dates(Period)
   | set(slot: Slot, usage: Usage?)
   | replace(outgoing: PartName, incoming: PartName)
+  | name(ChangeName)
 
 pub table Verb | shapes_change: Bool | form: Str {
   add          | true                | "ADD name product|part"
@@ -51,7 +54,9 @@ pub table Verb | shapes_change: Bool | form: Str {
   set          | true                | "SET assembly position part quantity"
   clear        | true                | "CLEAR assembly position"
   replace      | true                | "REPLACE old-part new-part"
-  show         | false               | "SHOW"
+  name         | true                | "NAME name"
+  show         | false               | "SHOW [name]"
+  changes      | false               | "CHANGES [after-name]"
   resume       | false               | "RESUME"
   check        | false               | "CHECK"
   commit       | false               | "COMMIT"
@@ -90,7 +95,11 @@ pub fn parse(command: Command) -> Request {
     (:clear, [assembly, position]) => :draft(:set(parse_slot(assembly, position), none))
     (:replace, [outgoing, incoming]) if outgoing != incoming =>
       :draft(:replace(parse_name(outgoing), parse_name(incoming)))
+    (:name, [name]) => :draft(:name(parse_name(name)))
     (:show, []) => :show_draft
+    (:show, [name]) => :query(:show(parse_name(name)))
+    (:changes, []) => :query(:changes(none))
+    (:changes, [after]) => :query(:changes(parse_name(after)))
     (:resume, []) => :resume
     (:check, []) => :check
     (:commit, []) => :commit

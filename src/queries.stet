@@ -20,6 +20,11 @@ pub fn answer(state: State, query: Query) -> Text {
     :lines(assembly, after) => replies.lines(page_of_lines(state, assembly, after))
     :totals(assembly, day, count) => replies.totals(totals_for(state, assembly, day, count))
     :products(part, period) => replies.products(products_using(state, part, period))
+    :changes(after) => replies.changes(state.records_after(after, page_size))
+    :show(name) => {
+      _ = state.record(name)
+      replies.effect(state.rows_of(name))
+    }
   }
 }
 

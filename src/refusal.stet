@@ -1,15 +1,17 @@
 // Why a request was refused. README.md explains each reason to clients.
 import ./days { Day, show }
-import ./parts { PartName, Slot }
+import ./parts { ChangeName, PartName, Slot }
 
 pub type Refusal =
   | usage(form: Text)
   | bad(argument: Text)
   | no_part(PartName)
-  | exists(PartName)
+  | no_change(ChangeName)
+  | exists(name: Text)
   | no_session
   | in_session
   | incomplete
+  | empty
   | conflict(slot: Slot, day: Day)
   | cycle(day: Day, path: List<PartName>)
   | too_complex
@@ -24,10 +26,12 @@ pub fn Refusal.words(self) -> Text {
     :usage(form) => "usage {form}"
     :bad(argument) => "bad {argument}"
     :no_part(name) => "no_part {name}"
+    :no_change(name) => "no_change {name}"
     :exists(name) => "exists {name}"
     :no_session => "no_session"
     :in_session => "in_session"
     :incomplete => "incomplete"
+    :empty => "empty"
     :conflict((assembly, position), day) => "conflict {assembly} {position} {show(day)}"
     :cycle(day, path) => "cycle {show(day)} {path.join(" ")}"
     :too_complex => "too_complex"

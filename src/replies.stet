@@ -2,8 +2,8 @@
 import ./cursors { Row }
 import ./days { Period, show }
 import ./impact { Affected }
-import ./parts { Kind, PartName, Slot, Usage }
-import ./state { Amendment, Line }
+import ./parts { ChangeName, Kind, PartName, Slot, Usage }
+import ./state { Amendment, Line, Record }
 
 pub fn parts(found: [(PartName, Kind)]) -> Text {
   listing(found.map(((name, kind)) => "{name} {kind.name}"))
@@ -16,6 +16,13 @@ pub fn lines(found: [Line]) -> Text {
 // What these amendments take out of their positions.
 pub fn displaced(amendments: [Amendment]) -> Text {
   listing(amendments.filter_map(each => line_row(each.slot, try each.before, each.period)))
+}
+
+pub fn changes(found: [(ChangeName, Record)]) -> Text {
+  listing(found.map(((name, record)) => {
+    status = if record.is_cancelled { "cancelled" } else { "active" }
+    "{name} {show(record.first_day)} {status}"
+  }))
 }
 
 pub fn effect(rows: [Amendment]) -> Text {

@@ -2,7 +2,7 @@
 import server/saved_state
 import server/store
 import ./days { Day, Period }
-import ./parts { Kind, PartName, Position, Quantity, Slot, Usage }
+import ./parts { ChangeName, Kind, PartName, Position, Quantity, Slot, Usage }
 import ./paths
 import ./refusal { Refusal }
 import ./schedules { Schedule, Span }
@@ -12,6 +12,9 @@ const max_parts = 100_000
 // An entry is a day on which a position changes.
 const max_entries = 500_000
 const max_entries_per_position = 200
+
+const max_records = 100_000
+const max_record_rows = 500_000
 
 data Part { kind: Kind }
 
@@ -73,11 +76,21 @@ spec fn is_key_of(key: UseKey, slot: Slot, span: Span) -> Bool {
   key.3 <= key.4 and line_for(key) == Line { slot, period: span.period, usage: span.usage }
 }
 
+// What's known of a named change, apart from its rows.
+pub data Record { first_day: Day, is_cancelled: Bool = false }
+
+// A record's rows are Amendments. Each is saved by itself, under (change, assembly, position, last
+// day), so that moving the first day of a large record writes only the rows that it alters.
+type RowKey = (ChangeName, PartName, Position, Day)
+data SavedRow { first: Day, before: Usage?, after: Usage? }
+
 pub type State {
   parts: store.Table<PartName, Part> = store.Table(max_rows: max_parts),
   schedules: store.Table<Slot, Schedule, store.InMemory, ScheduleIndexes> =
     store.Table(max_rows: max_entries),
   entry_count: Int = 0,
+  records: store.Table<ChangeName, Record> = store.Table(max_rows: max_records),
+  record_rows: store.Table<RowKey, SavedRow> = store.Table(max_rows: max_record_rows),
 }
 
 pub State is store.Tables
@@ -100,6 +113,13 @@ pub State is saved_state.Stored {
 
     added = after.schedules.total_change(before.schedules, schedule => schedule.size())
     tx.guard_rule("every entry is counted", added == after.entry_count - before.entry_count)
+
+    records_stay = after.records.all_changes(before.records, (_, _, record) => record is not none)
+    tx.guard_rule("a record is never removed", records_stay)
+
+    rows_belong =
+      after.record_rows.all_changes(before.record_rows, (key, _, _) => after.records.has(key.0))
+    tx.guard_rule("every row belongs to a record", rows_belong)
 
     // **No assembly contains itself on any date.** This never runs. It's proved of every write,
     // including any that's added later, and only tests may skip the proof (package.stet).
@@ -340,4 +360,52 @@ pub fn State.amend(edit self, amendment: Amendment) {
 
   @entry_count = other_entries + schedule.size()
   if schedule.size() == 0 { @schedules.remove(slot) } else { @schedules.put(slot, schedule) }
+}
+
+// ## Records
+
+pub fn State.record(self, name: ChangeName) -> Record {
+  @records.get(name) else fail Refusal.no_change(name)
+}
+
+pub fn State.check_name_is_free(self, name: ChangeName) {
+  if @records.has(name) { fail Refusal.exists(name) }
+}
+
+pub fn State.records_after(self, after: ChangeName?, count: Int) -> List<(ChangeName, Record)> {
+  @records.all().after(after).limit(count).to_list()
+}
+
+// A record's rows, by assembly, then by position and then by date.
+pub fn State.rows_of(self, name: ChangeName) -> List<Amendment> {
+  @record_rows.all().under(name).map(row => row_for(row.key(), row.value()))
+}
+
+fn row_for(key: RowKey, saved: SavedRow) -> Amendment {
+  Amendment {
+    slot: (key.1, key.2),
+    period: Period { first: saved.first, last: key.3 },
+    before: saved.before,
+    after: saved.after,
+  }
+}
+
+fn key_for(name: ChangeName, row: Amendment) -> RowKey {
+  (name, row.slot.0, row.slot.1, row.period.last)
+}
+
+fn State.put_row(edit self, name: ChangeName, row: Amendment) {
+  saved = SavedRow { first: row.period.first, before: row.before, after: row.after }
+  @record_rows.put(key_for(name, row), saved)
+}
+
+// The name has to be free.
+pub fn State.add_record(edit self, name: ChangeName, rows: [Amendment]) {
+  first_day = rows.map(row => row.period.first).min() else fail Refusal.empty
+  if @records.size() >= max_records or @record_rows.size() + rows.size > max_record_rows {
+    fail Refusal.full("changes")
+  }
+
+  @records.insert(name, Record { first_day })
+  for row in rows { @put_row(name, row) }
 }

@@ -31,16 +31,39 @@ test "the where-used index holds just the lines of the parts lists" (edits: List
   }
 }
 
+// ## Records
+
+fn bolt_on(assembly: PartName, position: Position, day: Day) -> Amendment {
+  after = Usage { part: "bolt", quantity: 1 }
+  Amendment { slot: (assembly, position), period: Period.only(day), before: none, after }
+}
+
+test "a record's rows come back in order, without those of a name that begins with its own" {
+  var rows = List<Amendment>()
+  for assembly in names {
+    for position in [9, 10] {
+      for day in [-2, 0, end_of_time] { rows.push(bolt_on(assembly, position, day)) }
+    }
+  }
+
+  var state = State.new()
+  for at, name in names { state.add_record(name, rows[at..].reversed()) }
+  for at, name in names { expect state.rows_of(name) == rows[at..] }
+  expect state.records_after("a", 1) == [("a-", Record { first_day: -2 })]
+}
+
 // ## The rules
 // These tests break each rule in `State.rules` on purpose, which the commands never do.
 
 const january: Period = Period { first: 0, last: 30 }
 
-// Returns whether the rules allow this edit, starting from a State that has a hub and a bolt.
+// Returns whether the rules allow this edit, starting from a State that has a hub, a bolt and
+// a record.
 fn is_allowed(make_edit: fn(edit State) fails Refusal) -> Bool {
   var before = State.new()
   before.add_part("hub", :part)
   before.add_part("bolt", :part)
+  before.add_record("ECO-1", [bolt_on("hub", 1, 0)])
 
   var after = copy before, tx = saved_state.fake_tx("", Moment.epoch())
   make_edit(edit after)
@@ -66,3 +89,9 @@ test "an entry can't escape the quota's count" {
 }
 
 test "a part can't be removed" { expect not is_allowed(state => state.parts.remove("bolt")) }
+
+test "a record can't be removed, and a row can't be saved without one" {
+  expect not is_allowed(state => state.records.remove("ECO-1"))
+  expect is_allowed(state => state.put_row("ECO-1", bolt_on("hub", 2, 0)))
+  expect not is_allowed(state => state.put_row("ECO-2", bolt_on("hub", 2, 0)))
+}
