@@ -81,6 +81,7 @@ A request is one line of words. The reply is `OK`, or `ERR` and a reason. A comm
 |-|-|-|
 | `CHANGES [after-name]` | Lists a page of records. A `status` is `active` or `cancelled` | `name first-day status` |
 | `SHOW name` | Lists the whole record | as in a bare SHOW |
+| `CANCEL name` | In a session, puts each row's old contents back on its days. The record stays, and its name stays taken | what it displaces, as in LINES |
 
 | Cursors | What it does | Rows |
 |-|-|-|
@@ -98,6 +99,9 @@ A request is one line of words. The reply is `OK`, or `ERR` and a reason. A comm
 | `cycle date part…` | On that day each of these would contain the next, and the last would contain the first |
 | `incomplete` | An edit was refused, and RESUME hasn't been sent since |
 | `empty` | The change has a name, but no net effect |
+| `stale name` | Since the session began, another commit has altered a record that it cancels or moves |
+| `cancelled name` | That change has been cancelled |
+| `mixed` | A session can't both have a name and cancel or move a change |
 | `usage …`, `bad argument` | The arguments are wrong |
 | `no_part name`, `no_change name`, `exists name`, `no_cursor`, `no_session`, `in_session` | What the request needs isn't there, or is there already |
 | `overflow` | A total is 2^127 or more |

@@ -5,7 +5,7 @@ import ./days { Day, Period }
 import ./impact { Affected, Source }
 import ./parts { ChangeName, PartName, Slot, Usage }
 import ./paths
-import ./records
+import ./records { Action, Revision }
 import ./refusal { Refusal }
 import ./state { Amendment, State }
 import ./structures
@@ -19,10 +19,28 @@ pub type Session {
   pub readonly change: Change = Change {},
 }
 
-pub type Change { steps: List<Step> = [], name: ChangeName? = none }
+pub type Change {
+  steps: List<Step> = [],
+  edits_used: Int = 0,
+  name: ChangeName? = none,
+  revised: Map<ChangeName, Int> = Map(),  // The records that it revises, and the version of each.
+}
 
 // A replacement ends with `confirm_unused`, in case someone has found a new use for the old part.
-type Step = amend(Amendment) | confirm_unused(part: PartName, period: Period)
+type Step = amend(Amendment) | confirm_unused(part: PartName, period: Period) | revise(Revision)
+
+fn Change.add(edit self, take step: Step) {
+  @edits_used += if step is :revise(revision) { revision.amendments.size } else { 1 }
+  @steps.push(step)
+}
+
+fn Step.slots(self) -> List<Slot> {
+  match self {
+    :amend(amendment) => [amendment.slot]
+    :confirm_unused(_, _) => []
+    :revise(revision) => revision.amendments.map(amendment => amendment.slot)
+  }
+}
 
 pub fn Session.new(saved: State, period: Period) -> Session {
   Session { period, base: copy saved, draft: copy saved }
@@ -90,7 +108,7 @@ pub fn Session.replace(edit self, outgoing: PartName, incoming: PartName) -> Lis
     @record(amendment)
   }
 
-  @change.steps.push(:confirm_unused(outgoing, @period))
+  @change.add(:confirm_unused(outgoing, @period))
   amendments
 }
 
@@ -108,23 +126,36 @@ spec fn is_swap(
 }
 
 pub fn Session.name(edit self, name: ChangeName) {
+  if not @change.revised.is_empty() { fail Refusal.mixed }
   @draft.check_name_is_free(name)
   @change.name = name
 }
 
+// Cancels a named change, whatever the session's period is. A conflict or a quota may refuse it
+// partway, so call it on a copy.
+pub fn Session.revise(edit self, name: ChangeName, action: Action) -> List<Amendment> {
+  if @change.name is not none { fail Refusal.mixed }
+  revision = records.plan(@draft, name, action)
+  @check_room(revision.amendments.size)
+  revision.make(edit @draft)
+
+  @change.revised[name] = revision.record.version
+  @change.add(:revise(revision))
+  revision.amendments
+}
+
 // What its edits come to so far, by assembly, then by position and then by date.
 pub fn Session.net_effect(self) -> List<Amendment> {
-  slots = @change.steps.filter_map(step => if step is :amend(each) { each.slot } else { none })
-  records.net_effect(@base, @draft, slots.sorted())
+  records.net_effect(@base, @draft, @change.steps.flat_map(step => step.slots()).sorted())
 }
 
 fn Session.record(edit self, amendment: Amendment) {
   @draft.amend(amendment)
-  @change.steps.push(:amend(amendment))
+  @change.add(:amend(amendment))
 }
 
-fn Session.check_room(self, steps: Int) {
-  if @change.steps.size + steps > max_edits { fail Refusal.full("edits") }
+fn Session.check_room(self, edits: Int) {
+  if @change.edits_used + edits > max_edits { fail Refusal.full("edits") }
 }
 
 // Makes the change in the latest state, which may have other people's changes that the session
@@ -142,13 +173,13 @@ pub fn Change.apply(self, edit state: State) -> List<Affected> {
   // **Every product that it affects, and no others.**
   claim if succeeds and state.is_index_right() { are_the_changed(result, old state, state) }
 
-  if @name is some(name) { state.check_name_is_free(name) }
-
+  @check_records(state)
   before = copy state
   var budget = Budget()
   amendments = @make_edits(edit state, edit budget)
   effect = records.net_effect(before, state, amendments.map(amendment => amendment.slot))
   if @name is some(name) { state.add_record(name, effect) }
+  for name, _ in @revised { state.count_version(name, before) }
 
   // Only the outcome has to be free of cycles, so the order of the edits doesn't matter.
   check_for_cycles(state, amendments, edit budget)
@@ -164,6 +195,14 @@ pub fn Change.apply(self, edit state: State) -> List<Affected> {
 
 spec fn are_the_changed(listed: [Affected], before: State, after: State) -> Bool {
   impact.lists_just(listed, after, (product, day) => paths.is_changed(before, after, product, day))
+}
+
+// The records that the session relied on have to be as it saw them.
+fn Change.check_records(self, state: State) {
+  if @name is some(name) { state.check_name_is_free(name) }
+  for name, version in @revised {
+    if state.record(name).version != version { fail Refusal.stale(name) }
+  }
 }
 
 fn Change.make_edits(self, edit state: State, edit budget: Budget) -> List<Amendment> {
@@ -183,6 +222,10 @@ fn Change.make_edits(self, edit state: State, edit budget: Budget) -> List<Amend
         amendments.push(amendment)
       }
       :confirm_unused(part, period) => check_unused(state, part, period, edit budget)
+      :revise(revision) => {
+        revision.make(edit state)
+        amendments.extend(revision.amendments)
+      }
     }
   }
 
@@ -190,7 +233,11 @@ fn Change.make_edits(self, edit state: State, edit budget: Budget) -> List<Amend
 }
 
 spec fn amendments_in(steps: [Step]) -> [Amendment] {
-  steps.flat_map(step => if step is :amend(amendment) { [amendment] } else { [] })
+  steps.flat_map(step => match step {
+    :amend(amendment) => [amendment]
+    :confirm_unused(_, _) => []
+    :revise(revision) => revision.amendments
+  })
 }
 
 // On each day, each position holds what the last amendment that covers it put there. If none

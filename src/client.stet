@@ -71,7 +71,7 @@ spec fn Client.is_held_up(self) -> Bool { @session is not none and @has_refused_
 // Whether a line was, or may have been, a part of the change. This checks `Verb.shapes_change`.
 spec fn may_be_edit(sent: Command?) -> Bool {
   command = sent else return true
-  command.verb is :add | :mark | :begin | :dates | :set | :clear | :replace | :name
+  command.verb is :add | :mark | :begin | :dates | :set | :clear | :replace | :name | :cancel
 }
 
 fn Client.run(edit self, request: Request) -> Text {
@@ -177,6 +177,8 @@ fn Client.draft(edit self, wanted: Edit) -> Text {
       session.name(name)
       "OK"
     }
+    :revise(name, action) =>
+      long_edit(edit session, it => replies.displaced(it.revise(name, action)))
   }
 }
 

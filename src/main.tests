@@ -723,7 +723,9 @@ test "a named change leaves a record, which survives a power failure" {
     expect send("ann", "SHOW ECO-1") == rivets_from("2027-03-01")
     expect send("ann", "CHANGES ECO-1") == "OK 0"
     expect send("ann", "SHOW bolt") == "ERR no_change bolt"
-    for request in ["SHOW", "NAME ECO-2"] { expect send("ann", request) == "ERR no_session" }
+    for request in ["SHOW", "NAME ECO-2", "CANCEL ECO-1"] {
+      expect send("ann", request) == "ERR no_session"
+    }
   })
 }
 
@@ -793,5 +795,87 @@ test "whatever fails, a record and its edits are saved together" {
       ].join("\n")
     was_dropped = found == "OK 0\nERR no_change ECO-2\nOK 1\ntrike 10 wheel 3 2027-01-01 9999-12-31"
     expect (was_saved and reply != "ERR not_saved") or (was_dropped and not reply.starts_with("OK"))
+  })
+}
+
+// ## Cancelling and moving
+
+const screws_from_june: List<Str> = [
+  "BEGIN 2027-06-01",
+  "NAME ECO-2",
+  "SET wheel 10 screw 4",
+  "COMMIT",
+]
+
+test "a change that a later one builds on can be cancelled only after that one is" {
+  with_rivets(() => {
+    send_all("bo", screws_from_june)
+    send_all("ann", ["BEGIN 2027-12-01"])
+    expect send("ann", "CANCEL ECO-1") == "ERR conflict wheel 10 2027-06-01"
+    expect send("ann", "SHOW") == "OK 0"
+
+    expect send("ann", "CANCEL ECO-2") == rows(["wheel 10 screw 4 2027-06-01 9999-12-31"])
+    expect send("ann", "CANCEL ECO-1")
+      == rows(["bike 20 rivet 5 2027-03-01 9999-12-31", "wheel 10 rivet 4 2027-03-01 9999-12-31"])
+    expect send("ann", "SHOW") == rows([
+      "bike 20 rivet 5 bolt 5 2027-03-01 9999-12-31",
+      "wheel 10 rivet 4 bolt 4 2027-03-01 2027-05-31",
+      "wheel 10 screw 4 bolt 4 2027-06-01 9999-12-31",
+    ])
+    expect send("ann", "COMMIT") == "ERR incomplete"
+    send_all("ann", ["RESUME", "COMMIT"])
+
+    expect send("ann", "LINES wheel") == rows(["wheel 10 bolt 4 2027-01-01 9999-12-31"])
+    expect send("ann", "CHANGES")
+      == rows(["ECO-1 2027-03-01 cancelled", "ECO-2 2027-06-01 cancelled"])
+    expect send("ann", "SHOW ECO-1") == rivets_from("2027-03-01")
+
+    send_all("ann", ["BEGIN 2027-12-01"])
+    expect send("ann", "CANCEL ECO-1") == "ERR cancelled ECO-1"
+    expect send("ann", "CANCEL ECO-3") == "ERR no_change ECO-3"
+    expect send("ann", "NAME ECO-1") == "ERR exists ECO-1"
+  })
+}
+
+test "a cancel that would make a cycle is refused, and the change stays active" {
+  with_rivets(() => {
+    send_all("bo", ["BEGIN 2027-05-01", "NAME ECO-2", "CLEAR trike 10", "COMMIT"])
+    expect send("bo", "SHOW ECO-2") == rows(["trike 10 wheel 3 - 0 2027-05-01 9999-12-31"])
+    send_all("bo", ["BEGIN 2027-08-01", "SET wheel 20 trike 1", "COMMIT"])
+
+    send_all("ann", ["BEGIN 2027-12-01"])
+    expect send("ann", "CANCEL ECO-2") == "OK 0"
+    expect send("ann", "COMMIT") == "ERR cycle 2027-08-01 wheel trike"
+    send_all("ann", ["ABORT"])
+    expect send("ann", "CHANGES ECO-1") == rows(["ECO-2 2027-05-01 active"])
+  })
+}
+
+test "a cancel takes out the change's contents whoever put them there, and nothing else" {
+  with_rivets(() => {
+    send_all("ann", ["BEGIN 2027-12-01", "CANCEL ECO-1"])
+    send_all("bo", ["BEGIN 2030-01-01", "SET wheel 10 rivet 5", "COMMIT"])
+    expect send("ann", "COMMIT") == "ERR conflict wheel 10 2030-01-01"
+
+    send_all("bo", ["BEGIN 2030-01-01", "SET wheel 10 rivet 4", "COMMIT"])
+    expect send("ann", "COMMIT") == rows(["bike 2027-03-01", "trike 2027-03-01"])
+    expect send("ann", "TOTALS bike 2030-01-01") == rows(["bolt 13", "rivet 1", "wheel 2"])
+  })
+}
+
+test "a session can't both have a name and cancel a change" {
+  with_rivets(() => {
+    (first, second) = each(("NAME ECO-2", "CANCEL ECO-1"), ("CANCEL ECO-1", "NAME ECO-2"))
+    send_all("ann", ["BEGIN 2027-12-01", first, "SET bike 30 rivet 1"])
+    expect send("ann", second) == "ERR mixed"
+    expect send("ann", "COMMIT") == "ERR incomplete"
+  })
+}
+
+test "when two engineers cancel one change at once, the second is told that it's stale" {
+  with_rivets(() => {
+    for name in ["ann", "bo"] { send_all(name, ["BEGIN 2027-12-01", "CANCEL ECO-1"]) }
+    replies = simulate(only: [], () => tasks.map(["ann", "bo"], name => send(name, "COMMIT")))
+    expect replies.sorted() == ["ERR stale ECO-1", rows(["bike 2027-03-01", "trike 2027-03-01"])]
   })
 }

@@ -3,6 +3,7 @@ import time
 import ./cursors { Start }
 import ./days { Day, Period, end_of_time }
 import ./parts { ChangeName, Kind, PartName, Position, Quantity, Slot, Usage }
+import ./records { Action }
 import ./refusal { Refusal }
 import ./state { Direction }
 
@@ -43,6 +44,7 @@ pub type Edit =
   | set(slot: Slot, usage: Usage?)
   | replace(outgoing: PartName, incoming: PartName)
   | name(ChangeName)
+  | revise(name: ChangeName, action: Action)
 
 pub table Verb | shapes_change: Bool | form: Str {
   add          | true                | "ADD name product|part"
@@ -55,6 +57,7 @@ pub table Verb | shapes_change: Bool | form: Str {
   clear        | true                | "CLEAR assembly position"
   replace      | true                | "REPLACE old-part new-part"
   name         | true                | "NAME name"
+  cancel       | true                | "CANCEL name"
   show         | false               | "SHOW [name]"
   changes      | false               | "CHANGES [after-name]"
   resume       | false               | "RESUME"
@@ -96,6 +99,7 @@ pub fn parse(command: Command) -> Request {
     (:replace, [outgoing, incoming]) if outgoing != incoming =>
       :draft(:replace(parse_name(outgoing), parse_name(incoming)))
     (:name, [name]) => :draft(:name(parse_name(name)))
+    (:cancel, [name]) => :draft(:revise(parse_name(name), :cancel))
     (:show, []) => :show_draft
     (:show, [name]) => :query(:show(parse_name(name)))
     (:changes, []) => :query(:changes(none))

@@ -12,6 +12,9 @@ pub type Refusal =
   | in_session
   | incomplete
   | empty
+  | mixed
+  | cancelled(ChangeName)
+  | stale(ChangeName)
   | conflict(slot: Slot, day: Day)
   | cycle(day: Day, path: List<PartName>)
   | too_complex
@@ -32,6 +35,9 @@ pub fn Refusal.words(self) -> Text {
     :in_session => "in_session"
     :incomplete => "incomplete"
     :empty => "empty"
+    :mixed => "mixed"
+    :cancelled(name) => "cancelled {name}"
+    :stale(name) => "stale {name}"
     :conflict((assembly, position), day) => "conflict {assembly} {position} {show(day)}"
     :cycle(day, path) => "cycle {show(day)} {path.join(" ")}"
     :too_complex => "too_complex"

@@ -76,8 +76,9 @@ spec fn is_key_of(key: UseKey, slot: Slot, span: Span) -> Bool {
   key.3 <= key.4 and line_for(key) == Line { slot, period: span.period, usage: span.usage }
 }
 
-// What's known of a named change, apart from its rows.
-pub data Record { first_day: Day, is_cancelled: Bool = false }
+// What's known of a named change, apart from its rows. Each commit that alters the record or its
+// rows adds one to `version`.
+pub data Record { first_day: Day, is_cancelled: Bool = false, version: Int = 0 }
 
 // A record's rows are Amendments. Each is saved by itself, under (change, assembly, position, last
 // day), so that moving the first day of a large record writes only the rows that it alters.
@@ -408,4 +409,14 @@ pub fn State.add_record(edit self, name: ChangeName, rows: [Amendment]) {
 
   @records.insert(name, Record { first_day })
   for row in rows { @put_row(name, row) }
+}
+
+pub fn State.put_record(edit self, name: ChangeName, record: Record) { @records.put(name, record) }
+
+// Gives the record a new version, unless it's just as it was before this commit.
+pub fn State.count_version(edit self, name: ChangeName, before: State) {
+  record = @record(name)
+  if record != before.record(name) or @rows_of(name) != before.rows_of(name) {
+    @records.put(name, Record { ..record, version: record.version + 1 })
+  }
 }
