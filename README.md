@@ -82,6 +82,9 @@ A request is one line of words. The reply is `OK`, or `ERR` and a reason. A comm
 | `CHANGES [after-name]` | Lists a page of records. A `status` is `active` or `cancelled` | `name first-day status` |
 | `SHOW name` | Lists the whole record | as in a bare SHOW |
 | `CANCEL name` | In a session, puts each row's old contents back on its days. The record stays, and its name stays taken | what it displaces, as in LINES |
+| `MOVE name date` | In a session, puts back the days before a later date and drops them from the record, or extends the rows that begin on the first day back to an earlier one | the same |
+
+A record's first day is the earliest in it, and a position's adjoining days with the same old and new contents make one row. CANCEL and MOVE are edits, which are browsed, checked and committed like any others, but they ignore the session's dates. A day that's put back must still hold the row's new contents, and a day that's added must hold its old ones, whoever put them there. A MOVE looks for no other uses of a replaced part, and one that would leave no days gets `ERR bad date`.
 
 | Cursors | What it does | Rows |
 |-|-|-|
@@ -95,7 +98,7 @@ A request is one line of words. The reply is `OK`, or `ERR` and a reason. A comm
 
 | `ERR` | Meaning |
 |-|-|
-| `conflict assembly position date` | Another change takes effect there within the edit's period, or was committed there after the session began |
+| `conflict assembly position date` | Another change takes effect there within the edit's period, or was committed there after the session began, or that day doesn't hold what a record expects |
 | `cycle date part…` | On that day each of these would contain the next, and the last would contain the first |
 | `incomplete` | An edit was refused, and RESUME hasn't been sent since |
 | `empty` | The change has a name, but no net effect |

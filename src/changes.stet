@@ -131,8 +131,8 @@ pub fn Session.name(edit self, name: ChangeName) {
   @change.name = name
 }
 
-// Cancels a named change, whatever the session's period is. A conflict or a quota may refuse it
-// partway, so call it on a copy.
+// Cancels or moves a named change, whatever the session's period is. A conflict or a quota may
+// refuse it partway, so call it on a copy.
 pub fn Session.revise(edit self, name: ChangeName, action: Action) -> List<Amendment> {
   if @change.name is not none { fail Refusal.mixed }
   revision = records.plan(@draft, name, action)
@@ -140,7 +140,9 @@ pub fn Session.revise(edit self, name: ChangeName, action: Action) -> List<Amend
   revision.make(edit @draft)
 
   @change.revised[name] = revision.record.version
-  @change.add(:revise(revision))
+
+  // A move to the same day uses none of the quota, so it mustn't take up a step.
+  if not revision.amendments.is_empty() { @change.add(:revise(revision)) }
   revision.amendments
 }
 

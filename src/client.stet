@@ -72,6 +72,7 @@ spec fn Client.is_held_up(self) -> Bool { @session is not none and @has_refused_
 spec fn may_be_edit(sent: Command?) -> Bool {
   command = sent else return true
   command.verb is :add | :mark | :begin | :dates | :set | :clear | :replace | :name | :cancel
+    | :move
 }
 
 fn Client.run(edit self, request: Request) -> Text {

@@ -75,3 +75,20 @@ test "an ADD or a MARK that runs out of time holds up the commit" {
     expect afterward == ["ERR incomplete", "OK", "OK 1\nbike 2027-01-01"]
   }
 }
+
+test "a cancel or a move that runs out of time changes nothing, and holds up the commit" {
+  with saved_state.Store = database.open_in("data") {
+    var client = client_at_work()
+    for request in ["NAME ECO-1", "COMMIT", "BEGIN 2027-01-01"] { _ = client.ask(request) }
+    request = each("CANCEL ECO-1", "MOVE ECO-1 2027-02-01")
+    reply = if each(true, false) {
+      tasks.limit_waits(0s, () => client.ask(request))
+    } else {
+      tasks.cancel_when(() => client.ask(request), () => {})
+    }
+
+    expect reply == "ERR busy"
+    afterward = ["SHOW", "CHANGES", "COMMIT", "NAME ECO-2"].map(next => client.ask(next))
+    expect afterward == ["OK 0", "OK 1\nECO-1 2027-01-01 active", "ERR incomplete", "OK"]
+  }
+}

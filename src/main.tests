@@ -811,7 +811,10 @@ test "a change that a later one builds on can be cancelled only after that one i
   with_rivets(() => {
     send_all("bo", screws_from_june)
     send_all("ann", ["BEGIN 2027-12-01"])
-    expect send("ann", "CANCEL ECO-1") == "ERR conflict wheel 10 2027-06-01"
+    for request in ["CANCEL ECO-1", "MOVE ECO-1 2027-07-01"] {
+      expect send("ann", request) == "ERR conflict wheel 10 2027-06-01"
+    }
+
     expect send("ann", "SHOW") == "OK 0"
 
     expect send("ann", "CANCEL ECO-2") == rows(["wheel 10 screw 4 2027-06-01 9999-12-31"])
@@ -832,6 +835,7 @@ test "a change that a later one builds on can be cancelled only after that one i
 
     send_all("ann", ["BEGIN 2027-12-01"])
     expect send("ann", "CANCEL ECO-1") == "ERR cancelled ECO-1"
+    expect send("ann", "MOVE ECO-1 2027-04-01") == "ERR cancelled ECO-1"
     expect send("ann", "CANCEL ECO-3") == "ERR no_change ECO-3"
     expect send("ann", "NAME ECO-1") == "ERR exists ECO-1"
   })
@@ -863,11 +867,19 @@ test "a cancel takes out the change's contents whoever put them there, and nothi
   })
 }
 
-test "a session can't both have a name and cancel a change" {
+test "a session can't both have a name and cancel or move, even to the same day" {
   with_rivets(() => {
-    (first, second) = each(("NAME ECO-2", "CANCEL ECO-1"), ("CANCEL ECO-1", "NAME ECO-2"))
-    send_all("ann", ["BEGIN 2027-12-01", first, "SET bike 30 rivet 1"])
-    expect send("ann", second) == "ERR mixed"
+    send_all("ann", ["BEGIN 2027-12-01", "NAME ECO-2", "SET bike 30 rivet 1"])
+    expect send("ann", "SHOW ECO-2\nCOMMIT") == "ERR no_change ECO-2\nERR empty"
+    expect send("ann", each("CANCEL ECO-1", "MOVE ECO-1 2027-03-01")) == "ERR mixed"
+    expect send("ann", "COMMIT") == "ERR incomplete"
+
+    send_all("ann", ["ABORT", "BEGIN 2027-12-01"])
+    expect send("ann", "MOVE ECO-1 2027-03-01") == "OK 0"
+    expect send("ann", "NAME ECO-2") == "ERR mixed"
+
+    send_all("ann", ["ABORT", "BEGIN 2027-12-01", "CANCEL ECO-1"])
+    expect send("ann", "NAME ECO-2") == "ERR mixed"
     expect send("ann", "COMMIT") == "ERR incomplete"
   })
 }
@@ -877,5 +889,127 @@ test "when two engineers cancel one change at once, the second is told that it's
     for name in ["ann", "bo"] { send_all(name, ["BEGIN 2027-12-01", "CANCEL ECO-1"]) }
     replies = simulate(only: [], () => tasks.map(["ann", "bo"], name => send(name, "COMMIT")))
     expect replies.sorted() == ["ERR stale ECO-1", rows(["bike 2027-03-01", "trike 2027-03-01"])]
+  })
+}
+
+test "a change can be moved later, and then earlier" {
+  with_rivets(() => {
+    send_all("ann", ["BEGIN 2027-12-01"])
+    expect send("ann", "MOVE ECO-1 2027-04-01")
+      == rows(["bike 20 rivet 5 2027-03-01 2027-03-31", "wheel 10 rivet 4 2027-03-01 2027-03-31"])
+    expect send("ann", "CHANGES") == rows(["ECO-1 2027-04-01 active"])
+    expect send("bo", "CHANGES") == rows(["ECO-1 2027-03-01 active"])
+    expect send("ann", "COMMIT") == rows(["bike 2027-03-01", "trike 2027-03-01"])
+    expect send("ann", "TOTALS bike 2027-03-31") == rows(["bolt 13", "rivet 1", "wheel 2"])
+    expect send("ann", "TOTALS bike 2027-04-01") == rows(["rivet 14", "wheel 2"])
+
+    send_all("ann", ["BEGIN 2027-12-01"])
+    expect send("ann", "MOVE ECO-1 2026-12-01") == "ERR conflict bike 20 2026-12-01"
+    expect send("ann", "MOVE ECO-1 2027-02-01")
+      == rows(["bike 20 bolt 5 2027-02-01 2027-03-31", "wheel 10 bolt 4 2027-02-01 2027-03-31"])
+    expect send("ann", "COMMIT") == "ERR incomplete"
+    send_all("ann", ["RESUME"])
+    expect send("ann", "COMMIT") == rows(["bike 2027-02-01", "trike 2027-02-01"])
+    expect send("ann", "SHOW ECO-1") == rivets_from("2027-02-01")
+  })
+}
+
+test "a move leaves a later change to the same position alone" {
+  with_rivets(() => {
+    send_all("bo", screws_from_june)
+    send_all("ann", ["BEGIN 2027-12-01", "MOVE ECO-1 2027-04-01", "COMMIT"])
+    expect send("ann", "LINES wheel") == rows([
+      "wheel 10 bolt 4 2027-01-01 2027-03-31",
+      "wheel 10 rivet 4 2027-04-01 2027-05-31",
+      "wheel 10 screw 4 2027-06-01 9999-12-31",
+    ])
+    expect send("ann", "SHOW ECO-1") == rivets_from("2027-04-01")
+  })
+}
+
+test "a move extends just the rows on the first day, and drops whole rows that it passes" {
+  with_rivets(() => {
+    send_all("ann", ["BEGIN 2027-05-01 2027-05-15", "NAME DEV-1", "SET bike 40 screw 2"])
+    send_all("ann", ["SET bike 30 rivet 1", "DATES 2027-05-16 2027-05-31", "SET bike 40 screw 2"])
+    send_all("ann", ["DATES 2027-07-01 2027-07-31", "SET bike 40 screw 3", "COMMIT"])
+    july = "bike 40 - 0 screw 3 2027-07-01 2027-07-31"
+    expect send("ann", "SHOW DEV-1") == rows(["bike 40 - 0 screw 2 2027-05-01 2027-05-31", july])
+
+    send_all("ann", ["BEGIN 2027-12-01"])
+    expect send("ann", "MOVE DEV-1 2027-08-01") == "ERR bad date"
+    expect send("ann", "MOVE DEV-1 2027-04-20") == "OK 0"
+    expect send("ann", "SHOW") == rows(["bike 40 - 0 screw 2 2027-04-20 2027-04-30"])
+    expect send("ann", "MOVE DEV-1 2027-06-15") == rows(["bike 40 screw 2 2027-04-20 2027-05-31"])
+    send_all("ann", ["RESUME"])
+    expect send("ann", "COMMIT") == rows(["bike 2027-05-01"])
+    expect send("ann", "CHANGES") == rows(["DEV-1 2027-07-01 active", "ECO-1 2027-03-01 active"])
+    expect send("ann", "SHOW DEV-1") == rows([july])
+  })
+}
+
+test "a change can be moved to either end of the calendar, and still be cancelled" {
+  with_rivets(() => {
+    send_all("ann", ["BEGIN 2027-05-01", "NAME ECO-2", "SET trike 20 screw 1", "COMMIT"])
+    for date in ["0000-01-01", "9999-12-31", "0000-01-01"] {
+      send_all("ann", ["BEGIN 2027-12-01", "MOVE ECO-2 {date}", "COMMIT"])
+      expect send("ann", "LINES trike 10") == rows(["trike 20 screw 1 {date} 9999-12-31"])
+    }
+
+    send_all("ann", ["BEGIN 2027-12-01", "CANCEL ECO-2", "COMMIT"])
+    expect send("ann", "LINES trike 10") == "OK 0"
+  })
+}
+
+test "a commit is refused if its record has been moved, or its name taken, since it began" {
+  with_rivets(() => {
+    send_all("ann", ["BEGIN 2027-12-01", "CANCEL ECO-1"])
+    send_all("bo", ["BEGIN 2027-12-01", "MOVE ECO-1 2027-02-01", "COMMIT"])
+    expect send("ann", "CHECK\nCOMMIT") == "ERR stale ECO-1\nERR stale ECO-1"
+    send_all("ann", ["ABORT"])
+    expect send("ann", "CHANGES") == rows(["ECO-1 2027-02-01 active"])
+
+    send_all("ann", ["BEGIN 2027-12-01", "NAME ECO-2", "SET bike 40 screw 1"])
+    send_all("bo", ["BEGIN 2027-12-01", "NAME ECO-2", "SET trike 40 screw 1"])
+    send_all("ann", ["COMMIT"])
+    expect send("bo", "COMMIT\nNAME ECO-3") == "ERR exists ECO-2\nOK"
+    expect send("bo", "COMMIT") == rows(["trike 2027-12-01"])
+  })
+}
+
+test "a record is stale after any commit that altered it, even if another has moved it back" {
+  with_rivets(() => {
+    send_all("ann", ["BEGIN 2027-12-01", each("CANCEL ECO-1", "MOVE ECO-1 2027-03-01")])
+    send_all("bo", ["BEGIN 2027-12-01", "MOVE ECO-1 2027-03-01", "COMMIT"])
+    send_all("bo", ["BEGIN 2027-12-01", "MOVE ECO-1 2027-04-01", "MOVE ECO-1 2027-03-01", "COMMIT"])
+    send_all("ann", ["CHECK"])
+
+    for date in ["2027-04-01", "2027-03-01"] {
+      send_all("bo", ["BEGIN 2027-12-01", "MOVE ECO-1 {date}", "COMMIT"])
+      expect send("ann", "COMMIT") == "ERR stale ECO-1"
+    }
+  })
+}
+
+test "a record is stale if a commit has dropped a row, even though its first day is the same" {
+  with_rivets(() => {
+    send_all("bo", ["BEGIN 2027-05-01 2027-05-31", "NAME DEV-1", "SET bike 40 screw 2"])
+    send_all("bo", ["DATES 2027-05-01", "SET trike 40 screw 2", "COMMIT"])
+    send_all("ann", ["BEGIN 2027-12-01", "CANCEL DEV-1"])
+    send_all("bo", ["BEGIN 2027-12-01", "MOVE DEV-1 2027-06-01", "MOVE DEV-1 2027-05-01", "COMMIT"])
+    expect send("ann", "COMMIT") == "ERR stale DEV-1"
+  })
+}
+
+test "whatever fails, a move or a cancel is saved together with its record" {
+  with_rivets(() => {
+    request = each("MOVE ECO-1 2027-04-01", "CANCEL ECO-1")
+    reads = "CHANGES\nSHOW ECO-1\nLINES bike\nLINES wheel"
+    send_all("ann", ["BEGIN 2027-12-01", request])
+    (saved, drafted) = (send("cy", reads), send("ann", reads))
+    reply = simulate(() => send("ann", "COMMIT"))
+
+    found = send("bo", reads)
+    expect (found == drafted and reply != "ERR not_saved")
+      or (found == saved and not reply.starts_with("OK"))
   })
 }

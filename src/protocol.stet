@@ -58,6 +58,7 @@ pub table Verb | shapes_change: Bool | form: Str {
   replace      | true                | "REPLACE old-part new-part"
   name         | true                | "NAME name"
   cancel       | true                | "CANCEL name"
+  move         | true                | "MOVE name date"
   show         | false               | "SHOW [name]"
   changes      | false               | "CHANGES [after-name]"
   resume       | false               | "RESUME"
@@ -100,6 +101,7 @@ pub fn parse(command: Command) -> Request {
       :draft(:replace(parse_name(outgoing), parse_name(incoming)))
     (:name, [name]) => :draft(:name(parse_name(name)))
     (:cancel, [name]) => :draft(:revise(parse_name(name), :cancel))
+    (:move, [name, date]) => :draft(:revise(parse_name(name), :move(parse_day(date))))
     (:show, []) => :show_draft
     (:show, [name]) => :query(:show(parse_name(name)))
     (:changes, []) => :query(:changes(none))

@@ -1,15 +1,18 @@
-// The record of a change's net effect, whose rows are Amendments, and how to cancel it.
+// The record of a change's net effect, whose rows are Amendments, and how to cancel or move it.
+import ./days { Day, Period }
 import ./parts { ChangeName, Slot }
 import ./refusal { Refusal }
 import ./state { Amendment, Record, State }
 
-pub type Action = cancel
+pub type Action = cancel | move(Day)
 
 // What an action does to the parts lists and to the record.
 pub data Revision {
   name: ChangeName,
   amendments: List<Amendment>,  // One for each row that it alters, in the rows' order.
   record: Record,
+  dropped: List<Amendment> = [],  // The rows that it removes.
+  moved: List<Amendment> = [],    // The rows that it gives another first day, as they end up.
 }
 
 // Where and when the states differ, among these positions. An edit that was undone leaves no row.
@@ -37,18 +40,57 @@ pub fn plan(state: State, name: ChangeName, action: Action) -> Revision {
   match action {
     :cancel => Revision {
       name,
-      amendments: rows.map(row => put_back(row)),
+      amendments: rows.map(row => put_back(row, row.period.last)),
       record: Record { ..record, is_cancelled: true },
+    }
+    :move(date) => if date < record.first_day {
+      advance(name, record, rows, date)
+    } else {
+      postpone(name, record, rows, date)
     }
   }
 }
 
-fn put_back(row: Amendment) -> Amendment {
-  Amendment { ..row, before: row.after, after: row.before }
+// Extends the rows that begin on the first day back to an earlier date.
+fn advance(name: ChangeName, record: Record, rows: [Amendment], date: Day) -> Revision {
+  added = Period { first: date, last: record.first_day - 1 }
+  leading = rows.filter(row => row.period.first == record.first_day)
+  Revision {
+    name,
+    amendments: leading.map(row => Amendment { ..row, period: added }),
+    record: Record { ..record, first_day: date },
+    moved: leading.map(row => starting_on(row, date)),
+  }
+}
+
+// Puts back the days before a date, if there are any, and drops them from the record.
+fn postpone(name: ChangeName, record: Record, rows: [Amendment], date: Day) -> Revision {
+  left = rows.filter(row => row.period.last >= date)
+  first_day = left.map(row => max(row.period.first, date)).min() else fail Refusal.bad("date")
+  early = rows.filter(row => row.period.first < date)
+  Revision {
+    name,
+    amendments: early.map(row => put_back(row, min(row.period.last, date - 1))),
+    record: Record { ..record, first_day },
+    dropped: early.filter(row => row.period.last < date),
+    moved: early.filter(row => row.period.last >= date).map(row => starting_on(row, date)),
+  }
+}
+
+// Undoes a row, from its first day through `last`.
+fn put_back(row: Amendment, last: Day) -> Amendment {
+  period = Period { first: row.period.first, last }
+  Amendment { slot: row.slot, period, before: row.after, after: row.before }
+}
+
+fn starting_on(row: Amendment, first: Day) -> Amendment {
+  Amendment { ..row, period: Period { first, last: row.period.last } }
 }
 
 // If this fails, discard the state.
 pub fn Revision.make(self, edit state: State) {
   for amendment in @amendments { state.amend(amendment) }
   state.put_record(@name, @record)
+  for row in @dropped { state.drop_row(@name, row) }
+  for row in @moved { state.put_row(@name, row) }
 }

@@ -395,9 +395,14 @@ fn key_for(name: ChangeName, row: Amendment) -> RowKey {
   (name, row.slot.0, row.slot.1, row.period.last)
 }
 
-fn State.put_row(edit self, name: ChangeName, row: Amendment) {
+// This replaces any row for the same position that ends on the same day.
+pub fn State.put_row(edit self, name: ChangeName, row: Amendment) {
   saved = SavedRow { first: row.period.first, before: row.before, after: row.after }
   @record_rows.put(key_for(name, row), saved)
+}
+
+pub fn State.drop_row(edit self, name: ChangeName, row: Amendment) {
+  @record_rows.remove(key_for(name, row))
 }
 
 // The name has to be free.
