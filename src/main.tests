@@ -1013,3 +1013,21 @@ test "whatever fails, a move or a cancel is saved together with its record" {
       or (found == saved and not reply.starts_with("OK"))
   })
 }
+
+test "a change to a full position can be cancelled, though its first row alone wouldn't fit" {
+  with_rivets(() => {
+    fill = List.filled_by(200, n => "DATES {2100 + n}-01-01\nSET trike 20 bolt {n + 1}")
+    expect not send("ann", "BEGIN 2027-03-01\n{fill.join("\n")}\nCOMMIT").contains("ERR")
+    original = send("ann", "LINES trike")
+
+    // This frees one entry, and uses it again on a later day.
+    send_all("ann", ["BEGIN 2101-01-01 2101-12-31", "NAME ECO-2", "SET trike 20 bolt 1"])
+    send_all("ann", ["DATES 2400-01-01", "CLEAR trike 20", "COMMIT"])
+
+    send_all("ann", ["BEGIN 2027-12-01"])
+    expect send("ann", "MOVE ECO-2 2102-01-01") == "ERR full position"
+    expect send("ann", "SHOW") == "OK 0"
+    send_all("ann", ["RESUME", "CANCEL ECO-2", "COMMIT"])
+    expect send("bo", "LINES trike") == original
+  })
+}

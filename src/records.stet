@@ -89,7 +89,10 @@ fn starting_on(row: Amendment, first: Day) -> Amendment {
 
 // If this fails, discard the state.
 pub fn Revision.make(self, edit state: State) {
-  for amendment in @amendments { state.amend(amendment) }
+  // Only the outcome has to fit, since one row may need the room that a later one frees.
+  for amendment in @amendments { state.amend(amendment, checks_room: false) }
+  for amendment in @amendments { state.check_room(amendment.slot) }
+
   state.put_record(@name, @record)
   for row in @dropped { state.drop_row(@name, row) }
   for row in @moved { state.put_row(@name, row) }

@@ -314,8 +314,9 @@ pub fn State.next_line(
 }
 
 // One test finds both kinds of conflict: a later change that's scheduled within the period, and a
-// change that someone committed after the amendment was drafted.
-pub fn State.amend(edit self, amendment: Amendment) {
+// change that someone committed after the amendment was drafted. A caller that turns off
+// `checks_room` has to call `check_room` itself, once it has made the rest of its amendments.
+pub fn State.amend(edit self, amendment: Amendment, checks_room: Bool = true) {
   // **Nothing is overwritten unseen.** It only takes out what the amendment says is there.
   claim if succeeds {
     every day: Day {
@@ -345,7 +346,7 @@ pub fn State.amend(edit self, amendment: Amendment) {
     if amendment.period.has(day) { found.on(day) == amendment.before }
   }
 
-  claim if has_parts and has_room and is_as_expected { succeeds }
+  claim if has_parts and (has_room or not checks_room) and is_as_expected { succeeds }
 
   Amendment { slot, period, before, after } = amendment
   @check_part(slot.0)
@@ -356,11 +357,19 @@ pub fn State.amend(edit self, amendment: Amendment) {
 
   other_entries = @entry_count - schedule.size()
   schedule.set(period, after)
-  if schedule.size() > max_entries_per_position { fail Refusal.full("position") }
-  if other_entries + schedule.size() > max_entries { fail Refusal.full("entries") }
+  if checks_room {
+    check_entries(schedule.size(), other_entries + schedule.size())
+  }
 
   @entry_count = other_entries + schedule.size()
   if schedule.size() == 0 { @schedules.remove(slot) } else { @schedules.put(slot, schedule) }
+}
+
+pub fn State.check_room(self, slot: Slot) { check_entries(@schedule(slot).size(), @entry_count) }
+
+fn check_entries(in_position: Size, in_all: Int) {
+  if in_position > max_entries_per_position { fail Refusal.full("position") }
+  if in_all > max_entries { fail Refusal.full("entries") }
 }
 
 // ## Records
