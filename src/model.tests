@@ -15,7 +15,17 @@ type Count = Int where 2 <= it <= 3
 
 data Held { part: Part, count: Count }
 data Cell { assembly: Part, place: Place, date: Date }
-data Model { cells: Map<Cell, Held> = Map(), is_product: [Bool; part_count] }
+
+data Model {
+  cells: Map<Cell, Held> = Map(),
+  is_product: [Bool; part_count],
+  records: Map<Label, Record> = Map(),
+}
+
+// A named change. `alterations` counts the commits that have altered it.
+type Label = Int where 0 <= it < 5
+data Swap { was: Held?, now: Held? }
+data Record { swaps: Map<Cell, Swap>, is_cancelled: Bool = false, alterations: Int = 0 }
 
 type Action =
   | set(assembly: Part, place: Place, held: Held)
@@ -46,6 +56,14 @@ type Move = next_one | next(Count) | skip(Level?) | mistype
 // Two engineers draft their changes from the same state. A part may then change its kind, and they
 // both commit.
 data Round { anns: [Edit; 4], bos: [Edit; 2], marked: Part?, moves: [Move; 5] }
+
+// A CANCEL, or with a date a MOVE. `choice` picks one of the records, so it's seldom `no_change`.
+data Revision { choice: Label, date: Date? }
+
+// A session that's mostly about making a record, or about revising them.
+type Job =
+  | author(label: Label, edits: [Edit; 3], last: Revision?)
+  | revise(first: [Revision; 2], between: Edit?, last: Revision?, label: Label?)
 
 // A request, and the reply that it has to get.
 type Exchange = (Text, Text)
@@ -254,6 +272,63 @@ fn Model.is_cycle_reply(self, reply: Str, date: Date) -> Bool {
   true
 }
 
+// ## The model of records
+
+fn net_swaps(before: Model, after: Model) -> Map<Cell, Swap> {
+  var swaps = Map<Cell, Swap>()
+  for cell in cells_between(1, day_count) {
+    swap = Swap { was: before.cells.get(cell), now: after.cells.get(cell) }
+    if swap.was != swap.now { swaps[cell] = swap }
+  }
+
+  swaps
+}
+
+// Has a row for each run of days with the same swap, unless `describe` leaves it out.
+fn swaps_reply(swaps: Map<Cell, Swap>, describe: fn(Swap) -> Text?) -> Text {
+  var lines = List<Text>()
+  for cell in cells_between(1, day_count) {
+    swap = swaps.get(cell) else continue
+    if cell.date > 1 and swaps.get(Cell { ..cell, date: cell.date - 1 }) == swap { continue }
+    var last = cell.date
+    while last < day_count and swaps.get(Cell { ..cell, date: last + 1 }) == swap { last += 1 }
+    words = describe(swap) else continue
+    lines.push("p{cell.assembly} {cell.place} {words} {show(cell.date)} {show_last(last)}")
+  }
+
+  rows(lines)
+}
+
+fn show_held(held: Held?) -> Text { held.map(it => "p{it.part} {it.count}") else "- 0" }
+
+fn show_reply(swaps: Map<Cell, Swap>) -> Text {
+  swaps_reply(swaps, swap => "{show_held(swap.was)} {show_held(swap.now)}")
+}
+
+fn Record.first_date(self) -> Date {
+  @swaps.map((cell, _) => cell.date).min() else panic("a record is never empty")
+}
+
+// Cancels or moves the record, and returns the swaps that this takes.
+fn Record.revise(edit self, to: Date?) -> Map<Cell, Swap> {
+  first = @first_date()
+  var made = Map<Cell, Swap>()
+  for cell, swap in copy @swaps {
+    if cell.date < (to else day_count + 1) {
+      made[cell] = Swap { was: swap.now, now: swap.was }
+      if to is not none { @swaps.swap_remove(cell) }
+    } else if to is some(earlier) and cell.date == first {
+      for date in earlier..first {
+        made[Cell { ..cell, date }] = swap
+        @swaps[Cell { ..cell, date }] = swap
+      }
+    }
+  }
+
+  @is_cancelled = to is none
+  made
+}
+
 // ## The comparison
 
 fn show(date: Date) -> Text { "2027-01-0{date}" }
@@ -284,49 +359,130 @@ fn request_for(action: Action) -> Text {
   }
 }
 
-// The parts lists as a session shows them, what its commit has to find, and whether that has to
-// wait for a RESUME.
-data Draft { cells: Map<Cell, Held>, expectations: List<Expectation>, is_held_up: Bool }
-
-fn draft(engineer: Str, saved: Model, edits: [Edit]) -> Draft {
-  var model = copy saved, expectations = List<Expectation>(), is_held_up = false
-  expect send(engineer, "BEGIN {show(1)}") == "OK"
-  for wanted in edits {
-    if wanted.action is :replace(outgoing, incoming) and outgoing == incoming { continue }
-    (first, last) = (min(wanted.one_end, wanted.other_end), max(wanted.one_end, wanted.other_end))
-    reply = send(engineer, "DATES {show_period(first, last)}\n{request_for(wanted.action)}")
-    planned = model.plan(wanted.action, first, last)
-    if model.follow(planned) is some(cell) {
-      expect reply == "OK\n{conflict_reply(cell)}"
-      is_held_up = true
-    } else {
-      expect reply == "OK\n{displaced_reply(planned)}"
-      expectations.extend(planned)
-    }
-
-    if wanted.slip is some(slip) {
-      expect send(engineer, slip.request) == slip.reply
-      if slip.holds_up { is_held_up = true }
-    }
-
-    if wanted.resumes {
-      expect send(engineer, "RESUME") == "OK"
-      is_held_up = false
-    }
-  }
-
-  Draft { cells: model.cells, expectations, is_held_up }
+// The data as a session shows it, what its commit has to find, and whether that has to wait for a
+// RESUME.
+data Draft {
+  model: Model,
+  expectations: List<Expectation> = [],
+  is_held_up: Bool = false,
+  label: Label? = none,
+  revised: List<Label> = [],
 }
 
-fn commit(engineer: Str, edit saved: Model, expectations: [Expectation]) {
+fn draft(engineer: Str, saved: Model, edits: [Edit]) -> Draft {
+  var drafted = Draft { model: saved }
+  expect send(engineer, "BEGIN {show(1)}") == "OK"
+  for wanted in edits { drafted.make_edit(engineer, wanted) }
+  drafted
+}
+
+fn Draft.make_edit(edit self, engineer: Str, wanted: Edit) {
+  if wanted.action is :replace(outgoing, incoming) and outgoing == incoming { return }
+  (first, last) = (min(wanted.one_end, wanted.other_end), max(wanted.one_end, wanted.other_end))
+  reply = send(engineer, "DATES {show_period(first, last)}\n{request_for(wanted.action)}")
+  planned = @model.plan(wanted.action, first, last)
+  if @model.follow(planned) is some(cell) {
+    expect reply == "OK\n{conflict_reply(cell)}"
+    @is_held_up = true
+  } else {
+    expect reply == "OK\n{displaced_reply(planned)}"
+    @expectations.extend(planned)
+  }
+
+  if wanted.slip is some(slip) {
+    expect send(engineer, slip.request) == slip.reply
+    if slip.holds_up { @is_held_up = true }
+  }
+
+  if wanted.resumes {
+    expect send(engineer, "RESUME") == "OK"
+    @is_held_up = false
+  }
+}
+
+// Returns the reply to a NAME.
+fn Draft.name(edit self, label: Label) -> Text {
+  if not @revised.is_empty() { return "ERR mixed" }
+  if @model.records.has(label) { return "ERR exists c{label}" }
+  @label = label
+  "OK"
+}
+
+// Returns the reply to a CANCEL or a MOVE.
+fn Draft.revise(edit self, label: Label, to: Date?) -> Text {
+  if @label is not none { return "ERR mixed" }
+  var record = copy (@model.records.get(label) else return "ERR no_change c{label}")
+  if record.is_cancelled { return "ERR cancelled c{label}" }
+  made = record.revise(to)
+  if record.swaps.is_empty() { return "ERR bad date" }
+
+  planned = cells_between(1, day_count).filter_map(cell => {
+    swap = try made.get(cell)
+    Expectation.cell(cell, swap.was, swap.now)
+  })
+
+  if @model.follow(planned) is some(cell) { return conflict_reply(cell) }
+  @expectations.extend(planned)
+  @model.records[label] = record
+  @revised.push(label)
+  swaps_reply(made, swap => show_held(try swap.was))
+}
+
+fn Draft.expect_reply(edit self, engineer: Str, request: Str, reply: Str) {
+  expect send(engineer, request) == reply
+  if reply.starts_with("ERR") { @is_held_up = true }
+}
+
+fn Draft.send_name(edit self, engineer: Str, label: Label) {
+  reply = @name(label)
+  @expect_reply(engineer, "NAME c{label}", reply)
+}
+
+fn Draft.send_revision(edit self, engineer: Str, revision: Revision) {
+  labels = @model.records.keys()
+  label = if labels.is_empty() { revision.choice } else { labels[revision.choice % labels.size] }
+  request = revision.date.map(date => "MOVE c{label} {show(date)}") else "CANCEL c{label}"
+  reply = @revise(label, revision.date)
+  @expect_reply(engineer, request, reply)
+}
+
+fn commit(engineer: Str, edit saved: Model, drafted: Draft) {
   reply = send(engineer, "CHECK")
   expect send(engineer, "COMMIT") == reply
   if not reply.starts_with("OK") { expect send(engineer, "ABORT") == "OK" }
 
   var after = copy saved
-  if after.follow(expectations) is some(cell) {
+  if drafted.label is some(label) and saved.records.has(label) {
+    expect reply == "ERR exists c{label}"
+    return
+  }
+
+  for label in drafted.revised {
+    latest = saved.records.get(label) else panic("a record stays")
+    record = drafted.model.records.get(label) else panic("a record stays")
+    if record.alterations != latest.alterations {
+      expect reply == "ERR stale c{label}"
+      return
+    }
+
+    if record != latest {
+      after.records[label] = Record { ..record, alterations: record.alterations + 1 }
+    }
+  }
+
+  if after.follow(drafted.expectations) is some(cell) {
     expect reply == conflict_reply(cell)
     return
+  }
+
+  if drafted.label is some(label) {
+    swaps = net_swaps(saved, after)
+    if swaps.is_empty() {
+      expect reply == "ERR empty"
+      return
+    }
+
+    after.records[label] = Record { swaps }
   }
 
   for date in 1..=day_count {
@@ -393,25 +549,32 @@ fn play(edit saved: Model, round: Round) {
   }
 
   // Bo reads after Ann's commit, and mustn't see it. Both see the latest kinds.
-  for (engineer, Draft { cells, expectations, is_held_up }) in drafts {
-    compare_reads(engineer, Model { cells, is_product: saved.is_product }, round.moves)
-    if is_held_up or round.moves.has(:mistype) {
+  for (engineer, drafted) in drafts {
+    compare_reads(engineer, Model { ..drafted.model, is_product: saved.is_product }, round.moves)
+    if drafted.is_held_up or round.moves.has(:mistype) {
       expect send(engineer, "CHECK\nCOMMIT\nRESUME") == "ERR incomplete\nERR incomplete\nOK"
     }
 
-    commit(engineer, edit saved, expectations)
+    commit(engineer, edit saved, drafted)
     close(engineer)
   }
 }
 
-test "the server agrees with the model" (rounds: [Round; 5], last_moves: [Move; 5]) {
-  set_time_limit(120s)
+// Starts the server, and adds the parts.
+fn with_model(scenario: fn(edit Model)) {
   scenarios.run(program.main, settings: ["--listen", "127.0.0.1:8090"], () => {
     var saved = Model { is_product: [true, true, true, false, false] }
     for part in 0..part_count {
       expect send("reader", "ADD p{part} {saved.kind(part)}") == "OK"
     }
 
+    scenario(edit saved)
+  })
+}
+
+test "the server agrees with the model" (rounds: [Round; 5], last_moves: [Move; 5]) {
+  set_time_limit(120s)
+  with_model(saved => {
     for round in rounds { play(edit saved, round) }
 
     // The where-used index has to come back with the parts lists.
@@ -419,4 +582,97 @@ test "the server agrees with the model" (rounds: [Round; 5], last_moves: [Move; 
     start([])
     compare_reads("latecomer", saved, last_moves)
   })
+}
+
+// ## Named changes
+
+fn draft_job(engineer: Str, saved: Model, job: Job) -> Draft {
+  var drafted = draft(engineer, saved, [])
+  match job {
+    :author(label, edits, last) => {
+      drafted.send_name(engineer, label)
+      for wanted in edits { drafted.make_edit(engineer, wanted) }
+      if last is some(revision) { drafted.send_revision(engineer, revision) }
+    }
+    :revise(first, between, last, label) => {
+      for revision in first { drafted.send_revision(engineer, revision) }
+      if between is some(wanted) { drafted.make_edit(engineer, wanted) }
+      if last is some(revision) { drafted.send_revision(engineer, revision) }
+      if label is some(name) { drafted.send_name(engineer, name) }
+    }
+  }
+
+  drafted
+}
+
+fn compare_lines(connection: Str, model: Model) {
+  for part in 0..part_count {
+    own = cells_between(1, day_count).filter(cell => cell.assembly == part)
+    filled = own.filter_map(cell => (cell, try model.cells.get(cell)))
+    expect send(connection, "LINES p{part}") == lines_reply(filled)
+  }
+}
+
+fn compare_records(connection: Str, model: Model) {
+  var listed = List<Text>()
+  for label, record in model.records {
+    expect send(connection, "SHOW c{label}") == show_reply(record.swaps)
+    status = if record.is_cancelled { "cancelled" } else { "active" }
+    listed.push("c{label} {show(record.first_date())} {status}")
+  }
+
+  expect send(connection, "CHANGES") == rows(listed.sorted())
+  compare_lines(connection, model)
+}
+
+test "named changes agree with the model" (rounds: [(Job, Job); 6]) {
+  set_time_limit(120s)
+  with_model(saved => {
+    for (anns, bos) in rounds {
+      base = copy saved
+      drafts = [("ann", draft_job("ann", base, anns)), ("bo", draft_job("bo", base, bos))]
+      for (engineer, drafted) in drafts {
+        compare_records(engineer, drafted.model)
+        expect send(engineer, "SHOW") == show_reply(net_swaps(base, drafted.model))
+        if drafted.is_held_up {
+          expect send(engineer, "COMMIT\nRESUME") == "ERR incomplete\nOK"
+        }
+
+        commit(engineer, edit saved, drafted)
+      }
+    }
+
+    power_loss()
+    start([])
+    compare_records("latecomer", saved)
+  })
+}
+
+test "however a change has been moved, cancelling it puts back all that was there" (
+  earlier: [Edit; 6],
+  edits: [Edit; 4],
+  dates: [Date; 4],
+) {
+  set_time_limit(120s)
+  with_model(saved => {
+    for wanted in earlier { commit_edits(edit saved, [wanted], none) }
+    original = copy saved
+    commit_edits(edit saved, edits, 0)
+    if saved.records.is_empty() { return }
+
+    // A move may be refused, and then the rest of its session does nothing.
+    for date in dates {
+      _ = send("ann", "BEGIN {show(1)}\nMOVE c0 {show(date)}\nCOMMIT\nABORT")
+    }
+
+    expect not send("ann", "BEGIN {show(1)}\nCANCEL c0\nCOMMIT").contains("ERR")
+    compare_lines("bo", original)
+  })
+}
+
+fn commit_edits(edit saved: Model, edits: [Edit], name: Label?) {
+  var drafted = draft("ann", saved, edits)
+  if name is some(label) { drafted.send_name("ann", label) }
+  expect send("ann", "RESUME") == "OK"
+  commit("ann", edit saved, drafted)
 }
