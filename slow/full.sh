@@ -1,5 +1,5 @@
 #!/bin/sh
-# Runs test/largest.py with every quota filled, which takes about three minutes.
+# Runs test/largest.py with every quota filled, which takes about four minutes.
 #
 #     PROGRAM=$PWD/tmp/main PORT=9471 slow/full.sh
 set -e

@@ -7,7 +7,7 @@ import ./parts { ChangeName, PartName, Slot, Usage }
 import ./paths
 import ./records { Action, Revision }
 import ./refusal { Refusal }
-import ./state { Amendment, State }
+import ./state { Amendment, Rewrite, State }
 import ./structures
 
 const max_edits = 20_000
@@ -131,15 +131,23 @@ pub fn Session.name(edit self, name: ChangeName) {
   @change.name = name
 }
 
-// Cancels or moves a named change, whatever the session's period is. A conflict or a quota may
-// refuse it partway, so call it on a copy.
-pub fn Session.revise(edit self, name: ChangeName, action: Action) -> List<Amendment> {
+// A cancel or a move that has passed every check, against the draft as it is now.
+pub type Prepared { revision: Revision, rewrite: Rewrite }
+
+// Works out a cancel or a move, whatever the session's period is. This is apart from `revise` so
+// that the slow part, which may be refused or cut short, doesn't need a copy of the draft.
+pub fn Session.prepare(self, name: ChangeName, action: Action) -> Prepared {
   if @change.name is not none { fail Refusal.mixed }
   revision = records.plan(@draft, name, action)
   @check_room(revision.amendments.size)
-  revision.make(edit @draft)
+  rewrite = @draft.work_out(revision.amendments)
+  Prepared { revision, rewrite }
+}
 
-  @change.revised[name] = revision.record.version
+pub fn Session.revise(edit self, prepared: Prepared) -> List<Amendment> {
+  Prepared { revision, rewrite } = prepared
+  revision.make(edit @draft, rewrite)
+  @change.revised[revision.name] = revision.record.version
 
   // A move to the same day uses none of the quota, so it mustn't take up a step.
   if not revision.amendments.is_empty() { @change.add(:revise(revision)) }
@@ -225,7 +233,8 @@ fn Change.make_edits(self, edit state: State, edit budget: Budget) -> List<Amend
       }
       :confirm_unused(part, period) => check_unused(state, part, period, edit budget)
       :revise(revision) => {
-        revision.make(edit state)
+        rewrite = state.work_out(revision.amendments)
+        revision.make(edit state, rewrite)
         amendments.extend(revision.amendments)
       }
     }

@@ -178,8 +178,10 @@ fn Client.draft(edit self, wanted: Edit) -> Text {
       session.name(name)
       "OK"
     }
-    :revise(name, action) =>
-      long_edit(edit session, it => replies.displaced(it.revise(name, action)))
+    :revise(name, action) => {
+      prepared = long_read(() => session.prepare(name, action))
+      replies.displaced(session.revise(prepared))
+    }
   }
 }
 

@@ -2,7 +2,7 @@
 import ./days { Day, Period }
 import ./parts { ChangeName, Slot }
 import ./refusal { Refusal }
-import ./state { Amendment, Record, State }
+import ./state { Amendment, Record, Rewrite, State }
 
 pub type Action = cancel | move(Day)
 
@@ -87,12 +87,9 @@ fn starting_on(row: Amendment, first: Day) -> Amendment {
   Amendment { ..row, period: Period { first, last: row.period.last } }
 }
 
-// If this fails, discard the state.
-pub fn Revision.make(self, edit state: State) {
-  // Only the outcome has to fit, since one row may need the room that a later one frees.
-  for amendment in @amendments { state.amend(amendment, checks_room: false) }
-  for amendment in @amendments { state.check_room(amendment.slot) }
-
+// `rewrite` is what its amendments work out to in this state.
+pub fn Revision.make(self, edit state: State, rewrite: Rewrite) {
+  state.rewrite(rewrite)
   state.put_record(@name, @record)
   for row in @dropped { state.drop_row(@name, row) }
   for row in @moved { state.put_row(@name, row) }

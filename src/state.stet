@@ -314,9 +314,8 @@ pub fn State.next_line(
 }
 
 // One test finds both kinds of conflict: a later change that's scheduled within the period, and a
-// change that someone committed after the amendment was drafted. A caller that turns off
-// `checks_room` has to call `check_room` itself, once it has made the rest of its amendments.
-pub fn State.amend(edit self, amendment: Amendment, checks_room: Bool = true) {
+// change that someone committed after the amendment was drafted.
+pub fn State.amend(edit self, amendment: Amendment) {
   // **Nothing is overwritten unseen.** It only takes out what the amendment says is there.
   claim if succeeds {
     every day: Day {
@@ -346,7 +345,7 @@ pub fn State.amend(edit self, amendment: Amendment, checks_room: Bool = true) {
     if amendment.period.has(day) { found.on(day) == amendment.before }
   }
 
-  claim if has_parts and (has_room or not checks_room) and is_as_expected { succeeds }
+  claim if has_parts and has_room and is_as_expected { succeeds }
 
   Amendment { slot, period, before, after } = amendment
   @check_part(slot.0)
@@ -357,15 +356,42 @@ pub fn State.amend(edit self, amendment: Amendment, checks_room: Bool = true) {
 
   other_entries = @entry_count - schedule.size()
   schedule.set(period, after)
-  if checks_room {
-    check_entries(schedule.size(), other_entries + schedule.size())
-  }
+  check_entries(schedule.size(), other_entries + schedule.size())
 
   @entry_count = other_entries + schedule.size()
-  if schedule.size() == 0 { @schedules.remove(slot) } else { @schedules.put(slot, schedule) }
+  @put_schedule(slot, schedule)
 }
 
-pub fn State.check_room(self, slot: Slot) { check_entries(@schedule(slot).size(), @entry_count) }
+// What some amendments would leave in their positions.
+pub type Rewrite { schedules: Map<Slot, Schedule>, entry_count: Int }
+
+// Tries amendments in turn, and changes nothing. Only their outcome has to fit the quotas, since
+// one may need the room that a later one frees. Their parts have to exist.
+pub fn State.work_out(self, amendments: [Amendment]) -> Rewrite {
+  var schedules = Map<Slot, Schedule>(), entry_count = @entry_count
+  for amendment in amendments {
+    Amendment { slot, period, before, after } = amendment
+    edit schedule = schedules.get_or_insert_by(slot, () => @schedule(slot))
+    if schedule.first_difference(period, before) is some(day) { fail Refusal.conflict(slot, day) }
+
+    entry_count -= schedule.size()
+    schedule.set(period, after)
+    entry_count += schedule.size()
+  }
+
+  for _, schedule in schedules { check_entries(schedule.size(), entry_count) }
+  Rewrite { schedules, entry_count }
+}
+
+// The parts lists have to be those that the rewrite was worked out from.
+pub fn State.rewrite(edit self, rewrite: Rewrite) {
+  for slot, schedule in rewrite.schedules { @put_schedule(slot, schedule) }
+  @entry_count = rewrite.entry_count
+}
+
+fn State.put_schedule(edit self, slot: Slot, take schedule: Schedule) {
+  if schedule.size() == 0 { @schedules.remove(slot) } else { @schedules.put(slot, schedule) }
+}
 
 fn check_entries(in_position: Size, in_all: Int) {
   if in_position > max_entries_per_position { fail Refusal.full("position") }

@@ -20,6 +20,8 @@ PARTS = 100_000 if IS_FULL else 5_000
 MAX_CURSORS = 16
 MAX_EDITS = 20_000
 MAX_ENTRIES = 500_000
+MAX_RECORDS = 100_000
+MAX_RECORD_ROWS = 500_000
 
 
 def name(number):
@@ -172,7 +174,15 @@ def longest_schedules(client):
         client.do([f"DATES {day(0)} {day(9)}"])
     replaced = client.ask(f"REPLACE {part} {name(PARTS - 1)}")
     assert len(replaced) == sum(offset < 10 for _, offset in entries)
+    client.do(["NAME rewrite"])
     assert client.ask("COMMIT") == [f"{name(0)} {day(0)}"]
+
+    # So does cancelling it, for which there has to be room.
+    client.do([f"BEGIN {day(0)}"])
+    assert len(client.ask("CANCEL rewrite")) == len(replaced)
+    assert client.ask(f"LINES {assembly}") == before
+    assert client.ask("CHECK") == [f"{name(0)} {day(0)}"]
+    client.do(["ABORT"])
 
 
 def deepest_cursors(client):
@@ -200,6 +210,8 @@ def fullest_connection(_):
     assert len(client.ask(f"TOTALS {name(0)} {day(10)}")) == PARTS - 1
     assert client.ask(f"PRODUCTS {part} {day(0)}") == affected
     assert client.ask(f"REPLACE {part} {name(PARTS - 1)}") == "ERR full edits"
+    assert client.ask("CANCEL rewrite") == "ERR full edits"
+    assert len(client.ask("SHOW")) == (1_798 if IS_FULL else 10)
     client.do(["RESUME"])
 
     # No slip costs it anything that it holds, and none is slowed by all that.
@@ -324,6 +336,89 @@ def restacked_chain(client):
             assert client.ask(f"PRODUCTS {name(order[-1])} {day(0)}") == affected, offset
 
 
+def largest_record(client):
+    """Each edit but the first in a position splits a row, so there are more rows than edits."""
+    top, outer, inner = name(0), name(1), name(2)
+    script = [f"BEGIN {day(0)}", "NAME largest"]
+    for at in range(1, 201):
+        script += [f"DATES {day(0)}", f"SET {top} {at} {outer} 1"]
+        for n in range(1, 199, 2):
+            script += [f"DATES {day(n)} {day(n)}", f"SET {top} {at} {inner} 1"]
+    client.do(script)
+    record = client.ask("SHOW")
+    assert len(record) == 200 * 199
+    assert client.ask("COMMIT") == [f"{top} {day(0)}"]
+    assert client.ask("SHOW largest") == record
+
+    # It takes two sessions to undo, and the first uses just all of its quota.
+    client.do([f"BEGIN {day(0)}"])
+    assert client.ask("CANCEL largest") == "ERR full edits"
+    assert client.ask(f"MOVE largest {day(101)}") == "ERR full edits"
+    assert len(client.ask(f"MOVE largest {day(100)}")) == MAX_EDITS
+    assert client.ask(f"MOVE largest {day(100)}") == []
+    assert client.ask(f"CLEAR {top} 201") == "ERR full edits"
+    client.do(["RESUME", "COMMIT", f"BEGIN {day(0)}"])
+    assert len(client.ask("CANCEL largest")) == 200 * 99
+    assert client.ask("COMMIT") == [f"{top} {day(100)}"]
+    assert client.ask(f"LINES {top}") == []
+
+
+def fullest_records(client):
+    """Adds records of 20,000 long rows, and then moves one row of each in a single commit."""
+    slots = [(name(3 + n // 9_999), 1 + n % 9_999) for n in range(MAX_EDITS - 1)]
+    room = MAX_RECORD_ROWS - 200 * 99 if IS_FULL else 2 * MAX_EDITS
+    count = -(-room // MAX_EDITS)
+    for n in range(count):
+        rest = slots[:room - n * MAX_EDITS - 1]
+        edits = [f"SET {assembly} {at} {name(1)} {10**9 - n}" for assembly, at in rest]
+        client.do([f"BEGIN {day(0)} {day(9)}", f"NAME {name(n)}", *edits])
+        client.do([f"DATES {day(-1)}", f"SET {name(0)} {1 + n} {name(2)} 1"])
+        assert client.ask("COMMIT") == [f"{name(0)} {day(-1)}"]
+
+    if IS_FULL:
+        client.do([f"BEGIN {day(0)}", "NAME another", f"SET {name(0)} 999 {name(2)} 1"])
+        assert client.ask("CHECK") == client.ask("COMMIT") == "ERR full changes"
+        client.do(["ABORT"])
+
+    # Each cursor keeps its own version of the draft.
+    mover = Client()
+    mover.do([f"BEGIN {day(0)}"])
+    for cursor in range(1, MAX_CURSORS + 1):
+        mover.do([f"MOVE {name(n)} {day(-1 - cursor)}" for n in range(count)])
+        assert mover.ask(f"EXPAND {name(0)} {day(0)}") == f"OK {cursor}"
+    first_day = day(-1 - MAX_CURSORS)
+    assert mover.ask("COMMIT") == [f"{name(0)} {first_day}"]
+    assert client.ask("CHANGES")[:-1] == [f"{name(n)} {first_day} active" for n in range(count)]
+
+    # The rows that a move drops make room for more.
+    client.do([f"BEGIN {day(0)}", f"MOVE {name(count - 1)} {day(10)}", "COMMIT"])
+    client.do([f"BEGIN {day(0)}", "NAME another", f"SET {name(0)} 999 {name(2)} 1", "COMMIT"])
+
+
+def most_records(client):
+    """Adds records of one row each, and then cancels many of them in one session."""
+    count = MAX_RECORDS if IS_FULL else MAX_EDITS
+
+    def script(n):
+        edit = f"SET {name(1 + n // 100)} {1 + n % 100} {name(PARTS - 1)} 1"
+        return [f"BEGIN {day(0)}", f"NAME {name(n)}", edit, "COMMIT"]
+
+    shares = [[line for n in range(share, count, 16) for line in script(n)] for share in range(16)]
+    with ThreadPoolExecutor(16) as pool:
+        list(pool.map(lambda share: Client().do(share), shares))
+    assert client.ask("CHANGES") == [f"{name(n)} {day(0)} active" for n in range(1_000)]
+    if IS_FULL:
+        client.do(script(count)[:-1])
+        assert client.ask("CHECK") == client.ask("COMMIT") == "ERR full changes"
+        client.do(["ABORT"])
+
+    cancelled = range(count)[-MAX_EDITS:]
+    with time_limit(10):
+        client.do([f"BEGIN {day(0)}", *[f"CANCEL {name(n)}" for n in cancelled]])
+    assert client.ask("COMMIT") == []
+    assert client.ask(f"CHANGES {name(count - 2)}") == [f"{name(count - 1)} {day(0)} cancelled"]
+
+
 def serve(folder, *checks):
     """Runs the checks on a newly started server, and returns the totals that they leave."""
     command = [os.environ["PROGRAM"], "--listen", f"127.0.0.1:{PORT}", "--data", folder]
@@ -348,3 +443,6 @@ serve("dense", add_parts, densest_sharing, most_scattered_change)
 serve("history", add_parts, retired_assembly, history_on_every_path)
 serve("script", add_parts, longest_script)
 serve("restacked", add_parts, restacked_chain)
+totals = serve("records", add_parts, largest_record, fullest_records)
+assert isinstance(totals, list) and serve("records") == totals, "a restart changed the totals"
+serve("names", add_parts, most_records)
