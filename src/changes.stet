@@ -1,4 +1,5 @@
 // An engineering change, from the session in which it's drafted to its commit.
+import ./amending { covers, finds_as_reported, is_amended }
 import ./budget { Budget }
 import ./cycles
 import ./days { Day, Period }
@@ -199,7 +200,7 @@ pub fn Change.apply(self, edit state: State) -> List<Affected> {
 
   sources = effect.map(row => Source { part: row.slot.0, period: row.period })
   affected = impact.products(state, sources, edit budget)
-  proof sources_are_the_changes(sources, before, state, amendments)
+  proof sources_are_the_changes(sources, effect, before, state)
   affected
 }
 
@@ -233,8 +234,8 @@ fn Change.make_edits(self, edit state: State, edit budget: Budget) -> List<Amend
       }
       :confirm_unused(part, period) => check_unused(state, part, period, edit budget)
       :revise(revision) => {
-        rewrite = state.work_out(revision.amendments)
-        revision.make(edit state, rewrite)
+        proof amending.one_after_another(old state, state, amendments, revision.amendments)
+        revision.apply(edit state)
         amendments.extend(revision.amendments)
       }
     }
@@ -249,37 +250,6 @@ spec fn amendments_in(steps: [Step]) -> [Amendment] {
     :confirm_unused(_, _) => []
     :revise(revision) => revision.amendments
   })
-}
-
-// On each day, each position holds what the last amendment that covers it put there. If none
-// covers it, it holds what it did before.
-spec fn is_amended(before: State, after: State, amendments: [Amendment]) -> Bool {
-  every slot: Slot {
-    every day: Day {
-      after.on(slot, day) == outcome(before.on(slot, day), amendments, slot, day)
-    }
-  }
-}
-
-// On all of its days, each amendment finds its `before` there, once the earlier ones are made.
-spec fn finds_as_reported(before: State, amendments: [Amendment]) -> Bool {
-  last = amendments.last() else return true
-  earlier = amendments[..amendments.size - 1]
-  finds_as_reported(before, earlier) and every day: Day {
-    if last.period.has(day) {
-      outcome(before.on(last.slot, day), earlier, last.slot, day) == last.before
-    }
-  }
-}
-
-spec fn outcome(held: Usage?, amendments: [Amendment], slot: Slot, day: Day) -> Usage? {
-  claim result == held or any each in amendments {
-    each.slot == slot and each.period.has(day) and each.after == result
-  }
-
-  last = amendments.last() else return held
-  if last.slot == slot and last.period.has(day) { return last.after }
-  outcome(held, amendments[..amendments.size - 1], slot, day)
 }
 
 // What `apply` would do now.
@@ -355,23 +325,19 @@ proof fn stays_free_of_cycles(before: State, after: State, amendments: [Amendmen
   }
 }
 
-spec fn are_net_changes(sources: [Source], before: State, after: State, slots: [Slot]) -> Bool {
-  every part: PartName {
-    every day: Day {
-      sources.any(source => source.part == part and source.period.has(day))
-        == slots.any(slot => slot.0 == part and before.on(slot, day) != after.on(slot, day))
-    }
-  }
-}
-
 proof fn sources_are_the_changes(
   sources: [Source],
+  effect: [Amendment],
   before: State,
   after: State,
-  amendments: [Amendment],
 ) {
-  require is_amended(before, after, amendments)
-  require are_net_changes(sources, before, after, amendments.map(amendment => amendment.slot))
+  require sources == effect.map(row => Source { part: row.slot.0, period: row.period })
+  require every slot: Slot {
+    every day: Day {
+      covers(effect, slot, day) == (before.on(slot, day) != after.on(slot, day))
+    }
+  }
+
   claim every part: PartName {
     every day: Day {
       impact.is_affected(after, sources, part, day) == paths.is_changed(before, after, part, day)

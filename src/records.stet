@@ -1,4 +1,5 @@
 // The record of a change's net effect, whose rows are Amendments, and how to cancel or move it.
+import ./amending { covers, finds_as_reported, is_amended }
 import ./days { Day, Period }
 import ./parts { ChangeName, Slot }
 import ./refusal { Refusal }
@@ -17,8 +18,13 @@ pub data Revision {
 
 // Where and when the states differ, among these positions. An edit that was undone leaves no row.
 pub fn net_effect(before: State, after: State, slots: [Slot]) -> List<Amendment> {
+  claim cover_the_changes(result, before, after, slots)
+
+  visited = Set.of(slots).keys()
   var rows = List<Amendment>()
-  for slot in Set.of(slots).keys() {
+  for at, slot in visited {
+    invariant cover_the_changes(rows, before, after, visited[..at])
+
     (earlier, later) = (before.schedule(slot), after.schedule(slot))
     rows.append(earlier.differences(later).map(period => Amendment {
       slot,
@@ -29,6 +35,19 @@ pub fn net_effect(before: State, after: State, slots: [Slot]) -> List<Amendment>
   }
 
   rows
+}
+
+pub spec fn cover_the_changes(
+  rows: [Amendment],
+  before: State,
+  after: State,
+  slots: [Slot],
+) -> Bool {
+  every slot: Slot {
+    every day: Day {
+      covers(rows, slot, day) == (slots.has(slot) and before.on(slot, day) != after.on(slot, day))
+    }
+  }
 }
 
 // Works out an action from the record alone. The parts lists may not hold what it expects.
@@ -85,6 +104,14 @@ fn put_back(row: Amendment, last: Day) -> Amendment {
 
 fn starting_on(row: Amendment, first: Day) -> Amendment {
   Amendment { ..row, period: Period { first, last: row.period.last } }
+}
+
+pub fn Revision.apply(self, edit state: State) {
+  claim if succeeds { is_amended(old state, state, @amendments) }
+  claim if succeeds { finds_as_reported(old state, @amendments) }
+
+  rewrite = state.work_out(@amendments)
+  @make(edit state, rewrite)
 }
 
 // `rewrite` is what its amendments work out to in this state.

@@ -1,6 +1,7 @@
 // The saved data, and the rules that every change to it has to follow.
 import server/saved_state
 import server/store
+import ./amending { finds_as_reported, outcome }
 import ./days { Day, Period }
 import ./parts { ChangeName, Kind, PartName, Position, Quantity, Slot, Usage }
 import ./paths
@@ -368,8 +369,14 @@ pub type Rewrite { schedules: Map<Slot, Schedule>, entry_count: Int }
 // Tries amendments in turn, and changes nothing. Only their outcome has to fit the quotas, since
 // one may need the room that a later one frees. Their parts have to exist.
 pub fn State.work_out(self, amendments: [Amendment]) -> Rewrite {
+  claim if succeeds { @works_out_to(amendments, result.schedules) }
+  claim if succeeds { finds_as_reported(self, amendments) }
+
   var schedules = Map<Slot, Schedule>(), entry_count = @entry_count
-  for amendment in amendments {
+  for at, amendment in amendments {
+    invariant @works_out_to(amendments[..at], schedules)
+    invariant finds_as_reported(self, amendments[..at])
+
     Amendment { slot, period, before, after } = amendment
     edit schedule = schedules.get_or_insert_by(slot, () => @schedule(slot))
     if schedule.first_difference(period, before) is some(day) { fail Refusal.conflict(slot, day) }
@@ -383,8 +390,27 @@ pub fn State.work_out(self, amendments: [Amendment]) -> Rewrite {
   Rewrite { schedules, entry_count }
 }
 
+spec fn State.works_out_to(self, amendments: [Amendment], schedules: Map<Slot, Schedule>) -> Bool {
+  every slot: Slot {
+    every day: Day {
+      @on_with(schedules, slot, day) == outcome(@on(slot, day), amendments, slot, day)
+    }
+  }
+}
+
+// What a position would hold on a day, if it had these schedules in place of its own.
+spec fn State.on_with(self, schedules: Map<Slot, Schedule>, slot: Slot, day: Day) -> Usage? {
+  if schedules.get(slot) is some(schedule) { schedule.on(day) } else { @on(slot, day) }
+}
+
 // The parts lists have to be those that the rewrite was worked out from.
 pub fn State.rewrite(edit self, rewrite: Rewrite) {
+  claim every slot: Slot {
+    every day: Day {
+      @on(slot, day) == (old self).on_with(rewrite.schedules, slot, day)
+    }
+  }
+
   for slot, schedule in rewrite.schedules { @put_schedule(slot, schedule) }
   @entry_count = rewrite.entry_count
 }
