@@ -184,13 +184,16 @@ pub fn Change.apply(self, edit state: State) -> List<Affected> {
   // **Every product that it affects, and no others.**
   claim if succeeds and state.is_index_right() { are_the_changed(result, old state, state) }
 
+  // **Its record says exactly what it altered.**
+  claim if succeeds and @name is some(name) { records.is_exact(state, name, old state) }
+
   @check_records(state)
   before = copy state
   var budget = Budget()
   amendments = @make_edits(edit state, edit budget)
+  for name, _ in @revised { state.count_version(name, before) }
   effect = records.net_effect(before, state, amendments.map(amendment => amendment.slot))
   if @name is some(name) { state.add_record(name, effect) }
-  for name, _ in @revised { state.count_version(name, before) }
 
   // Only the outcome has to be free of cycles, so the order of the edits doesn't matter.
   check_for_cycles(state, amendments, edit budget)

@@ -3,7 +3,7 @@ import ./amending { covers, finds_as_reported, is_amended }
 import ./days { Day, Period }
 import ./parts { ChangeName, Slot }
 import ./refusal { Refusal }
-import ./state { Amendment, Record, Rewrite, State }
+import ./state { Amendment, Record, Rewrite, State, has_one_for_each_key }
 
 pub type Action = cancel | move(Day)
 
@@ -19,11 +19,15 @@ pub data Revision {
 // Where and when the states differ, among these positions. An edit that was undone leaves no row.
 pub fn net_effect(before: State, after: State, slots: [Slot]) -> List<Amendment> {
   claim cover_the_changes(result, before, after, slots)
+  claim every row in result { is_true(row, before, after) }
+  claim has_one_for_each_key(result)
 
   visited = Set.of(slots).keys()
   var rows = List<Amendment>()
   for at, slot in visited {
     invariant cover_the_changes(rows, before, after, visited[..at])
+    invariant every row in rows { is_true(row, before, after) and visited[..at].has(row.slot) }
+    invariant has_one_for_each_key(rows)
 
     (earlier, later) = (before.schedule(slot), after.schedule(slot))
     rows.append(earlier.differences(later).map(period => Amendment {
@@ -48,6 +52,37 @@ pub spec fn cover_the_changes(
       covers(rows, slot, day) == (slots.has(slot) and before.on(slot, day) != after.on(slot, day))
     }
   }
+}
+
+// On each of its days, the row's position held its old contents and now holds its new ones.
+spec fn is_true(row: Amendment, before: State, after: State) -> Bool {
+  row.before != row.after and every day: Day {
+    if row.period.has(day) {
+      before.on(row.slot, day) == row.before and after.on(row.slot, day) == row.after
+    }
+  }
+}
+
+// The record says exactly how the state's parts lists differ from the original's.
+pub spec fn is_exact(state: State, name: ChangeName, original: State) -> Bool {
+  record = state.record_named(name) else return false
+  are_true = every row: Amendment {
+    if state.has_row(name, row) {
+      is_true(row, original, state) and record.first_day <= row.period.first
+    }
+  }
+
+  are_all = every slot: Slot {
+    every day: Day {
+      if original.on(slot, day) != state.on(slot, day) {
+        any row: Amendment {
+          state.has_row(name, row) and row.slot == slot and row.period.has(day)
+        }
+      }
+    }
+  }
+
+  are_true and are_all
 }
 
 // Works out an action from the record alone. The parts lists may not hold what it expects.
@@ -118,6 +153,6 @@ pub fn Revision.apply(self, edit state: State) {
 pub fn Revision.make(self, edit state: State, rewrite: Rewrite) {
   state.rewrite(rewrite)
   state.put_record(@name, @record)
-  for row in @dropped { state.drop_row(@name, row) }
-  for row in @moved { state.put_row(@name, row) }
+  state.drop_rows(@name, @dropped)
+  state.put_rows(@name, @moved)
 }

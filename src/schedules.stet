@@ -85,6 +85,13 @@ pub fn Schedule.differences(self, other: Schedule) -> List<Period> {
     result.any(period => period.has(day)) == (@on(day) != other.on(day))
   }
 
+  // The periods share no day, and neither schedule changes during one.
+  claim every j in 0..result.size {
+    every i in 0..j { result[i].last < result[j].first }
+  }
+
+  claim every period in result { @is_steady(period) and other.is_steady(period) }
+
   var starts = (@entries.map(entry => entry.day) + other.entries.map(entry => entry.day)).sorted()
   starts.dedup()
   prove every entry in @entries { starts.has(entry.day) }
@@ -97,6 +104,12 @@ pub fn Schedule.differences(self, other: Schedule) -> List<Period> {
         == (@on(day) != other.on(day) and (at == starts.size or day < starts[at]))
     }
 
+    invariant every period in periods {
+      @is_steady(period)
+        and other.is_steady(period)
+        and (at == starts.size or period.last < starts[at])
+    }
+
     last = if at + 1 < starts.size { starts[at + 1] - 1 } else { end_of_time }
 
     // Neither schedule changes after `first` until `last` is over, so one day stands for them all.
@@ -105,6 +118,12 @@ pub fn Schedule.differences(self, other: Schedule) -> List<Period> {
   }
 
   periods
+}
+
+pub spec fn Schedule.is_steady(self, period: Period) -> Bool {
+  every day: Day {
+    if period.has(day) { @on(day) == @on(period.first) }
+  }
 }
 
 pub fn Schedule.set(edit self, period: Period, usage: Usage?) {

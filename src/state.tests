@@ -92,6 +92,6 @@ test "a part can't be removed" { expect not is_allowed(state => state.parts.remo
 
 test "a record can't be removed, and a row can't be saved without one" {
   expect not is_allowed(state => state.records.remove("ECO-1"))
-  expect is_allowed(state => state.put_row("ECO-1", bolt_on("hub", 2, 0)))
-  expect not is_allowed(state => state.put_row("ECO-2", bolt_on("hub", 2, 0)))
+  expect is_allowed(state => state.put_rows("ECO-1", [bolt_on("hub", 2, 0)]))
+  expect not is_allowed(state => state.put_rows("ECO-2", [bolt_on("hub", 2, 0)]))
 }
