@@ -69,3 +69,21 @@ pub proof fn one_after_another(
     prove (first + second)[..first.size + second.size - 1] == first + earlier
   }
 }
+
+// What a day held at the start is what one of the amendments that cover it expects.
+pub proof fn displaces_what_one_expects(before: State, amendments: [Amendment]) {
+  require finds_as_reported(before, amendments)
+  claim every slot: Slot {
+    every day: Day {
+      if covers(amendments, slot, day) {
+        any each in amendments {
+          each.slot == slot and each.period.has(day) and each.before == before.on(slot, day)
+        }
+      }
+    }
+  }
+
+  if amendments.size > 0 {
+    displaces_what_one_expects(before, amendments[..amendments.size - 1])
+  }
+}

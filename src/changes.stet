@@ -146,6 +146,10 @@ pub fn Session.prepare(self, name: ChangeName, action: Action) -> Prepared {
 }
 
 pub fn Session.revise(edit self, prepared: Prepared) -> List<Amendment> {
+  // The change gains just the edits that were planned, which are the ones that are reported.
+  claim result == prepared.revision.amendments
+  claim amendments_in(@change.steps) == amendments_in(old @change.steps) + result
+
   Prepared { revision, rewrite } = prepared
   revision.make(edit @draft, rewrite)
   @change.revised[revision.name] = revision.record.version

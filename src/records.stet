@@ -1,9 +1,11 @@
 // The record of a change's net effect, whose rows are Amendments, and how to cancel or move it.
+part proofs/records
+
 import ./amending { covers, finds_as_reported, is_amended }
-import ./days { Day, Period }
+import ./days { Day, Period, end_of_time }
 import ./parts { ChangeName, Slot }
 import ./refusal { Refusal }
-import ./state { Amendment, Record, Rewrite, State, has_one_for_each_key }
+import ./state { Amendment, Record, Rewrite, State, has_one_for_each_key, share_a_key }
 
 pub type Action = cancel | move(Day)
 
@@ -74,41 +76,84 @@ pub spec fn is_exact(state: State, name: ChangeName, original: State) -> Bool {
 
   are_all = every slot: Slot {
     every day: Day {
-      if original.on(slot, day) != state.on(slot, day) {
-        any row: Amendment {
-          state.has_row(name, row) and row.slot == slot and row.period.has(day)
-        }
-      }
+      if original.on(slot, day) != state.on(slot, day) { is_recorded(state, name, slot, day) }
     }
   }
 
   are_true and are_all
 }
 
+spec fn is_recorded(state: State, name: ChangeName, slot: Slot, day: Day) -> Bool {
+  any row: Amendment {
+    state.has_row(name, row) and row.slot == slot and row.period.has(day)
+  }
+}
+
 // Works out an action from the record alone. The parts lists may not hold what it expects.
 pub fn plan(state: State, name: ChangeName, action: Action) -> Revision {
+  // **Only the record's positions, and only days that hold what it expects.**
+  claim if succeeds {
+    result.name == name
+      and state.record_named(name) is some(record)
+      and every each in result.amendments {
+        any row: Amendment {
+          state.has_row(name, row) and (undoes(each, row) or extends(each, row, record.first_day))
+        }
+      }
+  }
+
+  claim if succeeds and state.record_named(name) is some(record) {
+    match action {
+      :cancel => result.cancels(state)
+      :move(date) if date < record.first_day => result.advances(state, record.first_day, date)
+      :move(date) => result.postpones(state, date)
+    }
+  }
+
   record = state.record(name)
   if record.is_cancelled { fail Refusal.cancelled(name) }
 
-  rows = state.rows_of(name)
   match action {
-    :cancel => Revision {
-      name,
-      amendments: rows.map(row => put_back(row, row.period.last)),
-      record: Record { ..record, is_cancelled: true },
-    }
-    :move(date) => if date < record.first_day {
-      advance(name, record, rows, date)
-    } else {
-      postpone(name, record, rows, date)
-    }
+    :cancel => cancel(state, name, record)
+    :move(date) if date < record.first_day => advance(state, name, record, date)
+    :move(date) => postpone(state, name, record, date)
+  }
+}
+
+// It expects the row's new contents on some of the row's days, and puts the old ones back.
+spec fn undoes(amendment: Amendment, row: Amendment) -> Bool {
+  amendment.slot == row.slot
+    and amendment.period.first == row.period.first
+    and amendment.period.last <= row.period.last
+    and amendment.before == row.after
+    and amendment.after == row.before
+}
+
+// It expects the row's old contents on the days just before the first, and puts the new ones in.
+spec fn extends(amendment: Amendment, row: Amendment, first_day: Day) -> Bool {
+  amendment.slot == row.slot
+    and row.period.first == first_day
+    and amendment.period.last == first_day - 1
+    and amendment.before == row.before
+    and amendment.after == row.after
+}
+
+fn cancel(state: State, name: ChangeName, record: Record) -> Revision {
+  claim result.name == name and result.cancels(state)
+
+  Revision {
+    name,
+    amendments: state.rows_of(name).map(row => put_back(row, row.period.last)),
+    record: Record { ..record, is_cancelled: true },
   }
 }
 
 // Extends the rows that begin on the first day back to an earlier date.
-fn advance(name: ChangeName, record: Record, rows: [Amendment], date: Day) -> Revision {
+fn advance(state: State, name: ChangeName, record: Record, date: Day) -> Revision {
+  claim result.name == name and result.advances(state, record.first_day, date)
+
   added = Period { first: date, last: record.first_day - 1 }
-  leading = rows.filter(row => row.period.first == record.first_day)
+  leading = state.rows_of(name).filter(row => row.period.first == record.first_day)
   Revision {
     name,
     amendments: leading.map(row => Amendment { ..row, period: added }),
@@ -118,7 +163,10 @@ fn advance(name: ChangeName, record: Record, rows: [Amendment], date: Day) -> Re
 }
 
 // Puts back the days before a date, if there are any, and drops them from the record.
-fn postpone(name: ChangeName, record: Record, rows: [Amendment], date: Day) -> Revision {
+fn postpone(state: State, name: ChangeName, record: Record, date: Day) -> Revision {
+  claim if succeeds { result.name == name and result.postpones(state, date) }
+
+  rows = state.rows_of(name)
   left = rows.filter(row => row.period.last >= date)
   first_day = left.map(row => max(row.period.first, date)).min() else fail Refusal.bad("date")
   early = rows.filter(row => row.period.first < date)
@@ -127,7 +175,7 @@ fn postpone(name: ChangeName, record: Record, rows: [Amendment], date: Day) -> R
     amendments: early.map(row => put_back(row, min(row.period.last, date - 1))),
     record: Record { ..record, first_day },
     dropped: early.filter(row => row.period.last < date),
-    moved: early.filter(row => row.period.last >= date).map(row => starting_on(row, date)),
+    moved: left.filter(row => row.period.first < date).map(row => starting_on(row, date)),
   }
 }
 
@@ -142,11 +190,19 @@ fn starting_on(row: Amendment, first: Day) -> Amendment {
 }
 
 pub fn Revision.apply(self, edit state: State) {
-  claim if succeeds { is_amended(old state, state, @amendments) }
-  claim if succeeds { finds_as_reported(old state, @amendments) }
+  claim if succeeds { @leads(old state, state) }
 
   rewrite = state.work_out(@amendments)
   @make(edit state, rewrite)
+}
+
+// The parts lists and the record have both changed as the revision says.
+pub spec fn Revision.leads(self, before: State, after: State) -> Bool {
+  is_amended(before, after, @amendments)
+    and finds_as_reported(before, @amendments)
+    and after.record_named(@name) == @record
+    and (not has_one_for_each_key(@moved)
+      or after.has_rows_from(before, @name, @dropped + @moved, @moved))
 }
 
 // `rewrite` is what its amendments work out to in this state.
