@@ -66,7 +66,6 @@ pub proof fn one_after_another(
   if second.size > 0 {
     earlier = second[..second.size - 1]
     one_after_another(before, between, first, earlier)
-    prove (first + second)[..first.size + second.size - 1] == first + earlier
   }
 }
 

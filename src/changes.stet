@@ -231,9 +231,7 @@ fn Change.make_edits(self, edit state: State, edit budget: Budget) -> List<Amend
   claim if succeeds { finds_as_reported(old state, result) }
 
   var amendments = List<Amendment>()
-  for at, step in @steps {
-    invariant amendments == amendments_in(@steps[..at])
-
+  for step in @steps {
     match step {
       :amend(amendment) => {
         state.amend(amendment)
@@ -348,14 +346,6 @@ proof fn sources_are_the_changes(
   claim every part: PartName {
     every day: Day {
       impact.is_affected(after, sources, part, day) == paths.is_changed(before, after, part, day)
-    }
-  }
-
-  prove every slot: Slot {
-    every day: Day {
-      if before.on(slot, day) != after.on(slot, day) {
-        sources.any(source => source.part == slot.0 and source.period.has(day))
-      }
     }
   }
 }

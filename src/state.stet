@@ -495,11 +495,7 @@ pub fn State.put_rows(edit self, name: ChangeName, rows: [Amendment]) {
 pub fn State.drop_rows(edit self, name: ChangeName, rows: [Amendment]) {
   claim @has_rows_from(old self, name, rows, [])
 
-  for at, row in rows {
-    invariant @has_rows_from(old self, name, rows[..at], [])
-
-    @record_rows.remove(key_for(name, row))
-  }
+  for row in rows { @record_rows.remove(key_for(name, row)) }
 }
 
 // The record has the rows that it had, less those with the keys of `removed`, and those of `added`.

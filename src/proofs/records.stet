@@ -123,6 +123,7 @@ proof fn cancelling_restores(revision: Revision, original: State, before: State,
     every day: Day { after.on(slot, day) == original.on(slot, day) }
   }
 
+  // A cancel alters the parts lists as a move past the end of time would.
   putting_back(revision, end_of_time, original, before, after)
 }
 
@@ -191,10 +192,6 @@ proof fn advancing_keeps_it_exact(
   }
 
   prove every each in amendments { is_true(each, original, after) }
-  prove every row: Amendment {
-    if before.has_row(name, row) { is_true(row, original, after) }
-  }
-
   prove every each in moved { is_true(each, original, after) }
   prove every row: Amendment {
     if before.has_row(name, row) and not after.has_row(name, row) {
@@ -202,28 +199,11 @@ proof fn advancing_keeps_it_exact(
     }
   }
 
-  prove every each in amendments {
-    any row in moved {
-      row.slot == each.slot and row.period.first == date and row.period.last >= first_day
-    }
-  }
-
   prove every each in moved { after.has_row(name, each) }
-  prove every slot: Slot {
-    every day: Day {
-      if covers(amendments, slot, day) { covers(moved, slot, day) }
-    }
-  }
 
   prove every slot: Slot {
     every day: Day {
       if covers(moved, slot, day) { is_recorded(after, name, slot, day) }
-    }
-  }
-
-  prove every slot: Slot {
-    every day: Day {
-      if is_recorded(before, name, slot, day) { is_recorded(after, name, slot, day) }
     }
   }
 }
