@@ -1,5 +1,5 @@
 # Dated parts list changes
-A bill of materials server, with a line protocol over TCP. It expands nested assemblies for any build date, totals their parts, and shows where a part is used. An engineer drafts a change in a session, and its commit is checked against every other scheduled change, across all the dates that it covers.
+A bill of materials server, with a line protocol over TCP. It expands nested assemblies for any build date, totals their parts, and shows where a part is used. An engineer drafts a change in a session, and its commit is checked against every other scheduled change, across all the dates that it covers. A change that's given a name can later be looked up, moved or cancelled.
 
     stet build
     tmp/main --listen 127.0.0.1:7000 --data data
@@ -50,6 +50,20 @@ From March, the wheel takes rivets. The reply to SET shows what they displace, a
     OK 2
     bolt 1300
     wheel 200
+
+Had that session sent `NAME ECO-1`, it could be put off when the rivets come a month late.
+
+    > BEGIN 2027-03-01
+    OK
+    > MOVE ECO-1 2027-04-01
+    OK 1
+    wheel 10 rivet 6 2027-03-01 2027-03-31
+    > COMMIT
+    OK 1
+    bike 2027-03-01
+    > SHOW ECO-1
+    OK 1
+    wheel 10 bolt 4 rivet 6 2027-04-01 9999-12-31
 
 ## The protocol
 A request is one line of words. The reply is `OK`, or `ERR` and a reason. A command that has rows replies `OK n`, followed by n rows. Dates are `yyyy-mm-dd`. A period includes its first and last days, and with no last day it runs to 9999-12-31.
@@ -121,7 +135,7 @@ Once a connection has had an `OK`, a mistyped command leaves its session, draft,
 In a session, an ADD or a MARK that gets any `ERR` counts as a refused edit too, so that a script whose new name is taken doesn't fill someone else's part. If you did mean that part, send RESUME. **A script that's meant to be run twice should put its ADDs before its BEGIN,** where a refusal holds up nothing. An ADD or a MARK that succeeds is saved at once, and ABORT doesn't undo it. A refused read or cursor command never holds up a commit.
 
 ## Limits
-A part's or a change's name is 1 to 40 of `A-Z a-z 0-9 - _ . /`. Positions go from 1 to 9,999, and quantities from 1 to 10^9. There's room for 100,000 `parts` and 500,000 `entries`, with 200 in one `position`, where an entry is a day on which a position changes. There's room for the records of 100,000 `changes`, with 500,000 rows in all. A change may have 20,000 `edits`, and a connection 16 `cursors`. NEXT reads up to 1,000 rows, and a page has about as many. A script may send 80 MB of requests before it has to read their replies.
+A part's or a change's name is 1 to 40 of `A-Z a-z 0-9 - _ . /`. Positions go from 1 to 9,999, and quantities from 1 to 10^9. There's room for 100,000 `parts` and 500,000 `entries`, with 200 in one `position`, where an entry is a day on which a position changes. There's room for the records of 100,000 `changes`, with 500,000 rows in all. A change may have 20,000 `edits`, of which a CANCEL or a MOVE uses one for each row that it alters. If a record has too many rows to cancel, or its cancel is `too_complex`, MOVE it later in steps first. A connection may have 16 `cursors`. NEXT reads up to 1,000 rows, and a page has about as many. A script may send 80 MB of requests before it has to read their replies.
 
 With those quotas full, the slowest commit that we tried took about 3 seconds, and the server took up to 1 GB for one client. An open session or cursor keeps the version of the data that it began with in memory, so close the ones that you've finished with.
 
@@ -131,9 +145,12 @@ These are proved for every input, assuming that the store's tables work as docum
 - **One part at a time.** No two lines of a position share a day.
 - **A total is the exact sum over every path** in that day's parts lists, and no part below the assembly is left out. That TOTALS has no extra or repeated rows, and refuses only what overflows or has a cycle, is only tested. So are a cursor's `extended` quantities.
 - **A change that's accepted makes all its edits, and touches no other position or day.** Each edit displaces just what its session reported, whatever has been committed since. A SET or a CLEAR adds just the edit that was asked for. That a refused commit saves nothing, and that a confirmed one is kept, is only tested.
-- **An edit isn't refused without a reason.** If its days hold what it expects to displace, its parts exist and there's room for two more entries, it's made. That a session expects the right thing, and that a whole valid change is accepted, is only tested.
+- **A SET's, a CLEAR's or a REPLACE's edit isn't refused without a reason.** If its days hold what it expects to displace, its parts exist and there's room for two more entries, it's made. That a session expects the right thing, and that a whole valid change is accepted, is only tested.
 - **A line that isn't a command alters no draft, dates or cursor.** That the connection stays open once it has had an `OK`, and closes until then, is only tested.
-- **A refused edit holds up its change until RESUME.** In a session, that's a line that isn't a command, or an ADD, MARK, BEGIN, DATES, SET, CLEAR or REPLACE that doesn't get `OK`. Nothing else holds up a change. One that's held up is never applied, and stays held up until a RESUME is accepted or an ABORT discards it. That CHECK and COMMIT answer `ERR incomplete`, that RESUME does release the change, and what happens to a request that's cut short, are only tested.
+- **A refused edit holds up its change until RESUME.** In a session, that's a line that isn't a command, or an ADD, MARK, BEGIN, DATES, SET, CLEAR, REPLACE, NAME, CANCEL or MOVE that doesn't get `OK`. Nothing else holds up a change. One that's held up is never applied, and stays held up until a RESUME is accepted or an ABORT discards it. That CHECK and COMMIT answer `ERR incomplete`, that RESUME does release the change, and what happens to a request that's cut short, are only tested.
+- **A new record says exactly what its commit altered.** Each row is true on all of its days, and no position and day that changed is left out. That the rows are in order, don't overlap and join adjoining days, and that no crash leaves a record and its edits apart, is only tested. So is a bare SHOW.
+- **A cancel or a move alters only its record's positions, and only days that hold what the record expects.** Each edit that's planned puts back some of a row's days, or extends a row that begins on the first day, and a commit makes an edit only where it finds what that expects. That the session hands the plan on to its commit, and that the record isn't stale by then, is only tested.
+- **Moving a change any number of times and then cancelling it restores every position on every day,** if nothing else is edited meanwhile. That's proved of the steps that plan and make each one, when they're accepted. That they are accepted, and that the same holds through real sessions and commits, is only tested. So are a record's first day and status, and each refusal that has to do with names and records.
 
 These are proved too, but only **if the where-used index gives just the lines of the parts lists.** It's proved that the index is given a key for each line and no other. Reading them back is only tested (src/state.tests), since the prover can't follow an index that has many keys for one row.
 - **A change names every product that it affects, and no others,** each with its first day. A product is affected on a day if some position in its tree holds something else than it did.
@@ -142,9 +159,9 @@ These are proved too, but only **if the where-used index gives just the lines of
 
 The proofs are about answers as values. Parsing a request, choosing the version of the data that it reads, telling a product from another part, and wording the reply are only tested.
 
-Some things are checked at run time. On every write, parts lists name only parts that exist, no part is removed, and the count of entries is right. The searches for cycles, totals and products each take an order of visits from code that isn't proved, and check on every call that it was good enough.
+Some things are checked at run time. On every write, parts lists name only parts that exist, no part or record is removed, every row belongs to a record, and the count of entries is right. The searches for cycles, totals and products each take an order of visits from code that isn't proved, and check on every call that it was good enough.
 
-The rest is only tested. src/model.tests compares the server with a plain day-by-day model: the replies to edits, slips and commits, and PARTS, LINES, TOTALS, PRODUCTS and cursors with skips, both inside a session and after a restart. Racing commits, crashes and disk faults are in src/main.tests. src/client.tests reaches `ERR busy` by cutting a request short, and no test really works for 30 seconds or overloads the server. test/largest.py runs the built server on large structures, and slow/full.sh does so with the quotas full.
+The rest is only tested. src/model.tests compares the server with a plain day-by-day model: the replies to edits, names, cancels, moves, slips and commits, and PARTS, LINES, TOTALS, PRODUCTS, CHANGES, SHOW and cursors with skips, both inside a session and after a restart. Racing commits, crashes and disk faults are in src/main.tests. src/client.tests reaches `ERR busy` by cutting a request short, and no test really works for 30 seconds or overloads the server. test/largest.py runs the built server on large structures, and slow/full.sh does so with the quotas full.
 
 ## The code
-In src/, `talk` reads lines, `protocol` parses them, `client` and `queries` carry them out, and `replies` words the answers. `state` has the saved tables, with one of `schedules` for each position. `changes` drafts and commits, and `cursors` walks the tables. `structures` gathers a graph for `cycles`, `totals` and `impact` to work on, and `worklist` orders the visits that `impact` makes. `paths` says what the claims mean by a cycle, a total and a changed product, and src/proofs/ has the two longest proofs.
+In src/, `talk` reads lines, `protocol` parses them, `client` and `queries` carry them out, and `replies` words the answers. `state` has the saved tables, with one of `schedules` for each position. `changes` drafts and commits, `records` works out a change's net effect and how to cancel or move it, and `cursors` walks the tables. `structures` gathers a graph for `cycles`, `totals` and `impact` to work on, and `worklist` orders the visits that `impact` makes. `paths` says what the claims mean by a cycle, a total and a changed product, and `amending` what they mean by making edits. src/proofs/ has the three longest proofs.
