@@ -37,7 +37,7 @@
 - A product counts as affected by a change to its own parts list, and PRODUCTS of a product includes itself. An edit that changes nothing affects nothing.
 - A refused BEGIN or DATES in a session counts as a refused edit, since later edits would get the wrong dates. So does a refused NAME, CANCEL or MOVE.
 - A REPLACE uses one edit of the quota for each line that it changes, and one more. A CANCEL or a MOVE uses one for each row that it alters, and NAME uses none.
-- Only the outcome of a CANCEL or a MOVE has to fit the quotas on entries, so there's always room to cancel a change if nothing else has been edited.
+- Only the outcome of a CANCEL or a MOVE has to fit the quotas on entries, so those never stop a cancel if nothing else has been edited.
 - A record is never removed, and a cancelled one still counts toward the quotas. The rows that a MOVE drops are freed. It's CHECK and COMMIT that answer `ERR full changes`, and not NAME.
 - A MOVE to the record's own first day counts as a move for `mixed` and `stale`. A NAME, CANCEL or MOVE that was refused doesn't.
 - A commit alters a record only if it leaves it different. So two commits that move it away and back make an older session `stale`, and one commit that does both doesn't. If several records are stale, the reply names the one that the session came to first.

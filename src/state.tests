@@ -52,6 +52,25 @@ test "a record's rows come back in order, without those of a name that begins wi
   expect state.records_after("a", 1) == [("a-", Record { first_day: -2 })]
 }
 
+test "there's room for just 100,000 records" {
+  set_time_limit(120s)
+  var state = State.new()
+  for n in 0..100_000 { state.add_record("{n}", [bolt_on("hub", 1, 0)]) }
+  expect state.add_record("another", [bolt_on("hub", 1, 0)]) fails :full("changes")
+}
+
+test "a cancel or a move may use an entry that it frees later, but no more than there's room for" {
+  var state = State.new()
+  for name in ["hub", "bolt"] { state.add_part(name, :part) }
+  (first, second) = (bolt_on("hub", 1, 0), bolt_on("hub", 2, 0))
+  state.amend(second)
+  state.entry_count = 500_000
+
+  clear_second = Amendment { ..second, before: second.after, after: none }
+  expect state.work_out([first, clear_second]).entry_count == 500_000
+  expect state.work_out([first]) fails :full("entries")
+}
+
 // ## The rules
 // These tests break each rule in `State.rules` on purpose, which the commands never do.
 
