@@ -349,8 +349,7 @@ pub fn State.amend(edit self, amendment: Amendment) {
   claim if has_parts and has_room and is_as_expected { succeeds }
 
   Amendment { slot, period, before, after } = amendment
-  @check_part(slot.0)
-  if after is some(usage) { @check_part(usage.part) }
+  @check_parts_for(amendment)
 
   var schedule = @schedule(slot)
   if schedule.first_difference(period, before) is some(day) { fail Refusal.conflict(slot, day) }
@@ -363,11 +362,16 @@ pub fn State.amend(edit self, amendment: Amendment) {
   @put_schedule(slot, schedule)
 }
 
+fn State.check_parts_for(self, amendment: Amendment) {
+  @check_part(amendment.slot.0)
+  if amendment.after is some(usage) { @check_part(usage.part) }
+}
+
 // What some amendments would leave in their positions.
 pub type Rewrite { schedules: Map<Slot, Schedule>, entry_count: Int }
 
 // Tries amendments in turn, and changes nothing. Only their outcome has to fit the quotas, since
-// one may need the room that a later one frees. Their parts have to exist.
+// one may need the room that a later one frees.
 pub fn State.work_out(self, amendments: [Amendment]) -> Rewrite {
   claim if succeeds { @works_out_to(amendments, result.schedules) }
   claim if succeeds { finds_as_reported(self, amendments) }
@@ -378,6 +382,8 @@ pub fn State.work_out(self, amendments: [Amendment]) -> Rewrite {
     invariant finds_as_reported(self, amendments[..at])
 
     Amendment { slot, period, before, after } = amendment
+    @check_parts_for(amendment)
+
     edit schedule = schedules.get_or_insert_by(slot, () => @schedule(slot))
     if schedule.first_difference(period, before) is some(day) { fail Refusal.conflict(slot, day) }
 

@@ -71,6 +71,13 @@ test "a cancel or a move may use an entry that it frees later, but no more than 
   expect state.work_out([first]) fails :full("entries")
 }
 
+test "a cancel or a move can't fill a position unless both of its parts exist" {
+  (present, missing) = each(("hub", "bolt"), ("bolt", "hub"))
+  var state = State.new()
+  state.add_part(present, :part)
+  expect state.work_out([bolt_on("hub", 1, 0)]) fails Refusal.no_part(missing)
+}
+
 // ## The rules
 // These tests break each rule in `State.rules` on purpose, which the commands never do.
 
