@@ -71,13 +71,13 @@ spec fn Client.is_held_up(self) -> Bool { @session is not none and @has_refused_
 // Whether a line was, or may have been, a part of the change. This checks `Verb.shapes_change`.
 spec fn may_be_edit(sent: Command?) -> Bool {
   command = sent else return true
-  command.verb is :add | :mark | :begin | :dates | :set | :clear | :replace | :name | :cancel
-    | :move
+  command.verb is :add | :mark | :remove | :begin | :dates | :set | :clear | :replace | :name
+    | :cancel | :move
 }
 
 fn Client.run(edit self, request: Request) -> Text {
   // An edit is only refused by failing, so `respond` can't miss it.
-  claim if succeeds and request is :add(_, _) | :mark(_, _) | :begin(_) | :draft(_) {
+  claim if succeeds and request is :add(_, _) | :mark(_, _) | :remove(_) | :begin(_) | :draft(_) {
     result.starts_with("OK")
   }
 
@@ -85,6 +85,10 @@ fn Client.run(edit self, request: Request) -> Text {
     :add(name, kind) => database.change(rules.no_caller(), (state, _) => state.add_part(name, kind))
     :mark(name, kind) =>
       database.change(rules.no_caller(), (state, _) => state.mark_part(name, kind))
+    :remove(name) => {
+      if @session is not none { fail Refusal.in_session }
+      database.change(rules.no_caller(), (state, _) => state.remove_part(name))
+    }
     :query(query) => {
       view = @view()
       return long_read(() => queries.answer(view, query))

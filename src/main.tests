@@ -1031,3 +1031,147 @@ test "a change to a full position can be cancelled, though its first row alone w
     expect send("bo", "LINES trike") == original
   })
 }
+
+// ## Removing a part
+
+// Starts the server with a bike, and a part that was added by mistake.
+fn with_typo(scenario: fn()) {
+  with_server(() => {
+    send_all("setup", ["ADD bike product", "ADD wheel part", "ADD bolt part", "ADD wheeel part"])
+    send_all("setup", ["BEGIN 2027-01-01", "SET bike 10 wheel 2", "SET wheel 10 bolt 4", "COMMIT"])
+    scenario()
+  })
+}
+
+const parts_with_typo = "OK 4\nbike product\nbolt part\nwheeel part\nwheel part"
+const parts_without_typo = "OK 3\nbike product\nbolt part\nwheel part"
+
+test "a removed part stays gone after a power failure, and its name can be taken again" {
+  with_typo(() => {
+    expect send("ann", "REMOVE wheeel") == "OK"
+    expect send("ann", "PARTS") == parts_without_typo
+
+    power_loss()
+    start([])
+    expect send("bo", "PARTS") == parts_without_typo
+    for request in ["REMOVE wheeel", "LINES wheeel", "MARK wheeel product"] {
+      expect send("bo", request) == "ERR no_part wheeel"
+    }
+
+    expect send("bo", "ADD wheeel product") == "OK"
+    expect send("bo", "LINES wheeel") == "OK 0"
+    expect send("bo", "REMOVE wheeel") == "OK"
+  })
+}
+
+test "a REMOVE that's refused removes nothing" {
+  with_typo(() => {
+    for name in ["bolt", "wheel", "bike"] {
+      expect send("ann", "REMOVE {name}") == "ERR in_use {name}"
+    }
+
+    for request in ["REMOVE", "REMOVE wheeel part"] {
+      expect send("ann", request) == "ERR usage REMOVE name"
+    }
+
+    expect send("ann", "REMOVE whéeel") == "ERR bad name"
+    expect send("ann", "PARTS") == parts_with_typo
+    expect send("ann", "TOTALS bike 2027-01-01") == rows(["bolt 8", "wheel 2"])
+  })
+}
+
+test "a part is in use while it's on a parts list for even one day" {
+  with_typo(() => {
+    send_all("ann", ["BEGIN 2030-01-01 2030-01-31", "SET bike 20 wheeel 1", "COMMIT"])
+    expect send("ann", "REMOVE wheeel") == "ERR in_use wheeel"
+    send_all("ann", ["BEGIN 2030-01-02 2030-01-31", "CLEAR bike 20", "COMMIT"])
+    expect send("ann", "REMOVE wheeel") == "ERR in_use wheeel"
+    send_all("ann", ["BEGIN 2030-01-01 2030-01-01", "CLEAR bike 20", "COMMIT"])
+    expect send("ann", "REMOVE wheeel") == "OK"
+  })
+}
+
+test "a part is in use while it has a parts list, even one that has ended" {
+  with_typo(() => {
+    send_all("ann", ["BEGIN 2020-01-01 2020-12-31", "SET wheeel 10 bolt 1", "COMMIT"])
+    expect send("ann", "REMOVE wheeel") == "ERR in_use wheeel"
+    send_all("ann", ["BEGIN 2020-01-01 2020-12-31", "CLEAR wheeel 10", "COMMIT"])
+    expect send("ann", "REMOVE wheeel") == "OK"
+  })
+}
+
+test "a REMOVE in a session is refused, and holds up the commit until RESUME" {
+  with_typo(() => {
+    send_all("ann", ["BEGIN 2027-03-01", "SET bike 20 bolt 1"])
+    for (request, refusal) in [
+      ("REMOVE wheeel", "ERR in_session"),
+      ("REMOVE nothing", "ERR in_session"),
+      ("REMOVE bolt", "ERR in_session"),
+      ("REMOVE bike 10", "ERR usage REMOVE name"),
+    ] {
+      expect send("ann", request) == refusal
+      expect send("ann", "COMMIT\nRESUME") == "ERR incomplete\nOK"
+    }
+
+    expect send("ann", "COMMIT") == rows(["bike 2027-03-01"])
+    expect send("ann", "PARTS") == parts_with_typo
+  })
+}
+
+test "another's draft and cursor don't keep a part, and that draft can't be committed without it" {
+  with_typo(() => {
+    send_all("ann", ["BEGIN 2027-03-01", "SET bike 20 bolt 1", "SET bike 30 wheeel 1"])
+    send_all("ann", ["EXPAND bike 2027-03-01"])
+    expect send("bo", "REMOVE wheeel") == "OK"
+    expect send("ann", "CHECK\nCOMMIT") == "ERR no_part wheeel\nERR no_part wheeel"
+    expect send("ann", "NEXT 1") == rows([
+      "1 10 wheel 2 2 branch",
+      "2 10 bolt 4 8 leaf",
+      "1 20 bolt 1 1 leaf",
+      "1 30 wheeel 1 1 leaf",
+    ])
+
+    send_all("ann", ["ABORT"])
+    expect send("ann", "LINES bike") == rows(["bike 10 wheel 2 2027-01-01 9999-12-31"])
+  })
+}
+
+test "a draft that needs a removed part can be committed once the name is added again" {
+  with_typo(() => {
+    send_all("ann", ["BEGIN 2027-03-01"])
+    send_all("ann", [each("SET wheeel 10 bolt 1", "CLEAR wheeel 10", "REPLACE bolt wheeel")])
+    send_all("bo", ["REMOVE wheeel"])
+    expect send("ann", "LINES wheeel\nCOMMIT") == "ERR no_part wheeel\nERR no_part wheeel"
+    send_all(each("ann", "bo"), ["ADD wheeel product"])
+    send_all("ann", ["COMMIT"])
+  })
+}
+
+test "when a part is removed and put to use at once, just one of those succeeds" {
+  with_typo(() => {
+    send_all("ann", ["BEGIN 2027-03-01", each("SET bike 20 wheeel 1", "SET wheeel 10 bolt 1")])
+    reads = "PARTS\nLINES bike\nLINES wheeel"
+    drafted = send("ann", reads)
+    (committed, removed) = simulate(only: [], () => {
+      tasks.all(() => send("ann", "COMMIT"), () => send("bo", "REMOVE wheeel"))
+    })
+
+    if removed == "OK" {
+      expect committed == "ERR no_part wheeel"
+      expect send("cy", "PARTS") == parts_without_typo
+      expect send("cy", "LINES bike 10") == "OK 0"
+    } else {
+      expect committed.starts_with("OK") and removed == "ERR in_use wheeel"
+      expect send("cy", reads) == drafted
+    }
+  })
+}
+
+test "whatever fails, a confirmed REMOVE is kept, and a refused one removes nothing" {
+  with_typo(() => {
+    reply = simulate(() => send("ann", "REMOVE wheeel"))
+    listed = send("bo", "PARTS")
+    expect (listed == parts_without_typo and reply != "ERR not_saved")
+      or (listed == parts_with_typo and reply != "OK")
+  })
+}

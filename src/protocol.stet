@@ -15,6 +15,7 @@ pub type CursorId = distinct Int
 pub type Request =
   | add(name: PartName, kind: Kind)
   | mark(name: PartName, kind: Kind)
+  | remove(PartName)
   | query(Query)
   | browse(Browse)
   | begin(Period)
@@ -49,6 +50,7 @@ pub type Edit =
 pub table Verb | shapes_change: Bool | form: Str {
   add          | true                | "ADD name product|part"
   mark         | true                | "MARK name product|part"
+  remove       | true                | "REMOVE name"
   parts        | false               | "PARTS [after-name]"
   lines        | false               | "LINES assembly [after-position]"
   begin        | true                | "BEGIN first [last]"
@@ -88,6 +90,7 @@ pub fn parse(command: Command) -> Request {
   match (command.verb, command.arguments[..]) {
     (:add, [name, kind]) => :add(parse_name(name), parse_kind(kind))
     (:mark, [name, kind]) => :mark(parse_name(name), parse_kind(kind))
+    (:remove, [name]) => :remove(parse_name(name))
     (:parts, []) => :query(:parts(none))
     (:parts, [after]) => :query(:parts(parse_name(after)))
     (:lines, [assembly]) => :query(:lines(parse_name(assembly), none))

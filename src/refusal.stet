@@ -8,6 +8,7 @@ pub type Refusal =
   | no_part(PartName)
   | no_change(ChangeName)
   | exists(name: Text)
+  | in_use(PartName)
   | no_session
   | in_session
   | incomplete
@@ -31,6 +32,7 @@ pub fn Refusal.words(self) -> Text {
     :no_part(name) => "no_part {name}"
     :no_change(name) => "no_change {name}"
     :exists(name) => "exists {name}"
+    :in_use(name) => "in_use {name}"
     :no_session => "no_session"
     :in_session => "in_session"
     :incomplete => "incomplete"

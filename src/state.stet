@@ -103,8 +103,11 @@ pub fn State.new() -> State { State {} }
 
 pub State is saved_state.Stored {
   fn rules(before: State, after: State, edit tx: saved_state.Tx) {
-    parts_stay = after.parts.all_changes(before.parts, (_, _, part) => part is not none)
-    tx.guard_rule("a part is never removed", parts_stay)
+    used_parts_stay = after.parts.all_changes(before.parts, (name, _, part) => {
+      part is not none or not after.is_in_use(name)
+    })
+
+    tx.guard_rule("a part that's in use is never removed", used_parts_stay)
 
     parts_exist = after.schedules.all_changes(before.schedules, (slot, _, _) => {
       after.parts.has(slot.0)
@@ -159,7 +162,17 @@ pub fn State.mark_part(edit self, name: PartName, kind: Kind) {
   if not @parts.update(name, part => { part.kind = kind }) { fail Refusal.no_part(name) }
 }
 
-// For a draft. Parts are never removed, so all that its lines name are still there.
+pub fn State.remove_part(edit self, name: PartName) {
+  @check_part(name)
+  if @is_in_use(name) { fail Refusal.in_use(name) }
+  @parts.remove(name)
+}
+
+fn State.is_in_use(self, name: PartName) -> Bool {
+  not @lines_in(name).is_empty() or not @lines_using(name).is_empty()
+}
+
+// For a draft, whose lines may then name a part that has been removed. Its commit checks for that.
 pub fn State.adopt_parts(edit self, latest: State) { @parts = copy latest.parts }
 
 pub fn State.parts_after(self, after: PartName?, count: Int) -> List<(PartName, Kind)> {

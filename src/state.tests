@@ -84,12 +84,13 @@ test "a cancel or a move can't fill a position unless both of its parts exist" {
 const january: Period = Period { first: 0, last: 30 }
 
 // Returns whether the rules allow this edit, starting from a State that has a hub, a bolt and
-// a record.
-fn is_allowed(make_edit: fn(edit State) fails Refusal) -> Bool {
+// a record, and in which these amendments have been made.
+fn is_allowed(make_edit: fn(edit State) fails Refusal, saved: [Amendment] = []) -> Bool {
   var before = State.new()
   before.add_part("hub", :part)
   before.add_part("bolt", :part)
   before.add_record("ECO-1", [bolt_on("hub", 1, 0)])
+  for amendment in saved { before.amend(amendment) }
 
   var after = copy before, tx = saved_state.fake_tx("", Moment.epoch())
   make_edit(edit after)
@@ -114,7 +115,11 @@ test "an entry can't escape the quota's count" {
   expect not is_allowed(state => put_unchecked(edit state, "hub", "bolt", 1))
 }
 
-test "a part can't be removed" { expect not is_allowed(state => state.parts.remove("bolt")) }
+test "a part can't be removed while it has a parts list, or is on one" {
+  name: PartName = each("hub", "bolt")
+  expect is_allowed(state => state.parts.remove(name))
+  expect not is_allowed(state => state.parts.remove(name), saved: [bolt_on("hub", 2, 0)])
+}
 
 test "a record can't be removed, and a row can't be saved without one" {
   expect not is_allowed(state => state.records.remove("ECO-1"))
