@@ -1175,3 +1175,45 @@ test "whatever fails, a confirmed REMOVE is kept, and a refused one removes noth
       or (listed == parts_with_typo and reply != "OK")
   })
 }
+
+test "a part that a cancel would bring back is in use, so the change can still be cancelled" {
+  with_typo(() => {
+    (name, change) =
+      each(("bolt", "REPLACE bolt wheeel"), ("bolt", "CLEAR wheel 10"), ("bike", "CLEAR bike 10"))
+    original = send("ann", "LINES bike\nLINES wheel")
+    send_all("ann", ["BEGIN 2027-01-01", "NAME ECO-1", change, "COMMIT"])
+    expect send("bo", "REMOVE {name}") == "ERR in_use {name}"
+
+    send_all("ann", ["BEGIN 2027-12-01", "CANCEL ECO-1", "COMMIT"])
+    expect send("ann", "LINES bike\nLINES wheel") == original
+
+    // A cancelled record keeps nothing.
+    send_all("ann", ["BEGIN 2027-01-01", change, "COMMIT"])
+    expect send("bo", "REMOVE {name}") == "OK"
+  })
+}
+
+test "a part that only a cancelled change used can be removed, and its record stays as it was" {
+  with_typo(() => {
+    send_all("ann", ["BEGIN 2027-03-01", "NAME ECO-1", "SET bike 20 wheeel 1", "COMMIT"])
+    send_all("ann", ["BEGIN 2027-12-01", "CANCEL ECO-1"])
+    expect send("bo", "REMOVE wheeel") == "ERR in_use wheeel"
+    send_all("ann", ["COMMIT"])
+    expect send("bo", "REMOVE wheeel") == "OK"
+    expect send("bo", "SHOW ECO-1") == rows(["bike 20 - 0 wheeel 1 2027-03-01 9999-12-31"])
+  })
+}
+
+test "a move can't bring back a part that was taken off its list and then removed" {
+  with_typo(() => {
+    (slot, part) = each(("bike 20", "wheeel"), ("wheeel 10", "bolt"))
+    send_all("bo", ["BEGIN 2027-03-01", "NAME ECO-1", "SET {slot} {part} 1", "COMMIT"])
+    send_all("bo", ["BEGIN 2027-03-01", "CLEAR {slot}", "COMMIT"])
+    send_all("ann", ["BEGIN 2027-12-01", "MOVE ECO-1 2027-02-01"])
+
+    expect send("bo", "REMOVE wheeel") == "OK"
+    expect send("ann", "CHECK\nCOMMIT") == "ERR no_part wheeel\nERR no_part wheeel"
+    expect send("bo", "BEGIN 2027-12-01\nMOVE ECO-1 2027-02-01") == "OK\nERR no_part wheeel"
+    expect send("bo", "CHANGES") == rows(["ECO-1 2027-03-01 active"])
+  })
+}

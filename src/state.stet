@@ -169,7 +169,20 @@ pub fn State.remove_part(edit self, name: PartName) {
 }
 
 fn State.is_in_use(self, name: PartName) -> Bool {
-  not @lines_in(name).is_empty() or not @lines_using(name).is_empty()
+  not @lines_in(name).is_empty() or not @lines_using(name).is_empty() or @is_kept_for_cancel(name)
+}
+
+// Whether cancelling some change would put the part back on a parts list, or give it one again.
+// This reads every record's rows. A REMOVE is rare, and an index would slow each named commit.
+fn State.is_kept_for_cancel(self, name: PartName) -> Bool {
+  for row in @record_rows.all() {
+    (change, assembly, _, _) = row.key()
+    displaced = row.value().before else continue
+    if assembly != name and displaced.part != name { continue }
+    if @records.get(change)?.is_cancelled == false { return true }
+  }
+
+  false
 }
 
 // For a draft, whose lines may then name a part that has been removed. Its commit checks for that.

@@ -121,6 +121,15 @@ test "a part can't be removed while it has a parts list, or is on one" {
   expect not is_allowed(state => state.parts.remove(name), saved: [bolt_on("hub", 2, 0)])
 }
 
+test "a part can't be removed while a cancel would bring it back" {
+  name: PartName = each("hub", "bolt")
+  added = bolt_on("hub", 1, 0)
+  expect not is_allowed(state => {
+    state.put_rows("ECO-1", [Amendment { ..added, before: added.after, after: none }])
+    state.parts.remove(name)
+  })
+}
+
 test "a record can't be removed, and a row can't be saved without one" {
   expect not is_allowed(state => state.records.remove("ECO-1"))
   expect is_allowed(state => state.put_rows("ECO-1", [bolt_on("hub", 2, 0)]))
