@@ -20,6 +20,7 @@ data Model {
   cells: Map<Cell, Held> = Map(),
   is_product: [Bool; part_count],
   records: Map<Label, Record> = Map(),
+  removed: Set<Part> = Set(),
 }
 
 // A named change. `alterations` counts the commits that have altered it.
@@ -39,6 +40,7 @@ table Slip     | request: Str         | reply: Str       | holds_up: Bool {
   taken_name   | "ADD p4 part"        | "ERR exists p4"  | true
   bad_add      | "ADD p9 round"       | "ERR bad kind"   | true
   bad_mark     | "MARK p9 part"       | "ERR no_part p9" | true
+  remove       | "REMOVE p4"          | "ERR in_session" | true
   bad_dates    | "DATES soon"         | "ERR bad date"   | true
   second_begin | "BEGIN 2027-01-02"   | "ERR in_session" | true
   bad_read     | "LINES p9"           | "ERR no_part p9" | false
@@ -67,6 +69,10 @@ type Job =
 
 // A request, and the reply that it has to get.
 type Exchange = (Text, Text)
+
+// While two engineers have drafts, a part is taken off every list, perhaps by a named change. Some
+// parts are then removed, and one may be added again before they commit.
+data Tidying { jobs: (Job, Job), wiped: Part, label: Label?, removed: [Part; 3], added: Part? }
 
 // What a commit has to find, cell by cell, and what it then leaves there.
 type Expectation = cell(Cell, seen: Held?, wanted: Held?) | unused(Cell, Part)
@@ -236,16 +242,18 @@ fn target(action: Action) -> (Part, Place, Held?) {
   }
 }
 
-// Returns the first cell that isn't as expected, and then changes nothing.
-fn Model.follow(edit self, expectations: [Expectation]) -> Cell? {
+// Returns the refusal for the first cell that isn't as expected, and then changes nothing.
+fn Model.follow(edit self, expectations: [Expectation]) -> Text? {
   var after = copy self
   for expectation in expectations {
     match expectation {
       :cell(cell, seen, wanted) => {
-        if after.cells.get(cell) != seen { return cell }
+        if @removed.has(cell.assembly) { return "ERR no_part p{cell.assembly}" }
+        if wanted is some(held) and @removed.has(held.part) { return "ERR no_part p{held.part}" }
+        if after.cells.get(cell) != seen { return conflict_reply(cell) }
         after.put(cell, wanted)
       }
-      :unused(cell, part) => if after.cells.get(cell)?.part == part { return cell }
+      :unused(cell, part) => if after.cells.get(cell)?.part == part { return conflict_reply(cell) }
     }
   }
 
@@ -381,8 +389,8 @@ fn Draft.make_edit(edit self, engineer: Str, wanted: Edit) {
   (first, last) = (min(wanted.one_end, wanted.other_end), max(wanted.one_end, wanted.other_end))
   reply = send(engineer, "DATES {show_period(first, last)}\n{request_for(wanted.action)}")
   planned = @model.plan(wanted.action, first, last)
-  if @model.follow(planned) is some(cell) {
-    expect reply == "OK\n{conflict_reply(cell)}"
+  if @model.follow(planned) is some(refusal) {
+    expect reply == "OK\n{refusal}"
     @is_held_up = true
   } else {
     expect reply == "OK\n{displaced_reply(planned)}"
@@ -421,7 +429,7 @@ fn Draft.revise(edit self, label: Label, to: Date?) -> Text {
     Expectation.cell(cell, swap.was, swap.now)
   })
 
-  if @model.follow(planned) is some(cell) { return conflict_reply(cell) }
+  if @model.follow(planned) is some(refusal) { return refusal }
   @expectations.extend(planned)
   @model.records[label] = record
   @revised.push(label)
@@ -470,8 +478,8 @@ fn commit(engineer: Str, edit saved: Model, drafted: Draft) {
     }
   }
 
-  if after.follow(drafted.expectations) is some(cell) {
-    expect reply == conflict_reply(cell)
+  if after.follow(drafted.expectations) is some(refusal) {
+    expect reply == refusal
     return
   }
 
@@ -675,4 +683,89 @@ fn commit_edits(edit saved: Model, edits: [Edit], name: Label?) {
   if name is some(label) { drafted.send_name("ann", label) }
   expect send("ann", "RESUME") == "OK"
   commit("ann", edit saved, drafted)
+}
+
+// ## Removing parts
+
+fn Model.cells_naming(self, part: Part) -> List<Cell> {
+  @cells.filter_map((cell, held) => if cell.assembly == part or held.part == part {
+    cell
+  } else {
+    none
+  })
+}
+
+// Returns the reply to a REMOVE. A part is in use if a list names it, or would after a cancel.
+fn Model.remove(edit self, part: Part) -> Text {
+  if @removed.has(part) { return "ERR no_part p{part}" }
+  if not @cells_naming(part).is_empty() { return "ERR in_use p{part}" }
+  for _, record in @records {
+    if record.is_cancelled { continue }
+    var undone = copy self
+    for cell, swap in record.swaps { undone.put(cell, swap.was) }
+    if not undone.cells_naming(part).is_empty() { return "ERR in_use p{part}" }
+  }
+
+  @removed.add(part)
+  "OK"
+}
+
+fn wipe(edit saved: Model, part: Part, label: Label?) {
+  var drafted = draft("cy", saved, [])
+  if label is some(name) { drafted.send_name("cy", name) }
+  for Cell { assembly, place, date } in saved.cells_naming(part) {
+    action = Action.clear(assembly, place)
+    drafted.make_edit("cy", Edit {
+      action,
+      one_end: date,
+      other_end: date,
+      slip: none,
+      resumes: false,
+    })
+  }
+
+  expect send("cy", "RESUME") == "OK"
+  commit("cy", edit saved, drafted)
+}
+
+// It comes back as the other kind.
+fn add_again(edit saved: Model, part: Part) {
+  if not saved.removed.has(part) { return }
+  saved.removed.swap_remove(part)
+  saved.is_product[part] = not saved.is_product[part]
+  expect send("reader", "ADD p{part} {saved.kind(part)}") == "OK"
+}
+
+fn compare_parts(connection: Str, model: Model) {
+  var listed = List<Text>()
+  for part in 0..part_count {
+    if not model.removed.has(part) { listed.push("p{part} {model.kind(part)}") }
+  }
+
+  expect send(connection, "PARTS") == rows(listed)
+}
+
+test "removing parts agrees with the model" (rounds: [Tidying; 5]) {
+  set_time_limit(120s)
+  with_model(saved => {
+    for round in rounds {
+      (anns, bos) = round.jobs
+      drafts = [("ann", draft_job("ann", saved, anns)), ("bo", draft_job("bo", saved, bos))]
+      wipe(edit saved, round.wiped, round.label)
+      for part in [round.wiped] + round.removed[..] {
+        reply = saved.remove(part)
+        expect send("reader", "REMOVE p{part}") == reply
+      }
+
+      if round.added is some(part) { add_again(edit saved, part) }
+      for (engineer, drafted) in drafts {
+        compare_parts(engineer, saved)
+        expect send(engineer, "RESUME") == "OK"
+        commit(engineer, edit saved, drafted)
+      }
+
+      for part in 0..part_count { add_again(edit saved, part) }
+      compare_records("reader", saved)
+    }
+  })
 }
