@@ -95,6 +95,15 @@ def add_parts(client):
         assert client.ask("ADD another part") == "ERR full parts"
 
 
+def freed_quota(client):
+    """A removed part makes room for just one more."""
+    last = name(PARTS - 1)
+    client.do([f"REMOVE {last}", "ADD another product"])
+    if IS_FULL:
+        assert client.ask(f"ADD {last} part") == "ERR full parts"
+    client.do(["REMOVE another", f"ADD {last} part"])
+
+
 def deepest_chain(client):
     top, bottom = name(0), name(PARTS - 1)
     client.commit_all(day(0), [f"SET {name(n)} 1 {name(n + 1)} 1" for n in range(PARTS - 1)])
@@ -158,6 +167,8 @@ def longest_schedules(client):
     client.commit_all(day(0), edits)
     assert len(client.ask(f"LINES {assembly}")) == 1001
     assert client.ask(f"PRODUCTS {part} {day(0)}") == [f"{name(0)} {day(0)}"]
+    for used in (assembly, part):
+        assert client.ask(f"REMOVE {used}") == f"ERR in_use {used}"
 
     client.do([f"BEGIN {day(200)}"])
     before = client.ask(f"LINES {assembly}")
@@ -219,6 +230,7 @@ def fullest_connection(_):
         ("x" * 1_024, "ERR unknown"),
         (f"ADD {part} part", f"ERR exists {part}"),
         (f"MARK {name(PARTS)} part", f"ERR no_part {name(PARTS)}"),
+        (f"REMOVE {part}", "ERR in_session"),
         *([(f"ADD {name(PARTS)} part", "ERR full parts")] if IS_FULL else []),
     ]:
         with time_limit(10):
@@ -395,6 +407,14 @@ def fullest_records(client):
     client.do([f"BEGIN {day(0)}", "NAME another", f"SET {name(0)} 999 {name(2)} 1", "COMMIT"])
 
 
+def removal_past_every_record(client):
+    """Each of these has to read every row of the records that the checks before it left."""
+    for n in range(PARTS - 5, PARTS - 1):
+        with time_limit(3):
+            assert client.ask(f"REMOVE {name(n)}") == "OK"
+    assert client.ask(f"PARTS {name(PARTS - 6)}") == [f"{name(PARTS - 1)} part"]
+
+
 def most_records(client):
     """Adds records of one row each, and then cancels many of them in one session."""
     count = MAX_RECORDS if IS_FULL else MAX_EDITS
@@ -441,8 +461,8 @@ totals = serve(
 assert isinstance(totals, list) and serve("chain") == totals, "a restart changed the totals"
 serve("dense", add_parts, densest_sharing, most_scattered_change)
 serve("history", add_parts, retired_assembly, history_on_every_path)
-serve("script", add_parts, longest_script)
+serve("script", add_parts, freed_quota, longest_script)
 serve("restacked", add_parts, restacked_chain)
-totals = serve("records", add_parts, largest_record, fullest_records)
+totals = serve("records", add_parts, largest_record, fullest_records, removal_past_every_record)
 assert isinstance(totals, list) and serve("records") == totals, "a restart changed the totals"
-serve("names", add_parts, most_records)
+serve("names", add_parts, most_records, removal_past_every_record)
