@@ -50,6 +50,9 @@ pub fn Client.respond(edit self, sent: Command?) -> Text {
     not is_refused and (sent?.verb == :resume or (sent?.verb == :abort and @session is none))
   }
 
+  // **No part is removed from within a session.**
+  claim if old @session is not none { State.remove_part never called }
+
   command = sent else {
     @has_refused_edit = true  // It may have been meant as an edit.
     return "ERR unknown"
