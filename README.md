@@ -72,10 +72,13 @@ A request is one line of words. The reply is `OK`, or `ERR` and a reason. A comm
 |-|-|-|
 | `ADD name kind` | Adds a finished `product`, or any other `part`. Either can be an assembly | |
 | `MARK name kind` | Changes its kind | |
+| `REMOVE name` | Removes a part that isn't in use, and frees its name. It's saved at once, and is refused in a session | |
 | `PARTS [after-name]` | Lists a page of parts | `name kind` |
 | `LINES assembly [after-position]` | Lists a page of its parts list, for all dates | `assembly position part quantity first last` |
 | `TOTALS assembly date [count]` | Totals everything below it, to build `count` of it | `part total` |
 | `PRODUCTS part first [last]` | Finds the products that contain it in the period | `product first-day` |
+
+A part is in use if it has a parts list or is on one, on any date, or if cancelling an active change would make it so again. Someone else's draft or cursor doesn't count. If that draft needs the part, its CHECK and COMMIT get `ERR no_part` until the name is added again.
 
 | Changes | What it does | Rows |
 |-|-|-|
@@ -114,6 +117,7 @@ A record's first day is the earliest in it, and a position's adjoining days with
 |-|-|
 | `conflict assembly position date` | Another change takes effect there within the edit's period, or was committed there after the session began, or that day doesn't hold what a record expects |
 | `cycle date part…` | On that day each of these would contain the next, and the last would contain the first |
+| `in_use name` | That part can't be removed, because a parts list names it or a CANCEL would bring it back |
 | `incomplete` | An edit was refused, and RESUME hasn't been sent since |
 | `empty` | The change has a name, but no net effect |
 | `stale name` | Since the session began, another commit has altered a record that it cancels or moves |
@@ -132,12 +136,12 @@ A record's first day is the earliest in it, and a position's adjoining days with
 
 Once a connection has had an `OK`, a mistyped command leaves its session, draft, dates and cursors as they were. In a session it counts as a refused edit, since it may have been meant as one, so CHECK and COMMIT answer `ERR incomplete` until RESUME.
 
-In a session, an ADD or a MARK that gets any `ERR` counts as a refused edit too, so that a script whose new name is taken doesn't fill someone else's part. If you did mean that part, send RESUME. **A script that's meant to be run twice should put its ADDs before its BEGIN,** where a refusal holds up nothing. An ADD or a MARK that succeeds is saved at once, and ABORT doesn't undo it. A refused read or cursor command never holds up a commit.
+In a session, an ADD or a MARK that gets any `ERR` counts as a refused edit too, so that a script whose new name is taken doesn't fill someone else's part. If you did mean that part, send RESUME. **A script that's meant to be run twice should put its ADDs before its BEGIN,** where a refusal holds up nothing. An ADD or a MARK that succeeds is saved at once, and ABORT doesn't undo it. A REMOVE in a session is always refused, and counts as a refused edit, since it may have been meant as a CLEAR. A refused read or cursor command never holds up a commit.
 
 ## Limits
 A part's or a change's name is 1 to 40 of `A-Z a-z 0-9 - _ . /`. Positions go from 1 to 9,999, and quantities from 1 to 10^9. There's room for 100,000 `parts` and 500,000 `entries`, with 200 in one `position`, where an entry is a day on which a position changes. There's room for the records of 100,000 `changes`, with 500,000 rows in all. A change may have 20,000 `edits`, of which a CANCEL or a MOVE uses one for each row that it alters. If a record has too many rows to cancel, or its cancel is `too_complex`, MOVE it later in steps first. A connection may have 16 `cursors`. NEXT reads up to 1,000 rows, and a page has about as many. A script may send 80 MB of requests before it has to read their replies.
 
-With those quotas full, the slowest commit that we tried took about 3 seconds, and the server took up to 1 GB for one client. An open session or cursor keeps the version of the data that it began with in memory, so close the ones that you've finished with.
+With those quotas full, the slowest commit that we tried took about 3 seconds, a REMOVE took up to 0.2 seconds, and the server took up to 1 GB for one client. An open session or cursor keeps the version of the data that it began with in memory, so close the ones that you've finished with.
 
 ## What's proved, and what isn't
 These are proved for every input, assuming that the store's tables work as documented:
@@ -147,21 +151,23 @@ These are proved for every input, assuming that the store's tables work as docum
 - **A change that's accepted makes all its edits, and touches no other position or day.** Each edit displaces just what its session reported, whatever has been committed since. A SET or a CLEAR adds just the edit that was asked for. That a refused commit saves nothing, and that a confirmed one is kept, is only tested.
 - **A SET's, a CLEAR's or a REPLACE's edit isn't refused without a reason.** If its days hold what it expects to displace, its parts exist and there's room for two more entries, it's made. That a session expects the right thing, and that a whole valid change is accepted, is only tested.
 - **A line that isn't a command alters no draft, dates or cursor.** That the connection stays open once it has had an `OK`, and closes until then, is only tested.
-- **A refused edit holds up its change until RESUME.** In a session, that's a line that isn't a command, or an ADD, MARK, BEGIN, DATES, SET, CLEAR, REPLACE, NAME, CANCEL or MOVE that doesn't get `OK`. Nothing else holds up a change. One that's held up is never applied, and stays held up until a RESUME is accepted or an ABORT discards it. That CHECK and COMMIT answer `ERR incomplete`, that RESUME does release the change, and what happens to a request that's cut short, are only tested.
+- **A refused edit holds up its change until RESUME.** In a session, that's a line that isn't a command, or an ADD, MARK, REMOVE, BEGIN, DATES, SET, CLEAR, REPLACE, NAME, CANCEL or MOVE that doesn't get `OK`. Nothing else holds up a change. One that's held up is never applied, and stays held up until a RESUME is accepted or an ABORT discards it. That CHECK and COMMIT answer `ERR incomplete`, that RESUME does release the change, and what happens to a request that's cut short, are only tested.
 - **A new record says exactly what its commit altered.** Each row is true on all of its days, and no position and day that changed is left out. That the rows are in order, don't overlap and join adjoining days, and that no crash leaves a record and its edits apart, is only tested. So is a bare SHOW.
 - **A cancel or a move alters only its record's positions, and only days that hold what the record expects.** Each edit that's planned puts back some of a row's days, or extends a row that begins on the first day, and a commit makes an edit only where it finds what that expects. That the session hands the plan on to its commit, and that the record isn't stale by then, is only tested.
 - **Moving a change any number of times and then cancelling it restores every position on every day,** if nothing else is edited meanwhile. That's proved of the steps that plan and make each one, when they're accepted. That they are accepted, and that the same holds through real sessions and commits, is only tested. So are a record's first day and status, and each refusal that has to do with names and records.
+- **A REMOVE alters no parts list, no record and no other part,** and removes nothing if the part is missing or in use, or from within a session. It never takes a part that an active record would put back. Which `ERR` it gets, that a confirmed one is kept and that one that can't be saved removes nothing are only tested.
 
 These are proved too, but only **if the where-used index gives just the lines of the parts lists.** It's proved that the index is given a key for each line and no other. Reading them back is only tested (src/state.tests), since the prover can't follow an index that has many keys for one row.
 - **A change names every product that it affects, and no others,** each with its first day. A product is affected on a day if some position in its tree holds something else than it did.
 - **PRODUCTS names just the products that contain the part** in the period, or are that part, each with its first day. That these two lists are in order and have no repeats is only tested.
 - **A REPLACE swaps every use of the old part** that its session has in the period, keeps the quantities, and edits nothing else. That its commit is refused if someone has added a use since is only tested.
+- **A REMOVE leaves no saved parts list naming its part,** on any date, and a part that exists and isn't in use can be removed. That a draft which needs a removed part gets `ERR no_part` is only tested.
 
 The proofs are about answers as values. Parsing a request, choosing the version of the data that it reads, telling a product from another part, and wording the reply are only tested.
 
-Some things are checked at run time. On every write, parts lists name only parts that exist, no part or record is removed, every row belongs to a record, and the count of entries is right. The searches for cycles, totals and products each take an order of visits from code that isn't proved, and check on every call that it was good enough.
+Some things are checked at run time. On every write, parts lists name only parts that exist, no part that's in use is removed, no record is removed, every row belongs to a record, and the count of entries is right. The searches for cycles, totals and products each take an order of visits from code that isn't proved, and check on every call that it was good enough.
 
-The rest is only tested. src/model.tests compares the server with a plain day-by-day model: the replies to edits, names, cancels, moves, slips and commits, and PARTS, LINES, TOTALS, PRODUCTS, CHANGES, SHOW and cursors with skips, both inside a session and after a restart. Racing commits, crashes and disk faults are in src/main.tests. src/client.tests reaches `ERR busy` by cutting a request short, and no test really works for 30 seconds or overloads the server. test/largest.py runs the built server on large structures, and slow/full.sh does so with the quotas full.
+The rest is only tested. src/model.tests compares the server with a plain day-by-day model: the replies to edits, names, cancels, moves, removals, slips and commits, and PARTS, LINES, TOTALS, PRODUCTS, CHANGES, SHOW and cursors with skips, both inside a session and after a restart. Racing commits, crashes and disk faults are in src/main.tests. src/client.tests reaches `ERR busy` by cutting a request short, and no test really works for 30 seconds or overloads the server. test/largest.py runs the built server on large structures, and slow/full.sh does so with the quotas full.
 
 ## The code
 In src/, `talk` reads lines, `protocol` parses them, `client` and `queries` carry them out, and `replies` words the answers. `state` has the saved tables, with one of `schedules` for each position. `changes` drafts and commits, `records` works out a change's net effect and how to cancel or move it, and `cursors` walks the tables. `structures` gathers a graph for `cycles`, `totals` and `impact` to work on, and `worklist` orders the visits that `impact` makes. `paths` says what the claims mean by a cycle, a total and a changed product, and `amending` what they mean by making edits. src/proofs/ has the three longest proofs.
