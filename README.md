@@ -155,7 +155,7 @@ These are proved for every input, assuming that the store's tables work as docum
 - **A new record says exactly what its commit altered.** Each row is true on all of its days, and no position and day that changed is left out. That the rows are in order, don't overlap and join adjoining days, and that no crash leaves a record and its edits apart, is only tested. So is a bare SHOW.
 - **A cancel or a move alters only its record's positions, and only days that hold what the record expects.** Each edit that's planned puts back some of a row's days, or extends a row that begins on the first day, and a commit makes an edit only where it finds what that expects. That the session hands the plan on to its commit, and that the record isn't stale by then, is only tested.
 - **Moving a change any number of times and then cancelling it restores every position on every day,** if nothing else is edited meanwhile. That's proved of the steps that plan and make each one, when they're accepted. That they are accepted, and that the same holds through real sessions and commits, is only tested. So are a record's first day and status, and each refusal that has to do with names and records.
-- **A REMOVE alters no parts list, no record and no other part,** and removes nothing if the part is missing or in use, or from within a session. It never takes a part that an active record would put back. Which `ERR` it gets, that a confirmed one is kept and that one that can't be saved removes nothing are only tested.
+- **A REMOVE alters no parts list, no record and no other part,** and one that gets `no_part` or `in_use` removes nothing. No part is removed from within a session, or while cancelling an active change would put it back on a parts list or give it one. Which `ERR` it gets, that a confirmed one is kept and that one that can't be saved removes nothing are only tested.
 
 These are proved too, but only **if the where-used index gives just the lines of the parts lists.** It's proved that the index is given a key for each line and no other. Reading them back is only tested (src/state.tests), since the prover can't follow an index that has many keys for one row.
 - **A change names every product that it affects, and no others,** each with its first day. A product is affected on a day if some position in its tree holds something else than it did.
