@@ -145,25 +145,31 @@ With those quotas full, the slowest commit that we tried took about 3 seconds, a
 
 ## What's proved, and what isn't
 These are proved for every input, assuming that the store's tables work as documented:
-- **No assembly contains itself on any date.** A new store has no cycle, and no write can add one, whichever command makes it. Data that's on the disk already isn't searched again at startup. That a reported cycle is real, and is on the earliest day that has one, is only tested.
+- **No assembly contains itself on any date.** A new store has no cycle, and no command can add one. Data that's on the disk already isn't searched again at startup. That a reported cycle is real, and is the earliest, is only tested.
 - **One part at a time.** No two lines of a position share a day.
-- **A total is the exact sum over every path** in that day's parts lists, and no part below the assembly is left out. That TOTALS has no extra or repeated rows, and refuses only what overflows or has a cycle, is only tested. So are a cursor's `extended` quantities.
-- **A change that's accepted makes all its edits, and touches no other position or day.** Each edit displaces just what its session reported, whatever has been committed since. A SET or a CLEAR adds just the edit that was asked for. That a refused commit saves nothing, and that a confirmed one is kept, is only tested.
-- **A SET's, a CLEAR's or a REPLACE's edit isn't refused without a reason.** If its days hold what it expects to displace, its parts exist and there's room for two more entries, it's made. That a session expects the right thing, and that a whole valid change is accepted, is only tested.
-- **A line that isn't a command alters no draft, dates or cursor.** That the connection stays open once it has had an `OK`, and closes until then, is only tested.
-- **A refused edit holds up its change until RESUME.** In a session, that's a line that isn't a command, or an ADD, MARK, REMOVE, BEGIN, DATES, SET, CLEAR, REPLACE, NAME, CANCEL or MOVE that doesn't get `OK`. Nothing else holds up a change. One that's held up is never applied, and stays held up until a RESUME is accepted or an ABORT discards it. That CHECK and COMMIT answer `ERR incomplete`, that RESUME does release the change, and what happens to a request that's cut short, are only tested.
-- **A new record says exactly what its commit altered.** Each row is true on all of its days, and no position and day that changed is left out. That the rows are in order, don't overlap and join adjoining days, and that no crash leaves a record and its edits apart, is only tested. So is a bare SHOW.
-- **A cancel or a move alters only its record's positions, and only days that hold what the record expects.** Each edit that's planned puts back some of a row's days, or extends a row that begins on the first day, and a commit makes an edit only where it finds what that expects. That the session hands the plan on to its commit, and that the record isn't stale by then, is only tested.
-- **Moving a change any number of times and then cancelling it restores every position on every day,** if nothing else is edited meanwhile. That's proved of the steps that plan and make each one, when they're accepted. That they are accepted, and that the same holds through real sessions and commits, is only tested. So are a record's first day and status, and each refusal that has to do with names and records.
-- **A REMOVE alters no parts list, no record and no other part,** and one that gets `no_part` or `in_use` removes nothing. No part is removed from within a session, or while cancelling an active change would put it back on a parts list or give it one. Which `ERR` it gets, that a confirmed one is kept and that one that can't be saved removes nothing are only tested.
+- **A total is the exact sum over every path** in that day's parts lists, and TOTALS leaves out no part below the assembly. That it lists no other part is only tested.
+- **A commit that's accepted makes all the edits in its draft, and touches no other position or day.** Each edit displaces just what its session reported, whatever has been committed since. A SET or a CLEAR adds just one edit to the draft, as asked, for the session's dates.
+- **A position accepts a valid edit** from SET, CLEAR or REPLACE. That's one whose days hold what it expects to displace, whose parts exist, and which has room for two more entries. The session can still refuse it, as when the draft is full, and so can the commit's other checks.
+- **A line that gets `ERR unknown` alters no draft, dates or cursor.** That the connection stays open, once it has had an `OK`, is only tested.
+- **A refused edit holds up its change,** which can't be saved until RESUME. In a session, that's a line that isn't a command, or an ADD, MARK, REMOVE, BEGIN, DATES, SET, CLEAR, REPLACE, NAME, CANCEL or MOVE that doesn't get `OK`. Nothing else holds up a change. That RESUME does release it is only tested.
+- **A new record says exactly what its commit altered.** Each row is true on all of its days, and no position and day that changed is left out. A record's first day and status, and that its rows join adjoining days and don't overlap, are only tested.
+- **A cancel or a move alters only its record's positions, and only days that hold what the record expects.** That's proved of the record as the session saw it. Refusing the commit if the record has changed since is only tested.
+- **Moving a change any number of times and then cancelling it restores every position on every day,** if each step is accepted and nothing else is edited meanwhile. A very large cancel can be refused (see Limits). The proof takes the steps one straight after another, so taking them through sessions and commits is only tested.
+- **A REMOVE alters no parts list, no record and no other part,** and one that gets `no_part` or `in_use` removes nothing. No part is removed from within a session, or while cancelling an active change would put it back in use.
 
-These are proved too, but only **if the where-used index gives just the lines of the parts lists.** It's proved that the index is given a key for each line and no other. Reading them back is only tested (src/state.tests), since the prover can't follow an index that has many keys for one row.
-- **A change names every product that it affects, and no others,** each with its first day. A product is affected on a day if some position in its tree holds something else than it did.
-- **PRODUCTS names just the products that contain the part** in the period, or are that part, each with its first day. That these two lists are in order and have no repeats is only tested.
+The next four rest on the where-used index, in which the server looks up a part's uses. They're proved **if that lookup gives the right lines,** which is only tested (src/state.tests).
+- **A change names every product that it affects, and no others,** each with its first day. A product is affected on a day if the change alters some position in its tree on that day.
+- **PRODUCTS names just the products that contain the part** in the period, or are that part, each with its first day.
 - **A REPLACE swaps every use of the old part** that its session has in the period, keeps the quantities, and edits nothing else. That its commit is refused if someone has added a use since is only tested.
-- **A REMOVE leaves no saved parts list naming its part,** on any date, and a part that exists and isn't in use can be removed. That a draft which needs a removed part gets `ERR no_part` is only tested.
+- **A REMOVE leaves no saved parts list naming its part,** on any date, and a part that exists and isn't in use can be removed. That a draft can't then commit a use of that part is tested, and checked on every write.
 
-The proofs are about answers as values. Parsing a request, choosing the version of the data that it reads, telling a product from another part, and wording the reply are only tested.
+The proofs are about the steps that work out an answer or make an edit. For all of the rules above, these jobs around those steps are only tested:
+- **Keeping a session between requests.** That includes giving edits the dates from BEGIN or DATES, leaving nothing behind of a REPLACE that's refused or a request that's cut short, and handing the whole draft and its name to COMMIT.
+- **Saving.** A confirmed write is kept, a refused one saves nothing, and no crash leaves half a change, or a record without its edits.
+- **Accepting a valid request,** except where a rule says so, and choosing the `ERR` for any other.
+- **Reading requests and writing replies.** That includes choosing the version of the data to read, telling a product from another part, and listing rows in order, in pages and without repeats.
+
+**Nothing is proved about the rows of a cursor** (EXPAND, USED, NEXT and SKIP), including their quantities. They're only tested, and so is a bare SHOW.
 
 Some things are checked at run time. On every write, parts lists name only parts that exist, no part that's in use is removed, no record is removed, every row belongs to a record, and the count of entries is right. The searches for cycles, totals and products each take an order of visits from code that isn't proved, and check on every call that it was good enough.
 
