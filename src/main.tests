@@ -1136,14 +1136,16 @@ test "another's draft and cursor don't keep a part, and that draft can't be comm
   })
 }
 
-test "a draft that needs a removed part can be committed once the name is added again" {
+test "a draft that needs a removed part can be committed once its own session adds the name again" {
   with_typo(() => {
     send_all("ann", ["BEGIN 2027-03-01"])
     send_all("ann", [each("SET wheeel 10 bolt 1", "CLEAR wheeel 10", "REPLACE bolt wheeel")])
     send_all("bo", ["REMOVE wheeel"])
     expect send("ann", "LINES wheeel\nCOMMIT") == "ERR no_part wheeel\nERR no_part wheeel"
-    send_all(each("ann", "bo"), ["ADD wheeel product"])
-    send_all("ann", ["COMMIT"])
+    send_all("bo", ["ADD wheeel product"])
+    expect send("ann", "COMMIT") == "ERR removed wheeel"
+    send_all("bo", ["REMOVE wheeel"])
+    send_all("ann", ["ADD wheeel product", "COMMIT"])
   })
 }
 
@@ -1215,5 +1217,51 @@ test "a move can't bring back a part that was taken off its list and then remove
     expect send("ann", "CHECK\nCOMMIT") == "ERR no_part wheeel\nERR no_part wheeel"
     expect send("bo", "BEGIN 2027-12-01\nMOVE ECO-1 2027-02-01") == "OK\nERR no_part wheeel"
     expect send("bo", "CHANGES") == rows(["ECO-1 2027-03-01 active"])
+  })
+}
+
+// ## A part in another's place
+
+// Starts the server with a bike whose wheels have bolts, and a rivet that isn't used yet.
+fn with_spare_rivet(scenario: fn()) {
+  with_server(() => {
+    send_all("setup", ["ADD bike product", "ADD wheel part", "ADD bolt part", "ADD rivet part"])
+    send_all("setup", ["BEGIN 2027-01-01", "SET bike 10 wheel 2", "SET wheel 10 bolt 4", "COMMIT"])
+    scenario()
+  })
+}
+
+test "a draft can't fill a part that someone else has added in place of its own" {
+  with_spare_rivet(() => {
+    send_all("ann", ["BEGIN 2027-03-01", "ADD bracket part", "SET bracket 10 rivet 8"])
+    send_all("bo", ["REMOVE bracket", "ADD bracket part"])
+    send_all("bo", ["BEGIN 2027-01-01", "SET bike 20 bracket 1", "COMMIT"])
+    expect send("ann", "CHECK\nCOMMIT") == "ERR removed bracket\nERR removed bracket"
+    expect send("ann", "RESUME\nCOMMIT") == "OK\nERR removed bracket"
+    send_all("ann", ["ABORT"])
+    expect send("ann", "TOTALS bike 2027-03-01") == rows(["bolt 8", "bracket 1", "wheel 2"])
+  })
+}
+
+test "a draft can't put in a part that someone else has added in place of the one it meant" {
+  with_spare_rivet(() => {
+    send_all("ann", ["BEGIN 2027-03-01", "SET bike 20 rivet 3"])
+    send_all("bo", ["REMOVE rivet"])
+    expect send("ann", "COMMIT") == "ERR no_part rivet"
+    send_all("bo", ["ADD rivet part"])
+    expect send("ann", "COMMIT") == "ERR removed rivet"
+    send_all("bo", ["REMOVE rivet"])
+    send_all("ann", ["ADD rivet part"])
+    expect send("ann", "COMMIT") == rows(["bike 2027-03-01"])
+  })
+}
+
+test "an edit means the part that had the name when it was made, even if that's then marked" {
+  with_spare_rivet(() => {
+    send_all("ann", ["BEGIN 2027-03-01"])
+    send_all("bo", ["REMOVE rivet", "ADD rivet part"])
+    send_all("ann", ["SET bike 20 rivet 3"])
+    send_all("bo", ["MARK rivet product"])
+    expect send("ann", "COMMIT") == rows(["bike 2027-03-01"])
   })
 }
