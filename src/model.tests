@@ -74,6 +74,17 @@ type Exchange = (Text, Text)
 // parts are then removed, and one may be added again before they commit.
 data Tidying { jobs: (Job, Job), wiped: Part, label: Label?, removed: [Part; 3], added: Part? }
 
+// What may happen while two engineers have drafts. An `engineer` of none is outside both sessions.
+type Engineer = Int where 0 <= it < 2
+
+type Event =
+  | act(Engineer, Action, one_end: Date, other_end: Date)
+  | revise(Engineer, Revision)
+  | remove(Part)
+  | add(Part, engineer: Engineer?)
+  | remove_and_add(Part, engineer: Engineer?)
+  | mark(Part)
+
 // What a commit has to find, cell by cell, and what it then leaves there.
 type Expectation = cell(Cell, seen: Held?, wanted: Held?) | unused(Cell, Part)
 
@@ -243,13 +254,17 @@ fn target(action: Action) -> (Part, Place, Held?) {
 }
 
 // Returns the refusal for the first cell that isn't as expected, and then changes nothing.
-fn Model.follow(edit self, expectations: [Expectation]) -> Text? {
+fn Model.follow(edit self, expectations: [Expectation], lost: Map<Part, Int> = Map()) -> Text? {
   var after = copy self
-  for expectation in expectations {
+  for at, expectation in expectations {
     match expectation {
       :cell(cell, seen, wanted) => {
-        if @removed.has(cell.assembly) { return "ERR no_part p{cell.assembly}" }
-        if wanted is some(held) and @removed.has(held.part) { return "ERR no_part p{held.part}" }
+        for needed in [some(cell.assembly), wanted?.part] {
+          part = needed else continue
+          if @removed.has(part) { return "ERR no_part p{part}" }
+          if at < (lost.get(part) else 0) { return "ERR removed p{part}" }
+        }
+
         if after.cells.get(cell) != seen { return conflict_reply(cell) }
         after.put(cell, wanted)
       }
@@ -259,6 +274,12 @@ fn Model.follow(edit self, expectations: [Expectation]) -> Text? {
 
   self = after
   none
+}
+
+// A REPLACE is refused if either of its parts is missing, even if it would change no line.
+fn Model.missing_for(self, action: Action) -> Text? {
+  :replace(outgoing, incoming) = action else return none
+  "ERR no_part p{try [outgoing, incoming].first_where(part => @removed.has(part))}"
 }
 
 fn conflict_reply(cell: Cell) -> Text {
@@ -375,6 +396,10 @@ data Draft {
   is_held_up: Bool = false,
   label: Label? = none,
   revised: List<Label> = [],
+
+  // The parts that were removed, and that this session hasn't added back. Each has the number of
+  // expectations that were drafted before it went.
+  lost: Map<Part, Int> = Map(),
 }
 
 fn draft(engineer: Str, saved: Model, edits: [Edit]) -> Draft {
@@ -389,7 +414,7 @@ fn Draft.make_edit(edit self, engineer: Str, wanted: Edit) {
   (first, last) = (min(wanted.one_end, wanted.other_end), max(wanted.one_end, wanted.other_end))
   reply = send(engineer, "DATES {show_period(first, last)}\n{request_for(wanted.action)}")
   planned = @model.plan(wanted.action, first, last)
-  if @model.follow(planned) is some(refusal) {
+  if (@model.missing_for(wanted.action) else @model.follow(planned)) is some(refusal) {
     expect reply == "OK\n{refusal}"
     @is_held_up = true
   } else {
@@ -478,7 +503,7 @@ fn commit(engineer: Str, edit saved: Model, drafted: Draft) {
     }
   }
 
-  if after.follow(drafted.expectations) is some(refusal) {
+  if after.follow(drafted.expectations, drafted.lost) is some(refusal) {
     expect reply == refusal
     return
   }
@@ -728,12 +753,19 @@ fn wipe(edit saved: Model, part: Part, label: Label?) {
   commit("cy", edit saved, drafted)
 }
 
+fn remove(edit saved: Model, edit drafts: [(Text, Draft)], part: Part) {
+  reply = saved.remove(part)
+  expect send("reader", "REMOVE p{part}") == reply
+  if reply != "OK" { return }
+  for edit each in drafts { each.1.lost[part] = each.1.expectations.size }
+}
+
 // It comes back as the other kind.
-fn add_again(edit saved: Model, part: Part) {
+fn add_again(edit saved: Model, part: Part, connection: Str = "reader") {
   if not saved.removed.has(part) { return }
   saved.removed.swap_remove(part)
   saved.is_product[part] = not saved.is_product[part]
-  expect send("reader", "ADD p{part} {saved.kind(part)}") == "OK"
+  expect send(connection, "ADD p{part} {saved.kind(part)}") == "OK"
 }
 
 fn compare_parts(connection: Str, model: Model) {
@@ -750,16 +782,67 @@ test "removing parts agrees with the model" (rounds: [Tidying; 5]) {
   with_model(saved => {
     for round in rounds {
       (anns, bos) = round.jobs
-      drafts = [("ann", draft_job("ann", saved, anns)), ("bo", draft_job("bo", saved, bos))]
+      var drafts: List<(Text, Draft)> = [
+        ("ann", draft_job("ann", saved, anns)),
+        ("bo", draft_job("bo", saved, bos)),
+      ]
       wipe(edit saved, round.wiped, round.label)
-      for part in [round.wiped] + round.removed[..] {
-        reply = saved.remove(part)
-        expect send("reader", "REMOVE p{part}") == reply
-      }
-
+      for part in [round.wiped] + round.removed[..] { remove(edit saved, edit drafts, part) }
       if round.added is some(part) { add_again(edit saved, part) }
       for (engineer, drafted) in drafts {
         compare_parts(engineer, saved)
+        expect send(engineer, "RESUME") == "OK"
+        commit(engineer, edit saved, drafted)
+      }
+
+      for part in 0..part_count { add_again(edit saved, part) }
+      compare_records("reader", saved)
+    }
+  })
+}
+
+fn play_event(edit saved: Model, edit drafts: [(Text, Draft)], event: Event) {
+  // A session sees the latest parts.
+  for edit each in drafts { each.1.model.removed = saved.removed }
+
+  match event {
+    :act(at, action, one_end, other_end) => {
+      wanted = Edit { action, one_end, other_end, slip: none, resumes: false }
+      drafts[at].1.make_edit(drafts[at].0, wanted)
+    }
+    :revise(at, revision) => drafts[at].1.send_revision(drafts[at].0, revision)
+    :remove(part) => {
+      wipe(edit saved, part, none)
+      remove(edit saved, edit drafts, part)
+    }
+    :add(part, none) => add_again(edit saved, part)
+    :add(part, some(at)) => if saved.removed.has(part) {
+      add_again(edit saved, part, drafts[at].0)
+      drafts[at].1.lost.swap_remove(part)
+    }
+    :remove_and_add(part, engineer) => {
+      play_event(edit saved, edit drafts, :remove(part))
+      play_event(edit saved, edit drafts, :add(part, engineer))
+    }
+    :mark(part) => if not saved.removed.has(part) {
+      saved.is_product[part] = not saved.is_product[part]
+      expect send("reader", "MARK p{part} {saved.kind(part)}") == "OK"
+    }
+  }
+}
+
+test "a draft is saved only against the parts that its edits meant, or its session added" (
+  rounds: [(Job, Job, [Event; 6]); 6],
+) {
+  set_time_limit(120s)
+  with_model(saved => {
+    for (anns, bos, events) in rounds {
+      var drafts: List<(Text, Draft)> = [
+        ("ann", draft_job("ann", saved, anns)),
+        ("bo", draft_job("bo", saved, bos)),
+      ]
+      for event in events { play_event(edit saved, edit drafts, event) }
+      for (engineer, drafted) in drafts {
         expect send(engineer, "RESUME") == "OK"
         commit(engineer, edit saved, drafted)
       }
