@@ -1,7 +1,7 @@
 # Notes
 
 ## Open questions
-- **Is a part in use if only a CANCEL would bring it back?** A named change can take a part off its last list, or empty an assembly, on every date. Removing that part would leave the change impossible to cancel, against rule 10. So for now it gets `ERR in_use`, for as long as an active record would put it back. The cost is that a typo which a named change corrected stays in PARTS. An unnamed change frees it.
+- **Does a draft need the part that it takes out?** For now it doesn't, since `removed` comes only where `no_part` would. Say that I draft `REPLACE bolt rivet`, and someone then clears every bolt, removes `bolt`, adds their own, and puts it in the same positions, with the same quantities and days. My commit succeeds, and takes out their bolt.
 
 ## Rules that must always hold
 1. No assembly contains itself on any date.
@@ -17,6 +17,7 @@
 11. A cancel or a move alters only its record's positions, and only days that hold what the record expects.
 12. No saved parts list names a part that doesn't exist, on any date.
 13. A REMOVE alters no parts list and no other part, and one that's refused removes nothing.
+14. My draft is never saved against a part that someone else added in place of the one that I meant.
 
 ## Other rules
 - A change that would run over a later one in the same position is refused, with the day where they meet. The engineer ends it sooner, or replaces the later one from that one's own first day.
@@ -27,14 +28,14 @@
 - A part with over 19,999 lines in the period can't be replaced in one change, and a position that has changed 200 times can't change again unless its past is rewritten. No quota covers all clients together.
 - A session reads the parts lists and the records as they were at its BEGIN, plus its own edits, cancels and moves. Only CHECK and COMMIT look at later commits, so NAME accepts a name that was taken since BEGIN. But it sees the latest parts, so its lists may show a part that has been removed, and a request that names that part gets `ERR no_part`.
 - A cursor shows what its connection saw when it was opened, even after more edits, a commit or an abort.
-- A refused commit leaves the session open. More edits can mend a cycle or `empty`, another NAME can mend `exists`, and an ADD can mend `no_part`, but after a conflict or `stale` the engineer has to abort and begin again.
+- A refused commit leaves the session open. More edits can mend a cycle or `empty`, another NAME can mend `exists`, and the session's own ADD can mend `no_part`, or `removed` once the other part has been removed too, but after a conflict or `stale` the engineer has to abort and begin again.
 - A session and its cursors end with their connection, which is closed after an hour of silence.
 - A client that hangs up without reading its replies may have its remaining requests dropped. Closing just its sending side is safe.
 - An ADD or a MARK that succeeds is saved at once, even in a session whose commit is held up, and ABORT doesn't undo it.
 - In a session, an ADD or a MARK that gets any `ERR` counts as a refused edit, even if the part that exists is of the kind that was asked for.
 - In a session, a REMOVE with the wrong arguments gets `ERR usage` or `ERR bad name`, ahead of `in_session`.
-- A record keeps a part from being removed only while it's active, and only if a row has that part as its old contents, or has old contents in that assembly. SHOW may therefore name a part that's gone, and a CANCEL or a MOVE that needs one gets `ERR no_part`.
-- A draft needs the assembly of each of its edits, and the part that each puts in, even if a later edit undoes it. A REPLACE that changed no line needs neither of its parts. A part is known only by its name, so whichever part has that name at the commit will do.
+- A record keeps a part from being removed only while it's active, and only if a row has that part as its old contents, or has old contents in that assembly. That's so even if its CANCEL would now meet a conflict. SHOW may therefore name a part that's gone, and a CANCEL or a MOVE that needs one gets `ERR no_part`.
+- A draft needs the assembly of each of its edits, and the part that each puts in, even if a later edit undoes it. A REPLACE that changed no line needs neither of its parts. A CANCEL or a MOVE means the parts that have its record's names when it's sent.
 - A line whose first word isn't a command gets `ERR unknown`. It closes a connection that hasn't yet had a reply that begins with `OK`. Any other stays open, and in a session the line counts as a refused edit.
 - A refused read or cursor command holds up nothing, even if it's a slip for an edit, such as `CLOSE hub 10`. SHOW and CHANGES are reads. Nor does anything that was refused before the session began.
 - An edit that begins on a scheduled change's own first day supersedes it. Setting the earlier part and quantity again undoes it. Neither alters that change's record, which stays `active`. Only a named change has a record, and it doesn't say who made the change.
@@ -46,5 +47,5 @@
 - A record is never removed, and a cancelled one still counts toward the quotas. The rows that a MOVE drops are freed. It's CHECK and COMMIT that answer `ERR full changes`, and not NAME.
 - A MOVE to the record's own first day counts as a move for `mixed` and `stale`. A NAME, CANCEL or MOVE that was refused doesn't.
 - A commit alters a record only if it leaves it different. So two commits that move it away and back make an older session `stale`, and one commit that does both doesn't. If several records are stale, the reply names the one that the session came to first.
-- `mixed` comes ahead of `exists`, `no_change` and `cancelled`. From CHECK and COMMIT, `incomplete` comes first, then `exists` or `stale`, then a conflict or `no_part` for the first edit that has one, then `empty` or `full changes`, and then a cycle.
+- `mixed` comes ahead of `exists`, `no_change` and `cancelled`. From CHECK and COMMIT, `incomplete` comes first, then `exists` or `stale`, then a conflict, `no_part` or `removed` for the first edit that has one, then `empty` or `full changes`, and then a cycle.
 - Commands may be in either case, but names are case-sensitive. Blank lines are ignored, and a line may have 1,024 bytes.

@@ -78,7 +78,7 @@ A request is one line of words. The reply is `OK`, or `ERR` and a reason. A comm
 | `TOTALS assembly date [count]` | Totals everything below it, to build `count` of it | `part total` |
 | `PRODUCTS part first [last]` | Finds the products that contain it in the period | `product first-day` |
 
-A part is in use if it has a parts list or is on one, on any date, or if cancelling an active change would make it so again. Someone else's draft or cursor doesn't count. If that draft needs the part, its CHECK and COMMIT get `ERR no_part` until the name is added again.
+A part is in use if it has a parts list or is on one, on any date, or if cancelling an active change would make it so again. Someone else's draft or cursor doesn't count. An edit means the parts that had its names when it was made, and a MARK doesn't make a part a different one. So if a draft needs a part that's then removed, its CHECK and COMMIT get `ERR no_part` while the name is missing, and `ERR removed` while it belongs to a part that the session didn't add. The session's own ADD mends that, and RESUME doesn't.
 
 | Changes | What it does | Rows |
 |-|-|-|
@@ -118,6 +118,7 @@ A record's first day is the earliest in it, and a position's adjoining days with
 | `conflict assembly position date` | Another change takes effect there within the edit's period, or was committed there after the session began, or that day doesn't hold what a record expects |
 | `cycle date part…` | On that day each of these would contain the next, and the last would contain the first |
 | `in_use name` | That part can't be removed, because a parts list names it or a CANCEL would bring it back |
+| `removed name` | A part that the draft needs has been removed, and someone else has added another with its name |
 | `incomplete` | An edit was refused, and RESUME hasn't been sent since |
 | `empty` | The change has a name, but no net effect |
 | `stale name` | Since the session began, another commit has altered a record that it cancels or moves |
@@ -171,7 +172,7 @@ The proofs are about the steps that work out an answer or make an edit. For all 
 
 **Nothing is proved about the rows of a cursor** (EXPAND, USED, NEXT and SKIP), including their quantities. They're only tested, and so is a bare SHOW.
 
-Some things are checked at run time. On every write, parts lists name only parts that exist, no part that's in use is removed, no record is removed, every row belongs to a record, and the count of entries is right. The searches for cycles, totals and products each take an order of visits from code that isn't proved, and check on every call that it was good enough.
+Some things are checked at run time. On every write, parts lists name only parts that exist, no part that's in use is removed, a new part can be told from every earlier one, no record is removed, every row belongs to a record, and the count of entries is right. The searches for cycles, totals and products each take an order of visits from code that isn't proved, and check on every call that it was good enough.
 
 The rest is only tested. src/model.tests compares the server with a plain day-by-day model: the replies to edits, names, cancels, moves, removals, slips and commits, and PARTS, LINES, TOTALS, PRODUCTS, CHANGES, SHOW and cursors with skips, both inside a session and after a restart. Racing commits, crashes and disk faults are in src/main.tests. src/client.tests reaches `ERR busy` by cutting a request short, and no test really works for 30 seconds or overloads the server. test/largest.py runs the built server on large structures, and slow/full.sh does so with the quotas full.
 

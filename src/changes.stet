@@ -8,7 +8,7 @@ import ./parts { ChangeName, PartName, Slot, Usage }
 import ./paths
 import ./records { Action, Revision }
 import ./refusal { Refusal }
-import ./state { Amendment, Rewrite, State }
+import ./state { Amendment, Meant, Rewrite, Serial, State }
 import ./structures
 
 const max_edits = 20_000
@@ -25,21 +25,32 @@ pub type Change {
   edits_used: Int = 0,
   name: ChangeName? = none,
   revised: Map<ChangeName, Int> = Map(),  // The records that it revises, and the version of each.
+
+  // Each part that its edits need, as the first of them found it. If a later edit found another
+  // part with that name, the first edit is refused anyway.
+  meant: Meant = Map(),
 }
 
 // A replacement ends with `confirm_unused`, in case someone has found a new use for the old part.
 type Step = amend(Amendment) | confirm_unused(part: PartName, period: Period) | revise(Revision)
 
-fn Change.add(edit self, take step: Step) {
+fn Change.add(edit self, take step: Step, draft: State) {
+  for amendment in step.amendments() {
+    for name in amendment.needs() {
+      if @meant.has(name) { continue }
+      @meant[name] = draft.serial_of(name) else panic("an edit's parts have been checked")
+    }
+  }
+
   @edits_used += if step is :revise(revision) { revision.amendments.size } else { 1 }
   @steps.push(step)
 }
 
-fn Step.slots(self) -> List<Slot> {
+fn Step.amendments(self) -> List<Amendment> {
   match self {
-    :amend(amendment) => [amendment.slot]
+    :amend(amendment) => [amendment]
     :confirm_unused(_, _) => []
-    :revise(revision) => revision.amendments.map(amendment => amendment.slot)
+    :revise(revision) => revision.amendments
   }
 }
 
@@ -49,6 +60,11 @@ pub fn Session.new(saved: State, period: Period) -> Session {
 
 // A session keeps the parts lists that it began with, but can use parts that were added since.
 pub fn Session.adopt_parts(edit self, latest: State) { @draft.adopt_parts(latest) }
+
+// The session has added a part itself, so its edits mean that one in place of any that was removed.
+pub fn Session.note_added(edit self, name: PartName, serial: Serial) {
+  if @change.meant.has(name) { @change.meant[name] = serial }
+}
 
 // Puts a part in a position, or empties it.
 pub fn Session.set(edit self, slot: Slot, usage: Usage?) -> Amendment {
@@ -109,7 +125,7 @@ pub fn Session.replace(edit self, outgoing: PartName, incoming: PartName) -> Lis
     @record(amendment)
   }
 
-  @change.add(:confirm_unused(outgoing, @period))
+  @change.add(:confirm_unused(outgoing, @period), @draft)
   amendments
 }
 
@@ -155,18 +171,19 @@ pub fn Session.revise(edit self, prepared: Prepared) -> List<Amendment> {
   @change.revised[revision.name] = revision.record.version
 
   // A move to the same day uses none of the quota, so it mustn't take up a step.
-  if not revision.amendments.is_empty() { @change.add(:revise(revision)) }
+  if not revision.amendments.is_empty() { @change.add(:revise(revision), @draft) }
   revision.amendments
 }
 
 // What its edits come to so far, by assembly, then by position and then by date.
 pub fn Session.net_effect(self) -> List<Amendment> {
-  records.net_effect(@base, @draft, @change.steps.flat_map(step => step.slots()).sorted())
+  slots = @change.steps.flat_map(step => step.amendments().map(each => each.slot))
+  records.net_effect(@base, @draft, slots.sorted())
 }
 
 fn Session.record(edit self, amendment: Amendment) {
   @draft.amend(amendment)
-  @change.add(:amend(amendment))
+  @change.add(:amend(amendment), @draft)
 }
 
 fn Session.check_room(self, edits: Int) {
@@ -234,13 +251,13 @@ fn Change.make_edits(self, edit state: State, edit budget: Budget) -> List<Amend
   for step in @steps {
     match step {
       :amend(amendment) => {
-        state.amend(amendment)
+        state.amend(amendment, @meant)
         amendments.push(amendment)
       }
       :confirm_unused(part, period) => check_unused(state, part, period, edit budget)
       :revise(revision) => {
         proof amending.one_after_another(old state, state, amendments, revision.amendments)
-        revision.apply(edit state)
+        revision.apply(edit state, @meant)
         amendments.extend(revision.amendments)
       }
     }

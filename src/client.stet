@@ -85,7 +85,10 @@ fn Client.run(edit self, request: Request) -> Text {
   }
 
   match request {
-    :add(name, kind) => database.change(rules.no_caller(), (state, _) => state.add_part(name, kind))
+    :add(name, kind) => {
+      serial = database.change(rules.no_caller(), (state, _) => state.add_part(name, kind))
+      if edit @session is some(session) { session.note_added(name, serial) }
+    }
     :mark(name, kind) =>
       database.change(rules.no_caller(), (state, _) => state.mark_part(name, kind))
     :remove(name) => {

@@ -1265,3 +1265,31 @@ test "an edit means the part that had the name when it was made, even if that's 
     expect send("ann", "COMMIT") == rows(["bike 2027-03-01"])
   })
 }
+
+test "`removed` comes in its edit's turn, even among the rows of a move" {
+  with_spare_rivet(() => {
+    (position, refusal) = each((20, "ERR conflict bike 20 2027-02-01"), (40, "ERR removed rivet"))
+    send_all("bo", ["BEGIN 2027-03-01", "NAME ECO-1", "SET bike 30 rivet 1"])
+    send_all("bo", ["SET bike {position} bolt 1", "COMMIT"])
+    send_all("ann", ["BEGIN 2027-12-01", "MOVE ECO-1 2027-02-01"])
+
+    send_all("bo", ["BEGIN 2027-03-01", "CLEAR bike 30", "DATES 2027-02-01 2027-02-01"])
+    send_all("bo", ["SET bike {position} bolt 2", "COMMIT", "REMOVE rivet", "ADD rivet part"])
+    expect send("ann", "COMMIT") == refusal
+  })
+}
+
+test "when two sessions add a removed part again at once, only the one that added it commits" {
+  with_spare_rivet(() => {
+    for at in 1..=2 {
+      send_all("script-{at}", ["BEGIN 2027-03-01", "SET rivet {at} bolt 1"])
+    }
+
+    send_all("bo", ["REMOVE rivet"])
+    replies = simulate(only: [], () => tasks.map([1, 2], at => {
+      ["ADD rivet part", "RESUME", "COMMIT"].map(request => send("script-{at}", request)).join("\n")
+    }))
+
+    expect replies.sorted() == ["ERR exists rivet\nOK\nERR removed rivet", "OK\nOK\nOK 0"]
+  })
+}

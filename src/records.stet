@@ -5,7 +5,7 @@ import ./amending { covers, finds_as_reported, is_amended }
 import ./days { Day, Period, end_of_time }
 import ./parts { ChangeName, Slot }
 import ./refusal { Refusal }
-import ./state { Amendment, Record, Rewrite, State, has_one_for_each_key, share_a_key }
+import ./state { Amendment, Meant, Record, Rewrite, State, has_one_for_each_key, share_a_key }
 
 pub type Action = cancel | move(Day)
 
@@ -189,10 +189,10 @@ fn starting_on(row: Amendment, first: Day) -> Amendment {
   Amendment { ..row, period: Period { first, last: row.period.last } }
 }
 
-pub fn Revision.apply(self, edit state: State) {
+pub fn Revision.apply(self, edit state: State, meant: Meant = Map()) {
   claim if succeeds { @leads(old state, state) }
 
-  rewrite = state.work_out(@amendments)
+  rewrite = state.work_out(@amendments, meant)
   @make(edit state, rewrite)
 }
 

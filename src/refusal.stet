@@ -6,6 +6,7 @@ pub type Refusal =
   | usage(form: Text)
   | bad(argument: Text)
   | no_part(PartName)
+  | removed(PartName)
   | no_change(ChangeName)
   | exists(name: Text)
   | in_use(PartName)
@@ -30,6 +31,7 @@ pub fn Refusal.words(self) -> Text {
     :usage(form) => "usage {form}"
     :bad(argument) => "bad {argument}"
     :no_part(name) => "no_part {name}"
+    :removed(name) => "removed {name}"
     :no_change(name) => "no_change {name}"
     :exists(name) => "exists {name}"
     :in_use(name) => "in_use {name}"

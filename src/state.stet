@@ -17,7 +17,13 @@ const max_entries_per_position = 200
 const max_records = 100_000
 const max_record_rows = 500_000
 
-data Part { kind: Kind }
+// Tells a part from any other that has had its name. Parts that an older build added all have 0.
+pub type Serial = Int
+
+data Part { kind: Kind, serial: Serial = 0 }
+
+// The part that each of some names stands for. Any other name stands for whichever part has it.
+pub type Meant = Map<PartName, Serial>
 
 // One line of a parts list: what a position holds, and when.
 pub data Line { slot: Slot, period: Period, usage: Usage }
@@ -50,6 +56,11 @@ pub spec fn has_no_repeats(lines: [Line]) -> Bool {
 
 // Changes what a position holds from `before` to `after`, on every day of a period.
 pub data Amendment { slot: Slot, period: Period, before: Usage?, after: Usage? }
+
+// The parts that have to exist for it to be made.
+pub fn Amendment.needs(self) -> List<PartName> {
+  if @after is some(usage) { [@slot.0, usage.part] } else { [@slot.0] }
+}
 
 // A whole line, with its part first: (part, assembly, position, first day, last day, quantity). So
 // finding where a part is used doesn't read what else those positions have held.
@@ -88,6 +99,7 @@ data SavedRow { first: Day, before: Usage?, after: Usage? }
 
 pub type State {
   parts: store.Table<PartName, Part> = store.Table(max_rows: max_parts),
+  last_serial: Serial = 0,
   schedules: store.Table<Slot, Schedule, store.InMemory, ScheduleIndexes> =
     store.Table(max_rows: max_entries),
   entry_count: Int = 0,
@@ -108,6 +120,17 @@ pub State is saved_state.Stored {
     })
 
     tx.guard_rule("a part that's in use is never removed", used_parts_stay)
+
+    serials_are_new = after.parts.all_changes(before.parts, (_, earlier, later) => {
+      part = later else return true
+      if earlier is some(same) { return part.serial == same.serial }
+      before.last_serial < part.serial <= after.last_serial
+    })
+
+    tx.guard_rule(
+      "a part keeps its serial, and a new part gets a new one",
+      serials_are_new and before.last_serial <= after.last_serial,
+    )
 
     parts_exist = after.schedules.all_changes(before.schedules, (slot, _, _) => {
       after.parts.has(slot.0)
@@ -150,12 +173,16 @@ pub fn State.check_part(self, name: PartName) {
   if not @parts.has(name) { fail Refusal.no_part(name) }
 }
 
+pub fn State.serial_of(self, name: PartName) -> Serial? { @parts.get(name)?.serial }
+
 pub fn State.is_product(self, name: PartName) -> Bool { @parts.get(name)?.kind == :product }
 
-pub fn State.add_part(edit self, name: PartName, kind: Kind) {
+pub fn State.add_part(edit self, name: PartName, kind: Kind) -> ignorable Serial {
   if @parts.has(name) { fail Refusal.exists(name) }
   if @parts.size() >= max_parts { fail Refusal.full("parts") }
-  @parts.insert(name, Part { kind })
+  @last_serial += 1
+  @parts.insert(name, Part { kind, serial: @last_serial })
+  @last_serial
 }
 
 pub fn State.mark_part(edit self, name: PartName, kind: Kind) {
@@ -388,7 +415,9 @@ pub fn State.next_line(
 
 // One test finds both kinds of conflict: a later change that's scheduled within the period, and a
 // change that someone committed after the amendment was drafted.
-pub fn State.amend(edit self, amendment: Amendment) {
+pub fn State.amend(edit self, amendment: Amendment, meant: Meant = Map()) {
+  claim if succeeds { (old self).has_parts_for(amendment, meant) }
+
   // **Nothing is overwritten unseen.** It only takes out what the amendment says is there.
   claim if succeeds {
     every day: Day {
@@ -410,8 +439,7 @@ pub fn State.amend(edit self, amendment: Amendment) {
 
   // It isn't refused without a reason.
   spec found = (old self).schedule(amendment.slot)
-  spec has_parts = (old @parts).has(amendment.slot.0)
-    and (if amendment.after is some(usage) { (old @parts).has(usage.part) } else { true })
+  spec has_parts = (old self).has_parts_for(amendment, meant)
   spec has_room =
     found.size() + 2 <= max_entries_per_position and old @entry_count + 2 <= max_entries
   spec is_as_expected = every day: Day {
@@ -421,7 +449,7 @@ pub fn State.amend(edit self, amendment: Amendment) {
   claim if has_parts and has_room and is_as_expected { succeeds }
 
   Amendment { slot, period, before, after } = amendment
-  @check_parts_for(amendment)
+  @check_parts_for(amendment, meant)
 
   var schedule = @schedule(slot)
   if schedule.first_difference(period, before) is some(day) { fail Refusal.conflict(slot, day) }
@@ -434,9 +462,23 @@ pub fn State.amend(edit self, amendment: Amendment) {
   @put_schedule(slot, schedule)
 }
 
-fn State.check_parts_for(self, amendment: Amendment) {
-  @check_part(amendment.slot.0)
-  if amendment.after is some(usage) { @check_part(usage.part) }
+fn State.check_parts_for(self, amendment: Amendment, meant: Meant) {
+  claim succeeds == @has_parts_for(amendment, meant)
+
+  for name in amendment.needs() {
+    serial = @serial_of(name) else fail Refusal.no_part(name)
+    if meant.get(name) is some(wanted) and wanted != serial { fail Refusal.removed(name) }
+  }
+}
+
+// Its assembly and any part that it puts in exist, and are the ones that were meant.
+pub spec fn State.has_parts_for(self, amendment: Amendment, meant: Meant) -> Bool {
+  @has_part(amendment.slot.0, meant)
+    and (if amendment.after is some(usage) { @has_part(usage.part, meant) } else { true })
+}
+
+spec fn State.has_part(self, name: PartName, meant: Meant) -> Bool {
+  @parts.row(name) is some(part) and (meant.get(name) else part.serial) == part.serial
 }
 
 // What some amendments would leave in their positions.
@@ -444,7 +486,11 @@ pub type Rewrite { schedules: Map<Slot, Schedule>, entry_count: Int }
 
 // Tries amendments in turn, and changes nothing. Only their outcome has to fit the quotas, since
 // one may need the room that a later one frees.
-pub fn State.work_out(self, amendments: [Amendment]) -> Rewrite {
+pub fn State.work_out(self, amendments: [Amendment], meant: Meant = Map()) -> Rewrite {
+  claim if succeeds {
+    every each in amendments { @has_parts_for(each, meant) }
+  }
+
   claim if succeeds { @works_out_to(amendments, result.schedules) }
   claim if succeeds { finds_as_reported(self, amendments) }
 
@@ -454,7 +500,7 @@ pub fn State.work_out(self, amendments: [Amendment]) -> Rewrite {
     invariant finds_as_reported(self, amendments[..at])
 
     Amendment { slot, period, before, after } = amendment
-    @check_parts_for(amendment)
+    @check_parts_for(amendment, meant)
 
     edit schedule = schedules.get_or_insert_by(slot, () => @schedule(slot))
     if schedule.first_difference(period, before) is some(day) { fail Refusal.conflict(slot, day) }

@@ -115,6 +115,14 @@ test "an entry can't escape the quota's count" {
   expect not is_allowed(state => put_unchecked(edit state, "hub", "bolt", 1))
 }
 
+test "a part can't be given a serial that another may have had" {
+  expect is_allowed(state => state.add_part("nut", :part))
+  expect is_allowed(state => state.mark_part("hub", :product))
+  expect not is_allowed(state => state.parts.put("nut", Part { kind: :part, serial: each(2, 3) }))
+  expect not is_allowed(state => state.parts.put("hub", Part { kind: :product }))
+  expect not is_allowed(state => { state.last_serial = 1 })
+}
+
 test "a part can't be removed while it has a parts list, or is on one" {
   name: PartName = each("hub", "bolt")
   expect is_allowed(state => state.parts.remove(name))
