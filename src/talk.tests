@@ -95,3 +95,63 @@ test "an import that sends a change each second may leave its replies until the 
     expect read_all(client).starts_with("OK 200\n")
   })
 }
+
+// Sends some more of a script, pauses, and then reads what has been answered.
+type Bytes = Int where 0 <= it <= 120
+type Minutes = Int where 0 <= it < 60
+data Burst { size: Bytes, pause: Minutes }
+
+test "wherever a client pauses, and however often, it gets the same replies" (bursts: [Burst; 5]) {
+  set_time_limit(120s)
+  with_long_list(totals => {
+    reads = "TOTALS bike 2027-02-01\n".repeat(15)
+    script =
+      "BEGIN 2027-03-01\nSET bike 1 part-1 2\nUSED part-1 2027-03-01\n{reads}NEXT 1\nCOMMIT\n"
+    client = connect()
+    var sent = 0, received = ""
+    for Burst { size, pause } in bursts {
+      // A long burst asks for more than the network can hold.
+      piece = script[sent..].first_bytes(if size > 80 { size * 3 } else { size })
+      client.add(piece)
+      sent += piece.size
+      wait(1m * pause, jumps: 5)
+      received.add(read_all(client))
+    }
+
+    client.add(script[sent..])
+    received.add(read_all(client))
+    expect received
+      == "OK\n{displaced}OK 1\n{totals.repeat(15)}OK 1\n1 1 bike 2 2 leaf\n{committed}"
+  })
+}
+
+// Each leaves the server waiting for something else.
+fn stall(client: net.Conn) {
+  client.add(each("BEGIN 2027-03-01\n", "BEGIN 2027-", "TOTALS bike 2027-02-01\n".repeat(20)))
+}
+
+test "a client that has stalled is kept for an hour, and no longer" {
+  with_long_list(_ => {
+    client = connect()
+    stall(client)
+    wait(59m + 50s, jumps: 5)
+    is_late = each(false, true)
+    if is_late { wait(5m, jumps: 5) }
+
+    _ = Net.write(client, "\nPARTS part-999\n")
+    expect read_all(client).ends_with("OK 0\n") == not is_late
+  })
+}
+
+test "a shutdown doesn't wait long for a client that has stalled" {
+  with_long_list(_ => {
+    client = connect()
+    stall(client)
+    wait(2m)
+    since = checkpoint()
+    send_sigterm()
+    expect since.exit_codes() == [0]
+    elapsed_ms = checkpoint().at - since.at
+    expect elapsed_ms <= 4_000
+  })
+}
