@@ -18,6 +18,7 @@
 12. No saved parts list names a part that doesn't exist, on any date.
 13. A REMOVE alters no parts list and no other part, and one that's refused removes nothing.
 14. My draft is never saved against a part that someone else added in place of the one that I meant.
+15. A pause of under an hour never costs me my connection, my draft or a reply.
 
 ## Other rules
 - A change that would run over a later one in the same position is refused, with the day where they meet. The engineer ends it sooner, or replaces the later one from that one's own first day.
@@ -29,8 +30,10 @@
 - A session reads the parts lists and the records as they were at its BEGIN, plus its own edits, cancels and moves. Only CHECK and COMMIT look at later commits, so NAME accepts a name that was taken since BEGIN. But it sees the latest parts, so its lists may show a part that has been removed, and a request that names that part gets `ERR no_part`.
 - A cursor shows what its connection saw when it was opened, even after more edits, a commit or an abort.
 - A refused commit leaves the session open. More edits can mend a cycle or `empty`, another NAME can mend `exists`, and the session's own ADD can mend `no_part`, or `removed` once the other part has been removed too, but after a conflict or `stale` the engineer has to abort and begin again.
-- A session and its cursors end with their connection, which is closed after an hour of silence.
-- A client that hangs up without reading its replies may have its remaining requests dropped. Closing just its sending side is safe.
+- A session and its cursors end with their connection, which is closed after an hour of silence. It's also closed if replies have backed up and the client has read none for an hour, even if it's still sending.
+- When the server has no room for another connection, the newcomer gets `ERR full connections`. A silent one isn't dropped to make room.
+- A shutdown waits 4 seconds at most for a client that has stalled.
+- A client that hangs up without reading its replies may have its remaining requests dropped. Closing just its sending side is safe. A last line with no newline is ignored, since it may have been cut short.
 - An ADD or a MARK that succeeds is saved at once, even in a session whose commit is held up, and ABORT doesn't undo it.
 - In a session, an ADD or a MARK that gets any `ERR` counts as a refused edit, even if the part that exists is of the kind that was asked for.
 - In a session, a REMOVE with the wrong arguments gets `ERR usage` or `ERR bad name`, ahead of `in_session`.

@@ -140,7 +140,9 @@ Once a connection has had an `OK`, a mistyped command leaves its session, draft,
 In a session, an ADD or a MARK that gets any `ERR` counts as a refused edit too, so that a script whose new name is taken doesn't fill someone else's part. If you did mean that part, send RESUME. **A script that's meant to be run twice should put its ADDs before its BEGIN,** where a refusal holds up nothing. An ADD or a MARK that succeeds is saved at once, and ABORT doesn't undo it. A REMOVE in a session is always refused, and counts as a refused edit, since it may have been meant as a CLEAR. A refused read or cursor command never holds up a commit.
 
 ## Limits
-A part's or a change's name is 1 to 40 of `A-Z a-z 0-9 - _ . /`. Positions go from 1 to 9,999, and quantities from 1 to 10^9. There's room for 100,000 `parts` and 500,000 `entries`, with 200 in one `position`, where an entry is a day on which a position changes. There's room for the records of 100,000 `changes`, with 500,000 rows in all. A change may have 20,000 `edits`, of which a CANCEL or a MOVE uses one for each row that it alters. If a record has too many rows to cancel, or its cancel is `too_complex`, MOVE it later in steps first. A connection may have 16 `cursors`. NEXT reads up to 1,000 rows, and a page has about as many. A script may send 80 MB of requests before it has to read their replies.
+A part's or a change's name is 1 to 40 of `A-Z a-z 0-9 - _ . /`. Positions go from 1 to 9,999, and quantities from 1 to 10^9. There's room for 100,000 `parts` and 500,000 `entries`, with 200 in one `position`, where an entry is a day on which a position changes. There's room for the records of 100,000 `changes`, with 500,000 rows in all. A change may have 20,000 `edits`, of which a CANCEL or a MOVE uses one for each row that it alters. If a record has too many rows to cancel, or its cancel is `too_complex`, MOVE it later in steps first. A connection may have 16 `cursors`. NEXT reads up to 1,000 rows, and a page has about as many.
+
+A client has an hour to send more, even partway through a line, and an hour to read more of any replies that are waiting for it. Within that hour, a script may send 80 MB of requests before it has to read.
 
 With those quotas full, the slowest commit that we tried took about 3 seconds, a REMOVE took up to 0.2 seconds, and the server took up to 1 GB for one client. An open session or cursor keeps the version of the data that it began with in memory, so close the ones that you've finished with.
 
@@ -174,7 +176,7 @@ The proofs are about the steps that work out an answer or make an edit. For all 
 
 Some things are checked at run time. On every write, parts lists name only parts that exist, no part that's in use is removed, a new part can be told from every earlier one, no record is removed, every row belongs to a record, and the count of entries is right. The searches for cycles, totals and products each take an order of visits from code that isn't proved, and check on every call that it was good enough.
 
-The rest is only tested. src/model.tests compares the server with a plain day-by-day model: the replies to edits, names, cancels, moves, removals, slips and commits, and PARTS, LINES, TOTALS, PRODUCTS, CHANGES, SHOW and cursors with skips, both inside a session and after a restart. Racing commits, crashes and disk faults are in src/main.tests. src/client.tests reaches `ERR busy` by cutting a request short, and no test really works for 30 seconds or overloads the server. test/largest.py runs the built server on large structures, and slow/full.sh does so with the quotas full.
+The rest is only tested. src/model.tests compares the server with a plain day-by-day model: the replies to edits, names, cancels, moves, removals, slips and commits, and PARTS, LINES, TOTALS, PRODUCTS, CHANGES, SHOW and cursors with skips, both inside a session and after a restart. Racing commits, crashes and disk faults are in src/main.tests, and slow clients in src/talk.tests and slow/pauses.py. src/client.tests reaches `ERR busy` by cutting a request short, and no test really works for 30 seconds or overloads the server. test/largest.py runs the built server on large structures, and slow/full.sh does so with the quotas full.
 
 ## The code
 In src/, `talk` reads lines, `protocol` parses them, `client` and `queries` carry them out, and `replies` words the answers. `state` has the saved tables, with one of `schedules` for each position. `changes` drafts and commits, `records` works out a change's net effect and how to cancel or move it, and `cursors` walks the tables. `structures` gathers a graph for `cycles`, `totals` and `impact` to work on, and `worklist` orders the visits that `impact` makes. `paths` says what the claims mean by a cycle, a total and a changed product, and `amending` what they mean by making edits. src/proofs/ has the three longest proofs.

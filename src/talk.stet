@@ -10,9 +10,13 @@ const max_line_size = 1_024
 // A script that fills the store's quotas, with a DATES for each edit, has about 72 MB.
 const max_read_ahead = 80_000_000
 
+// An engineer may think for a long time in the middle of a change, a line or a reply.
+const max_pause = 1h
+
 pub const options: listener.Options = listener.Options {
-  idle_timeout: 1h,  // An engineer may think for a long time in the middle of a change.
-  request_read_timeout: 30s,
+  idle_timeout: max_pause,
+  write_timeout: max_pause,
+  evict_when_full: :never,
   shutdown_timeout: 4s,
   memory_per_connection: 1 << 20,  // A usual session, with its cursors.
 
@@ -22,6 +26,10 @@ pub const options: listener.Options = listener.Options {
 }
 
 pub fn handle_connection(edit connection: listener.Connection) {
+  answer_requests(edit connection) catch :closed { wait_for_delivery(connection.socket) }
+}
+
+fn answer_requests(edit connection: listener.Connection) {
   var caller = Client(), has_had_ok = false
   loop {
     connection.mark_idle()  // A shutdown doesn't wait for a connection that is between requests.
@@ -49,6 +57,19 @@ pub fn handle_connection(edit connection: listener.Connection) {
 // all its requests, so those have to be taken in meanwhile.
 fn send_reply(edit connection: listener.Connection, reply: Str) {
   connection.send_while_reading("{reply}\n", max_read_ahead)
+}
+
+// A client that has closed its sending side may not have read its replies yet. If its socket were
+// closed, the system would keep them for only a few minutes.
+fn wait_for_delivery(socket: net.Conn) {
+  Net.shutdown(socket)
+  tasks.limit_waits(max_pause, () => {
+    var delay = 1ms
+    while Net.unacked_bytes(socket) > 0 and Net.peek(socket) is not :broken {
+      if tasks.sleep(delay) is not :woke { return }
+      delay = min(delay * 2, 1s)
+    }
+  })
 }
 
 pub fn send_goodbye(socket: net.Conn, reason: listener.EndReason) {

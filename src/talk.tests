@@ -155,3 +155,18 @@ test "a shutdown doesn't wait long for a client that has stalled" {
     expect elapsed_ms <= 4_000
   })
 }
+
+test "a client that closes its sending side gets every reply, and its unfinished line is ignored" {
+  with_long_list(totals => {
+    client = connect()
+    count = each(1, 20)
+    client.add("{"TOTALS bike 2027-02-01\n".repeat(count)}ADD stray part")
+    Net.shutdown(client)
+    wait(59m, jumps: 5)
+    expect read_all(client) == totals.repeat(count)
+
+    other = connect()
+    other.add("LINES stray\n")
+    expect read_all(other) == "ERR no_part stray\n"
+  })
+}
