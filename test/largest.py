@@ -61,6 +61,11 @@ class Client:
             print(f"  {request.split()[0]} took {elapsed:.1f} s", flush=True)
         return reply
 
+    def ask_all(self, requests):
+        """Sends every request before it reads a reply."""
+        self.socket.sendall("".join(f"{request}\n" for request in requests).encode())
+        return [self.read(request) for request in requests]
+
     def do(self, requests):
         """Sends requests in batches. All of them have to succeed."""
         for start in range(0, len(requests), 200):
@@ -321,9 +326,7 @@ def longest_script(client):
     for n in range(MAX_ENTRIES // MAX_EDITS if IS_FULL else 6):
         edit = [f"DATES {day(0)} {day(9)}", f"SET {name(0)} 9999 {name(1)} {10**9 - n}"]
         script += [f"BEGIN {day(0)}", *edit * MAX_EDITS, "COMMIT"]
-    client.socket.sendall("".join(f"{request}\n" for request in script).encode())
-    for request in script:
-        reply = client.read(request)
+    for request, reply in zip(script, client.ask_all(script)):
         if request == "COMMIT":
             assert reply == [f"{name(0)} {day(0)}"], reply
 
@@ -439,6 +442,26 @@ def most_records(client):
     assert client.ask(f"CHANGES {name(count - 2)}") == [f"{name(count - 1)} {day(0)} cancelled"]
 
 
+def ten_years_of(client, uses):
+    """Fills each (assembly, position, part) on January 1 of 2017 to 2026, with 1 to 10 of it."""
+    for n in range(1, 11):
+        edits = [f"SET {assembly} {at} {part} {n}" for assembly, at, part in uses]
+        client.commit_all(f"{2016 + n}-01-01", edits)
+
+
+PRODUCTS = [f"asm-{n}" for n in range(5_000)]
+
+
+def reads_in_large_draft(client):
+    """Checks each product before the commit."""
+    client.do(["ADD bolt part", "ADD rivet part", *[f"ADD {each} product" for each in PRODUCTS]])
+    ten_years_of(client, [(each, at, "bolt") for each in PRODUCTS for at in (1, 2, 3)])
+    client.do(["BEGIN 2027-03-01", "REPLACE bolt rivet"])
+    with time_limit(10):
+        replies = client.ask_all([f"TOTALS {each} 2027-03-01" for each in PRODUCTS])
+    assert replies == [["rivet 30"]] * len(PRODUCTS)
+
+
 def serve(folder, *checks):
     """Runs the checks on a newly started server, and returns the totals that they leave."""
     command = [os.environ["PROGRAM"], "--listen", f"127.0.0.1:{PORT}", "--data", folder]
@@ -466,3 +489,4 @@ serve("restacked", add_parts, restacked_chain)
 totals = serve("records", add_parts, largest_record, fullest_records, removal_past_every_record)
 assert isinstance(totals, list) and serve("records") == totals, "a restart changed the totals"
 serve("names", add_parts, most_records, removal_past_every_record)
+serve("draft", reads_in_large_draft)
