@@ -462,6 +462,42 @@ def reads_in_large_draft(client):
     assert replies == [["rivet 30"]] * len(PRODUCTS)
 
 
+def small_requests_in_large_draft(_):
+    """No small request may cost more for the size of the draft, even straight after an edit."""
+    small, large = Client(), Client()
+    small.do(["ADD nut part", "ADD kit product", "ADD spare part"])
+    small.do(["BEGIN 2027-03-01", "SET spare 1 nut 1", "NAME ECO-1", "COMMIT"])
+    small.do(["BEGIN 2027-03-01"])
+    large.do(["BEGIN 2027-03-01", "REPLACE bolt rivet"])
+
+    cursors = itertools.count(1)
+    edits = (f"SET kit {1 + n % 5} nut {1 + n}" for n in itertools.count())
+    slow = []
+    for pattern in [
+        "PARTS rivet",
+        "LINES kit",
+        "TOTALS kit 2027-03-01",
+        "PRODUCTS nut 2027-03-01",
+        "CHANGES,SHOW ECO-1",
+        "EXPAND kit 2027-03-01,NEXT {cursor} 1,SKIP {cursor},CLOSE {cursor}",
+        "USED nut 2027-03-01,CLEAR kit 1,NEXT {cursor},CLOSE {cursor}",
+        "DATES 2027-03-01,RESUME",
+        "MOVE ECO-1 2027-04-01,MOVE ECO-1 2027-03-01",
+    ]:
+        requests = []
+        for _ in range(200):
+            cursor = next(cursors) if "{cursor}" in pattern else None
+            requests += [next(edits), *pattern.format(cursor=cursor).split(",")]
+
+        began = time.monotonic()
+        expected = small.ask_all(requests)
+        between = time.monotonic()
+        assert large.ask_all(requests) == expected and "ERR" not in str(expected), pattern
+        if time.monotonic() - between > 1 + 5 * (between - began):
+            slow.append(pattern.split()[0])
+    assert not slow, slow
+
+
 def serve(folder, *checks):
     """Runs the checks on a newly started server, and returns the totals that they leave."""
     command = [os.environ["PROGRAM"], "--listen", f"127.0.0.1:{PORT}", "--data", folder]
@@ -489,4 +525,4 @@ serve("restacked", add_parts, restacked_chain)
 totals = serve("records", add_parts, largest_record, fullest_records, removal_past_every_record)
 assert isinstance(totals, list) and serve("records") == totals, "a restart changed the totals"
 serve("names", add_parts, most_records, removal_past_every_record)
-serve("draft", reads_in_large_draft)
+serve("draft", reads_in_large_draft, small_requests_in_large_draft)
