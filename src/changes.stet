@@ -1,6 +1,7 @@
 // An engineering change, from the session in which it's drafted to its commit.
 import ./amending { covers, finds_as_reported, is_amended }
 import ./budget { Budget }
+import ./cursors { Snapshot }
 import ./cycles
 import ./days { Day, Period }
 import ./impact { Affected, Source }
@@ -15,8 +16,9 @@ const max_edits = 20_000
 
 pub type Session {
   pub period: Period,         // The days that the next edit covers.
-  base: State,                // The state when the session began.
+  base: Frozen<State>,        // The state when the session began.
   pub readonly draft: State,  // The same, with its edits made.
+  pub snapshot: Snapshot,     // An earlier version of the draft, for cursors to share.
   pub readonly change: Change = Change {},
 }
 
@@ -54,9 +56,12 @@ fn Step.amendments(self) -> List<Amendment> {
   }
 }
 
-pub fn Session.new(saved: State, period: Period) -> Session {
-  Session { period, base: copy saved, draft: copy saved }
+pub fn Session.new(saved: Frozen<State>, period: Period) -> Session {
+  Session { period, base: saved, draft: copy saved.value, snapshot: Snapshot(saved) }
 }
+
+// This copies every position that the session has edited.
+pub fn Session.freeze(self) -> Snapshot { Snapshot(Frozen.of(copy @draft)) }
 
 // A session keeps the parts lists that it began with, but can use parts that were added since.
 pub fn Session.adopt_parts(edit self, latest: State) { @draft.adopt_parts(latest) }
@@ -168,6 +173,7 @@ pub fn Session.revise(edit self, prepared: Prepared) -> List<Amendment> {
 
   Prepared { revision, rewrite } = prepared
   revision.make(edit @draft, rewrite)
+  @snapshot.note_edits(revision.amendments)
   @change.revised[revision.name] = revision.record.version
 
   // A move to the same day uses none of the quota, so it mustn't take up a step.
@@ -183,6 +189,7 @@ pub fn Session.net_effect(self) -> List<Amendment> {
 
 fn Session.record(edit self, amendment: Amendment) {
   @draft.amend(amendment)
+  @snapshot.note_edits([amendment])
   @change.add(:amend(amendment), @draft)
 }
 

@@ -4,7 +4,7 @@ import error
 import tasks
 import server/rules
 import ./changes { Change, Session }
-import ./cursors { Cursor }
+import ./cursors { Cursor, Snapshot, Start }
 import ./protocol { Browse, Command, CursorId, Edit, Request }
 import ./queries
 import ./refusal { Refusal }
@@ -96,8 +96,9 @@ fn Client.run(edit self, request: Request) -> Text {
       database.change(rules.no_caller(), (state, _) => state.remove_part(name))
     }
     :query(query) => {
-      view = @view()
-      return long_read(() => queries.answer(view, query))
+      if @session is some(session) { return long_read(() => queries.answer(session.draft, query)) }
+      saved = database.state()
+      return long_read(() => queries.answer(saved, query))
     }
     :browse(wanted) => return @browse(wanted)
     :begin(period) => {
@@ -120,13 +121,6 @@ fn Client.run(edit self, request: Request) -> Text {
   }
 
   "OK"
-}
-
-// What this client's reads see. A copy of a draft shares the saved rows but not its own edits, so
-// it's frozen, and a cursor doesn't copy it again to move. The draft itself isn't kept frozen,
-// since every edit would then copy it.
-fn Client.view(self) -> Frozen<State> {
-  if @session is some(session) { Frozen.of(copy session.draft) } else { database.state() }
 }
 
 // Other clients are served while this runs.
@@ -154,8 +148,7 @@ fn Client.browse(edit self, wanted: Browse) -> Text {
   match wanted {
     :open(start) => {
       if @cursors.size >= max_cursors { fail Refusal.full("cursors") }
-      view = @view()
-      cursor = long_read(() => Cursor(view, start))
+      cursor = @open_cursor(start)
       @cursors_opened += 1
       @cursors[CursorId(@cursors_opened)] = cursor
       return "OK {@cursors_opened}"
@@ -167,6 +160,16 @@ fn Client.browse(edit self, wanted: Browse) -> Text {
   }
 
   "OK"
+}
+
+fn Client.open_cursor(edit self, start: Start) -> Cursor {
+  edit session = @session else {
+    saved = database.state()
+    return long_read(() => Cursor(saved, Snapshot(saved), start))
+  }
+
+  if session.snapshot.is_far_behind() { session.snapshot = long_read(() => session.freeze()) }
+  long_read(() => Cursor(session.draft, session.snapshot, start))
 }
 
 fn Client.cursor(edit self, id: CursorId) -> edit Cursor fails Refusal {

@@ -603,6 +603,23 @@ test "a cursor in a session shows the draft as it was, and stops at a cycle" {
   })
 }
 
+test "each cursor keeps the draft as it was, however many edits come before and after it" {
+  with_bikes(() => {
+    send_all("ann", ["BEGIN 2027-03-01"])
+    sizes = [150, 300, 301, 600]
+    for size in sizes {
+      edits = List.filled_by(size, n => "SET spoke {n + 1} screw {size}")
+      expect not send("ann", "{edits.join("\n")}\nEXPAND spoke 2027-03-01").contains("ERR")
+    }
+
+    send_all("ann", ["REPLACE screw bolt", "COMMIT"])
+    for at, size in sizes {
+      listed = List.filled_by(size, n => "1 {n + 1} screw {size} {size} leaf")
+      expect send("ann", "NEXT {at + 1} 1000") == "OK {size}\n{listed.join("\n")}"
+    }
+  })
+}
+
 test "a connection has its own cursors, and only so many" {
   with_bikes(() => {
     expect send("ann", "USED nut 2027-01-01") == "ERR no_part nut"
