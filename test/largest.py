@@ -498,6 +498,24 @@ def small_requests_in_large_draft(_):
     assert not slow, slow
 
 
+def renumbering(client):
+    """Replaces 10,000 parts in one change, which is all that its quota allows."""
+    uses = [(PRODUCTS[n // 20], 1 + n % 20, f"old-{n}") for n in range(10_000)]
+    client.do([f"ADD {age}-{n} part" for age in ("old", "new") for n in range(10_000)])
+    client.do([f"ADD {each} product" for each in PRODUCTS[:500]])
+    ten_years_of(client, uses)
+
+    client.do(["BEGIN 2027-03-01"])
+    with time_limit(10):
+        replies = client.ask_all([f"REPLACE old-{n} new-{n}" for n in range(10_000)])
+    dates = "2027-03-01 9999-12-31"
+    assert replies == [[f"{each} {at} {old} 10 {dates}"] for each, at, old in uses]
+    assert client.ask("SHOW") == [
+        f"{each} {at} {old} 10 new{old[3:]} 10 {dates}" for each, at, old in sorted(uses)
+    ]
+    assert client.ask("COMMIT") == [f"{each} 2027-03-01" for each in sorted(PRODUCTS[:500])]
+
+
 def serve(folder, *checks):
     """Runs the checks on a newly started server, and returns the totals that they leave."""
     command = [os.environ["PROGRAM"], "--listen", f"127.0.0.1:{PORT}", "--data", folder]
@@ -526,3 +544,4 @@ totals = serve("records", add_parts, largest_record, fullest_records, removal_pa
 assert isinstance(totals, list) and serve("records") == totals, "a restart changed the totals"
 serve("names", add_parts, most_records, removal_past_every_record)
 serve("draft", reads_in_large_draft, small_requests_in_large_draft)
+serve("renumbered", renumbering)
