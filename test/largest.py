@@ -466,6 +466,7 @@ def small_requests_in_large_draft(_):
     """No small request may cost more for the size of the draft, even straight after an edit."""
     small, large = Client(), Client()
     small.do(["ADD nut part", "ADD kit product", "ADD spare part"])
+    small.do(["ADD pin part", "ADD clip part", "BEGIN 2027-01-01", "SET kit 9 pin 1", "COMMIT"])
     small.do(["BEGIN 2027-03-01", "SET spare 1 nut 1", "NAME ECO-1", "COMMIT"])
     small.do(["BEGIN 2027-03-01"])
     large.do(["BEGIN 2027-03-01", "REPLACE bolt rivet"])
@@ -482,6 +483,7 @@ def small_requests_in_large_draft(_):
         "EXPAND kit 2027-03-01,NEXT {cursor} 1,SKIP {cursor},CLOSE {cursor}",
         "USED nut 2027-03-01,CLEAR kit 1,NEXT {cursor},CLOSE {cursor}",
         "DATES 2027-03-01,RESUME",
+        "REPLACE spare nut,REPLACE pin clip,REPLACE clip pin",
         "MOVE ECO-1 2027-04-01,MOVE ECO-1 2027-03-01",
     ]:
         requests = []
