@@ -36,18 +36,6 @@ pub type Change {
 // A replacement ends with `confirm_unused`, in case someone has found a new use for the old part.
 type Step = amend(Amendment) | confirm_unused(part: PartName, period: Period) | revise(Revision)
 
-fn Change.add(edit self, take step: Step, draft: State) {
-  for amendment in step.amendments() {
-    for name in amendment.needs() {
-      if @meant.has(name) { continue }
-      @meant[name] = draft.serial_of(name) else panic("an edit's parts have been checked")
-    }
-  }
-
-  @edits_used += if step is :revise(revision) { revision.amendments.size } else { 1 }
-  @steps.push(step)
-}
-
 fn Step.amendments(self) -> List<Amendment> {
   match self {
     :amend(amendment) => [amendment]
@@ -86,28 +74,28 @@ pub fn Session.set(edit self, slot: Slot, usage: Usage?) -> Amendment {
   @check_room(1)
   before = @draft.schedule(slot).on(@period.first)
   amendment = Amendment { slot, period: @period, before, after: usage }
-  @record(amendment)
+  @draft.amend(amendment)
+  @record(:amend(amendment))
   amendment
 }
 
-// Puts one part in place of another, wherever and whenever that's used in the session's period.
-// A quota may refuse it partway, so call it on a copy.
-pub fn Session.replace(edit self, outgoing: PartName, incoming: PartName) -> List<Amendment> {
-  // The change gains just the edits that are reported, and each is such a swap.
-  claim if succeeds {
-    amendments_in(@change.steps) == amendments_in(old @change.steps) + result
-  }
+// A replacement that has passed every check, against the draft as it is now.
+pub type Replacement { outgoing: PartName, amendments: List<Amendment>, rewrite: Rewrite }
 
-  claim if succeeds and (old @draft).is_index_right() {
-    every each in result { is_swap(each, outgoing, incoming, old @period) }
+// Works out how to put one part in place of another, wherever and whenever that's used in the
+// session's period. Like `prepare`, it's apart from the edit so as not to need a copy of the draft.
+pub fn Session.prepare_replacement(self, outgoing: PartName, incoming: PartName) -> Replacement {
+  // Each edit is such a swap.
+  claim if succeeds and @draft.is_index_right() {
+    every each in result.amendments { is_swap(each, outgoing, incoming, @period) }
   }
 
   // No use that the draft has in the period is passed over.
-  claim if succeeds and (old @draft).is_index_right() {
+  claim if succeeds and @draft.is_index_right() {
     every slot: Slot {
       every day: Day {
-        if (old @period).has(day) and (old @draft).on(slot, day)?.part == outgoing {
-          any each in result { each.slot == slot and each.period.has(day) }
+        if @period.has(day) and @draft.on(slot, day)?.part == outgoing {
+          any each in result.amendments { each.slot == slot and each.period.has(day) }
         }
       }
     }
@@ -123,14 +111,24 @@ pub fn Session.replace(edit self, outgoing: PartName, incoming: PartName) -> Lis
   })
 
   @check_room(amendments.size + 1)
+  rewrite = @draft.work_out(amendments, must_fit: :each)
+  Replacement { outgoing, amendments, rewrite }
+}
 
+pub fn Session.replace(edit self, replacement: Replacement) -> List<Amendment> {
+  // The change gains just the edits that were planned, which are the ones that are reported.
+  claim result == replacement.amendments
+  claim amendments_in(@change.steps) == amendments_in(old @change.steps) + result
+
+  Replacement { outgoing, amendments, rewrite } = replacement
+  @draft.rewrite(rewrite)
   for at, amendment in amendments {
     invariant amendments_in(@change.steps) == amendments_in(old @change.steps) + amendments[..at]
 
-    @record(amendment)
+    @record(:amend(amendment))
   }
 
-  @change.add(:confirm_unused(outgoing, @period), @draft)
+  @record(:confirm_unused(outgoing, @period))
   amendments
 }
 
@@ -162,7 +160,7 @@ pub fn Session.prepare(self, name: ChangeName, action: Action) -> Prepared {
   if @change.name is not none { fail Refusal.mixed }
   revision = records.plan(@draft, name, action)
   @check_room(revision.amendments.size)
-  rewrite = @draft.work_out(revision.amendments)
+  rewrite = @draft.work_out(revision.amendments, must_fit: :outcome)
   Prepared { revision, rewrite }
 }
 
@@ -173,11 +171,10 @@ pub fn Session.revise(edit self, prepared: Prepared) -> List<Amendment> {
 
   Prepared { revision, rewrite } = prepared
   revision.make(edit @draft, rewrite)
-  @snapshot.note_edits(revision.amendments)
   @change.revised[revision.name] = revision.record.version
 
   // A move to the same day uses none of the quota, so it mustn't take up a step.
-  if not revision.amendments.is_empty() { @change.add(:revise(revision), @draft) }
+  if not revision.amendments.is_empty() { @record(:revise(revision)) }
   revision.amendments
 }
 
@@ -187,10 +184,18 @@ pub fn Session.net_effect(self) -> List<Amendment> {
   records.net_effect(@base, @draft, slots.sorted())
 }
 
-fn Session.record(edit self, amendment: Amendment) {
-  @draft.amend(amendment)
-  @snapshot.note_edits([amendment])
-  @change.add(:amend(amendment), @draft)
+// Adds a step that has just been made in the draft to the change.
+fn Session.record(edit self, take step: Step) {
+  for amendment in step.amendments() {
+    @snapshot.note_edit(amendment.slot)
+    for name in amendment.needs() {
+      if @change.meant.has(name) { continue }
+      @change.meant[name] = @draft.serial_of(name) else panic("an edit's parts have been checked")
+    }
+  }
+
+  @change.edits_used += if step is :revise(revision) { revision.amendments.size } else { 1 }
+  @change.steps.push(step)
 }
 
 fn Session.check_room(self, edits: Int) {

@@ -128,22 +128,6 @@ fn long_read<T: Copy + Owned>(work: pure fn() -> T fails Refusal) -> T {
   tasks.limit_waits(read_time_limit, () => cores.compute(work)) else fail Refusal.busy
 }
 
-// The same, for work that edits a value. If it's refused or runs out of time, the value is
-// unchanged.
-fn long_edit<V: Copy + Owned, T: Copy + Owned>(
-  edit value: V,
-  work: pure fn(edit V) -> T fails Refusal,
-) -> T {
-  (answer, edited) = long_read(() => {
-    var scratch = copy value
-    outcome = work(edit scratch)
-    (outcome, scratch)
-  })
-
-  value = edited
-  answer
-}
-
 fn Client.browse(edit self, wanted: Browse) -> Text {
   match wanted {
     :open(start) => {
@@ -153,8 +137,7 @@ fn Client.browse(edit self, wanted: Browse) -> Text {
       @cursors[CursorId(@cursors_opened)] = cursor
       return "OK {@cursors_opened}"
     }
-    :next(id, count) =>
-      return long_edit(edit @cursor(id), cursor => replies.tree(cursor.next_rows(count)))
+    :next(id, count) => return read_on(edit @cursor(id), count)
     :skip(id, level) => @cursor(id).skip(level)
     :close(id) => if @cursors.swap_remove(id) is none { fail Refusal.no_cursor }
   }
@@ -172,6 +155,18 @@ fn Client.open_cursor(edit self, start: Start) -> Cursor {
   long_read(() => Cursor(session.draft, session.snapshot, start))
 }
 
+// This moves a copy, so that a request that's cut short leaves the cursor where it was.
+fn read_on(edit cursor: Cursor, count: Int) -> Text {
+  (reply, moved) = long_read(() => {
+    var scratch = copy cursor
+    rows = scratch.next_rows(count)
+    (replies.tree(rows), scratch)
+  })
+
+  cursor = moved
+  reply
+}
+
 fn Client.cursor(edit self, id: CursorId) -> edit Cursor fails Refusal {
   edit cursor = @cursors.get(id) else fail Refusal.no_cursor
   cursor
@@ -185,8 +180,10 @@ fn Client.draft(edit self, wanted: Edit) -> Text {
       "OK"
     }
     :set(slot, usage) => replies.displaced([session.set(slot, usage)])
-    :replace(outgoing, incoming) =>
-      long_edit(edit session, it => replies.displaced(it.replace(outgoing, incoming)))
+    :replace(outgoing, incoming) => {
+      replacement = long_read(() => session.prepare_replacement(outgoing, incoming))
+      replies.displaced(session.replace(replacement))
+    }
     :name(name) => {
       session.name(name)
       "OK"

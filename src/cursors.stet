@@ -3,7 +3,7 @@
 import ./days { Day, Period }
 import ./parts { PartName, Position, Quantity, Slot }
 import ./refusal { Refusal }
-import ./state { Amendment, Direction, Line, Search, State }
+import ./state { Direction, Line, Search, State }
 
 // A search that reads this many lines is remembered. No two searches read the same line, so a
 // cursor holds at most one for every hundred lines in the store.
@@ -18,9 +18,7 @@ pub type Snapshot { state: Frozen<State>, edited: Set<Slot> = Set() }
 
 pub fn Snapshot.new(state: Frozen<State>) -> Snapshot { Snapshot { state } }
 
-pub fn Snapshot.note_edits(edit self, amendments: [Amendment]) {
-  for amendment in amendments { @edited.add(amendment.slot) }
-}
+pub fn Snapshot.note_edit(edit self, slot: Slot) { @edited.add(slot) }
 
 pub fn Snapshot.is_far_behind(self) -> Bool { @edited.size > most_edited }
 

@@ -1,4 +1,5 @@
 import ./parts { Usage }
+import ./state { Amendment }
 
 const names: List<PartName> = ["a", "b", "c"]
 
@@ -7,7 +8,7 @@ type Place = Int where 1 <= it <= 3
 type Today = Int where 0 <= it <= 1
 type Edit = (Name, Place, Today, (Name, Place)?)
 
-fn make(edit state: State, wanted: Edit) -> Amendment {
+fn make(edit state: State, wanted: Edit) -> Slot {
   (assembly, position, day, held) = wanted
   slot: Slot = (names[assembly], position)
   after = held.map(((part, quantity)) => Usage { part: names[part], quantity })
@@ -19,7 +20,7 @@ fn make(edit state: State, wanted: Edit) -> Amendment {
   }
 
   state.amend(amendment)
-  amendment
+  slot
 }
 
 test "a cursor shows the same rows, however long ago its snapshot was frozen" (
@@ -32,7 +33,7 @@ test "a cursor shows the same rows, however long ago its snapshot was frozen" (
   for wanted in earlier { _ = make(edit state, wanted) }
 
   var behind = Snapshot(Frozen.of(copy state))
-  for wanted in later { behind.note_edits([make(edit state, wanted)]) }
+  for wanted in later { behind.note_edit(make(edit state, wanted)) }
 
   for direction in Direction.all {
     for part in names {

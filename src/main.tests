@@ -518,6 +518,19 @@ test "a replacement that a quota refuses partway leaves the draft as it was" {
   })
 }
 
+test "a replacement that wouldn't fit partway is refused at once, and not by its commit" {
+  with_bikes(() => {
+    // The position is full. Splitting its first line takes an entry, and its last line frees one.
+    fill_hub = List.filled_by(198, n => "DATES {2100 + n}-01-01\nSET hub 10 screw {n + 10}")
+    expect not send("bo", "BEGIN 2027-03-01\n{fill_hub.join("\n")}").contains("ERR")
+    send_all("bo", ["DATES 2400-01-01", "SET hub 10 bolt 207", "COMMIT"])
+
+    send_all("ann", ["BEGIN 2027-03-01"])
+    expect send("ann", "REPLACE bolt screw") == "ERR full position"
+    expect send("ann", "SHOW") == "OK 0"
+  })
+}
+
 test "a replacement needs two different parts that exist" {
   with_bikes(() => {
     send_all("ann", ["BEGIN 2027-03-01"])

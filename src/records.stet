@@ -192,7 +192,7 @@ fn starting_on(row: Amendment, first: Day) -> Amendment {
 pub fn Revision.apply(self, edit state: State, meant: Meant = Map()) {
   claim if succeeds { @leads(old state, state) }
 
-  rewrite = state.work_out(@amendments, meant)
+  rewrite = state.work_out(@amendments, must_fit: :outcome, meant: meant)
   @make(edit state, rewrite)
 }
 

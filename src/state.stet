@@ -484,9 +484,17 @@ spec fn State.has_part(self, name: PartName, meant: Meant) -> Bool {
 // What some amendments would leave in their positions.
 pub type Rewrite { schedules: Map<Slot, Schedule>, entry_count: Int }
 
-// Tries amendments in turn, and changes nothing. Only their outcome has to fit the quotas, since
-// one may need the room that a later one frees.
-pub fn State.work_out(self, amendments: [Amendment], meant: Meant = Map()) -> Rewrite {
+// What has to fit the quotas on entries. If it's only the outcome of some amendments, one may use
+// the room that a later one frees. If it's each of them, they can also be made one at a time.
+pub type MustFit = outcome | each
+
+// Tries amendments in turn, and changes nothing.
+pub fn State.work_out(
+  self,
+  amendments: [Amendment],
+  must_fit: MustFit,
+  meant: Meant = Map(),
+) -> Rewrite {
   claim if succeeds {
     every each in amendments { @has_parts_for(each, meant) }
   }
@@ -508,6 +516,7 @@ pub fn State.work_out(self, amendments: [Amendment], meant: Meant = Map()) -> Re
     entry_count -= schedule.size()
     schedule.set(period, after)
     entry_count += schedule.size()
+    if must_fit is :each { check_entries(schedule.size(), entry_count) }
   }
 
   for _, schedule in schedules { check_entries(schedule.size(), entry_count) }

@@ -67,15 +67,19 @@ test "a cancel or a move may use an entry that it frees later, but no more than 
   state.entry_count = 500_000
 
   clear_second = Amendment { ..second, before: second.after, after: none }
-  expect state.work_out([first, clear_second]).entry_count == 500_000
-  expect state.work_out([first]) fails :full("entries")
+  expect state.work_out([first, clear_second], :outcome).entry_count == 500_000
+  expect state.work_out([first], :outcome) fails :full("entries")
+
+  // A REPLACE may not, since its commit makes its edits one at a time.
+  expect state.work_out([first, clear_second], :each) fails :full("entries")
+  expect state.work_out([clear_second, first], :each).entry_count == 500_000
 }
 
 test "a cancel or a move can't fill a position unless both of its parts exist" {
   (present, missing) = each(("hub", "bolt"), ("bolt", "hub"))
   var state = State.new()
   state.add_part(present, :part)
-  expect state.work_out([bolt_on("hub", 1, 0)]) fails Refusal.no_part(missing)
+  expect state.work_out([bolt_on("hub", 1, 0)], :outcome) fails Refusal.no_part(missing)
 }
 
 // ## The rules
