@@ -19,6 +19,7 @@
 13. A REMOVE alters no parts list and no other part, and one that's refused removes nothing.
 14. My draft is never saved against a part that someone else added in place of the one that I meant.
 15. A pause of under an hour never costs me my connection, my draft or a reply.
+16. A request that's refused or cut short leaves my draft and my cursors as they were.
 
 ## Other rules
 - A change that would run over a later one in the same position is refused, with the day where they meet. The engineer ends it sooner, or replaces the later one from that one's own first day.

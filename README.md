@@ -130,7 +130,7 @@ A record's first day is the earliest in it, and a position's adjoining days with
 | `full quota` | See the limits below |
 | `too_complex` | There are too many dates to check in so large a structure. Use shorter periods |
 | `busy` | The work took over 30 seconds, or the server is overloaded. Nothing changed |
-| `not_saved` | The disk or the memory is full or failing. Nothing changed |
+| `not_saved` | The disk or the memory is full or failing. Nothing changed, and the session stays open |
 | `unconfirmed` | The write may or may not have been saved. The connection closes |
 | `unknown` | The line's first word isn't a command. The connection closes, unless it has had a reply that begins with `OK` |
 | `too_long` | The line has over 1,024 bytes. The connection closes |
@@ -145,6 +145,11 @@ A part's or a change's name is 1 to 40 of `A-Z a-z 0-9 - _ . /`. Positions go fr
 A client has an hour to send more, even partway through a line, and an hour to read more of any replies that are waiting for it. Within that hour, a script may send 80 MB of requests before it has to read.
 
 With those quotas full, the slowest commit that we tried took about 3 seconds, a REMOVE took up to 0.2 seconds, and the server took up to 1 GB for one client. An open session or cursor keeps the version of the data that it began with in memory, so close the ones that you've finished with.
+
+The server may use the memory that `STET_MEMORY` gives it, as in `STET_MEMORY=2G`, or else all that the machine or its container has. From about two thirds of that, a request that there's no room for gets `ERR not_saved`, even if it's a read, and can be sent again when there's room. A refused edit needs a RESUME, as usual. Some shortages can't be answered:
+- **A connection that has to grow can still be reset,** and lose its draft. The server checks for room before an edit or a long reply, but that's an estimate, and it doesn't cover requests that a script has sent ahead. With seven eighths of the memory in use, or 2 GB held by that connection, any request may do this. If it was a COMMIT, look to see whether it was saved.
+- **A write that's stopped when it may already have been saved** gets `ERR unconfirmed`. A COMMIT that saved nothing doesn't, unless there's no room even to find that out.
+- **The server reads less than 80 MB ahead** when memory is short, so a script that never reads may have to wait.
 
 ## What's proved, and what isn't
 These are proved for every input, assuming that the store's tables work as documented:
@@ -176,7 +181,7 @@ The proofs are about the steps that work out an answer or make an edit. For all 
 
 Some things are checked at run time. On every write, parts lists name only parts that exist, no part that's in use is removed, a new part can be told from every earlier one, no record is removed, every row belongs to a record, and the count of entries is right. The searches for cycles, totals and products each take an order of visits from code that isn't proved, and check on every call that it was good enough.
 
-The rest is only tested. src/model.tests compares the server with a plain day-by-day model: the replies to edits, names, cancels, moves, removals, slips and commits, and PARTS, LINES, TOTALS, PRODUCTS, CHANGES, SHOW and cursors with skips, both inside a session and after a restart. Racing commits, crashes and disk faults are in src/main.tests, and slow clients in src/talk.tests and slow/pauses.py. src/client.tests reaches `ERR busy` by cutting a request short, and no test really works for 30 seconds or overloads the server. test/largest.py runs the built server on large structures, and slow/full.sh does so with the quotas full.
+The rest is only tested. src/model.tests compares the server with a plain day-by-day model: the replies to edits, names, cancels, moves, removals, slips and commits, and PARTS, LINES, TOTALS, PRODUCTS, CHANGES, SHOW and cursors with skips, both inside a session and after a restart. Racing commits, crashes and disk faults are in src/main.tests, and slow clients in src/talk.tests and slow/pauses.py. src/client.tests reaches `ERR busy` by cutting a request short, and no test really works for 30 seconds or overloads the server. test/memory.py runs the built server out of memory. test/largest.py runs it on large structures and times small requests in a large draft, and slow/full.sh does so with the quotas full.
 
 ## The code
-In src/, `talk` reads lines, `protocol` parses them, `client` and `queries` carry them out, and `replies` words the answers. `state` has the saved tables, with one of `schedules` for each position. `changes` drafts and commits, `records` works out a change's net effect and how to cancel or move it, and `cursors` walks the tables. `structures` gathers a graph for `cycles`, `totals` and `impact` to work on, and `worklist` orders the visits that `impact` makes. `paths` says what the claims mean by a cycle, a total and a changed product, and `amending` what they mean by making edits. src/proofs/ has the three longest proofs.
+In src/, `talk` reads lines, `protocol` parses them, `client` and `queries` carry them out, and `replies` words the answers. `work` keeps a request that runs out of time or memory from ending its connection. `state` has the saved tables, with one of `schedules` for each position. `changes` drafts and commits, `records` works out a change's net effect and how to cancel or move it, and `cursors` walks the tables. `structures` gathers a graph for `cycles`, `totals` and `impact` to work on, and `worklist` orders the visits that `impact` makes. `paths` says what the claims mean by a cycle, a total and a changed product, and `amending` what they mean by making edits. src/proofs/ has the three longest proofs.

@@ -1,7 +1,5 @@
 // Carries out one client's requests. A write gets its reply only once it's on disk.
-import cores
 import error
-import tasks
 import server/rules
 import ./changes { Change, Session }
 import ./cursors { Cursor, Snapshot, Start }
@@ -10,9 +8,9 @@ import ./queries
 import ./refusal { Refusal }
 import ./replies
 import ./state { State, database }
+import ./work { long_read, save }
 
 const max_cursors = 16
-const read_time_limit = 30s
 
 // What the server remembers about a connection.
 pub type Client {
@@ -86,14 +84,15 @@ fn Client.run(edit self, request: Request) -> Text {
 
   match request {
     :add(name, kind) => {
-      serial = database.change(rules.no_caller(), (state, _) => state.add_part(name, kind))
+      serial =
+        save(() => database.change(rules.no_caller(), (state, _) => state.add_part(name, kind)))
       if edit @session is some(session) { session.note_added(name, serial) }
     }
     :mark(name, kind) =>
-      database.change(rules.no_caller(), (state, _) => state.mark_part(name, kind))
+      save(() => database.change(rules.no_caller(), (state, _) => state.mark_part(name, kind)))
     :remove(name) => {
       if @session is not none { fail Refusal.in_session }
-      database.change(rules.no_caller(), (state, _) => state.remove_part(name))
+      save(() => database.change(rules.no_caller(), (state, _) => state.remove_part(name)))
     }
     :query(query) => {
       if @session is some(session) { return long_read(() => queries.answer(session.draft, query)) }
@@ -121,11 +120,6 @@ fn Client.run(edit self, request: Request) -> Text {
   }
 
   "OK"
-}
-
-// Other clients are served while this runs.
-fn long_read<T: Copy + Owned>(work: pure fn() -> T fails Refusal) -> T {
-  tasks.limit_waits(read_time_limit, () => cores.compute(work)) else fail Refusal.busy
 }
 
 fn Client.browse(edit self, wanted: Browse) -> Text {
@@ -179,9 +173,13 @@ fn Client.draft(edit self, wanted: Edit) -> Text {
       session.period = period
       "OK"
     }
-    :set(slot, usage) => replies.displaced([session.set(slot, usage)])
+    :set(slot, usage) => {
+      work.check_room(work.memory_held() / 2)
+      replies.displaced([session.set(slot, usage)])
+    }
     :replace(outgoing, incoming) => {
       replacement = long_read(() => session.prepare_replacement(outgoing, incoming))
+      work.check_room(work.memory_held())
       replies.displaced(session.replace(replacement))
     }
     :name(name) => {
@@ -190,12 +188,13 @@ fn Client.draft(edit self, wanted: Edit) -> Text {
     }
     :revise(name, action) => {
       prepared = long_read(() => session.prepare(name, action))
+      work.check_room(work.memory_held())
       replies.displaced(session.revise(prepared))
     }
   }
 }
 
-fn Client.whole_change(self) -> Change {
+fn Client.whole_change(self) -> read Change {
   session = @session else fail Refusal.no_session
   if @has_refused_edit { fail Refusal.incomplete }
   session.change
@@ -210,7 +209,21 @@ fn Client.check(self) -> Text {
 // A commit that's refused leaves the session open, so that the engineer can mend it.
 fn Client.commit(edit self) -> Text {
   change = @whole_change()
-  affected = database.change(rules.no_caller(), (state, _) => change.apply(edit state))
+  receipt = Random.below(Int.max_value())
+  commits_before = database.state().commit_count()
+  reply = save(
+    () => database.change(rules.no_caller(), (state, _) => {
+      state.add_receipt(receipt)
+      replies.products(change.apply(edit state))
+    }),
+
+    // Unlike a read, a change sees all that's on its way to the disk.
+    () => database.change(
+      rules.no_caller(),
+      (state, _) => state.lacks_receipt(receipt, commits_before),
+    ),
+  )
+
   @session = none
-  replies.products(affected)
+  reply
 }

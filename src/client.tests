@@ -1,6 +1,7 @@
 // Work takes no time on a simulated clock, so a request only runs out of it here because the test
 // cuts it short.
 import system { FakeDisk }
+import tasks
 import server/saved_state
 
 with Fs, Disk, FileInfo, FileControl = FakeDisk.new()

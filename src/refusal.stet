@@ -22,6 +22,7 @@ pub type Refusal =
   | too_complex
   | overflow
   | busy
+  | no_memory
   | no_cursor
   | full(quota: Text)
 
@@ -47,6 +48,7 @@ pub fn Refusal.words(self) -> Text {
     :too_complex => "too_complex"
     :overflow => "overflow"
     :busy => "busy"
+    :no_memory => "not_saved"
     :no_cursor => "no_cursor"
     :full(quota) => "full {quota}"
   }

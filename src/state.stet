@@ -17,6 +17,8 @@ const max_entries_per_position = 200
 const max_records = 100_000
 const max_record_rows = 500_000
 
+const receipts_kept = 10_000
+
 // Tells a part from any other that has had its name. Parts that an older build added all have 0.
 pub type Serial = Int
 
@@ -105,6 +107,9 @@ pub type State {
   entry_count: Int = 0,
   records: store.Table<ChangeName, Record> = store.Table(max_rows: max_records),
   record_rows: store.Table<RowKey, SavedRow> = store.Table(max_rows: max_record_rows),
+
+  // A random number from each of the latest commits, which are numbered from 1 at each startup.
+  receipts: store.Table<Int, Int, store.Unsaved> = store.Table(),
 }
 
 pub State is store.Tables
@@ -674,4 +679,20 @@ pub fn State.count_version(edit self, name: ChangeName, before: State) {
   if record != before.record(name) or @rows_of(name) != before.rows_of(name) {
     @records.put(name, Record { ..record, version: record.version + 1 })
   }
+}
+
+// ## Receipts
+
+pub fn State.commit_count(self) -> Int { @receipts.all().reversed().limit(1).keys().first() else 0 }
+
+pub fn State.add_receipt(edit self, receipt: Int) {
+  number = @commit_count() + 1
+  @receipts.insert(number, receipt)
+  @receipts.remove(number - receipts_kept)
+}
+
+// Whether it's certain that no commit after the first `commits_before` had this receipt.
+pub fn State.lacks_receipt(self, receipt: Int, commits_before: Int) -> Bool {
+  later = @receipts.all().after(commits_before).values()
+  later.size == @commit_count() - commits_before and not later.has(receipt)
 }

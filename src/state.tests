@@ -82,6 +82,17 @@ test "a cancel or a move can't fill a position unless both of its parts exist" {
   expect state.work_out([bolt_on("hub", 1, 0)], :outcome) fails Refusal.no_part(missing)
 }
 
+// ## Receipts
+
+test "a commit is known to be missing only while every receipt since it began is kept" {
+  var state = State.new()
+  for receipt in 1..=10_001 { state.add_receipt(receipt) }
+  expect state.commit_count() == 10_001 and state.receipts.size() == 10_000
+  expect state.lacks_receipt(0, commits_before: each(1, 10_001))
+  expect not state.lacks_receipt(each(2, 10_001), commits_before: 1)
+  expect not state.lacks_receipt(each(0, 1), commits_before: 0)
+}
+
 // ## The rules
 // These tests break each rule in `State.rules` on purpose, which the commands never do.
 

@@ -4,6 +4,7 @@ import tasks
 import server/listener
 import ./client { Client }
 import ./protocol
+import ./work
 
 const max_line_size = 1_024
 
@@ -22,7 +23,7 @@ pub const options: listener.Options = listener.Options {
 
   // Passing one of these ends the connection and loses its session, so they're only for a bug. It's
   // the quotas that bound what a client may hold.
-  limits: tasks.Limits { cpu: :per_slice(10s), memory: 2 << 30 },
+  limits: tasks.Limits { cpu: :per_slice(10s), memory: work.max_connection_memory },
 }
 
 pub fn handle_connection(edit connection: listener.Connection) {
