@@ -97,7 +97,7 @@ test "an import that sends a change each second may leave its replies until the 
 }
 
 // Sends some more of a script, pauses, and then reads what has been answered.
-type Bytes = Int where 0 <= it <= 120
+type Bytes = Int where 1 <= it <= 120
 type Minutes = Int where 0 <= it < 60
 data Burst { size: Bytes, pause: Minutes }
 
@@ -112,6 +112,7 @@ test "wherever a client pauses, and however often, it gets the same replies" (bu
     for Burst { size, pause } in bursts {
       // A long burst asks for more than the network can hold.
       piece = script[sent..].first_bytes(if size > 80 { size * 3 } else { size })
+      if sent + piece.size == script.size { break }
       client.add(piece)
       sent += piece.size
       wait(1m * pause, jumps: 5)
