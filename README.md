@@ -157,7 +157,8 @@ These are proved for every input, assuming that the store's tables work as docum
 - **One part at a time.** No two lines of a position share a day.
 - **A total is the exact sum over every path** in that day's parts lists, and TOTALS leaves out no part below the assembly. That it lists no other part is only tested.
 - **A commit that's accepted makes all the edits in its draft, and touches no other position or day.** Each edit displaces just what its session reported, whatever has been committed since. A SET or a CLEAR adds just one edit to the draft, as asked, for the session's dates.
-- **A position accepts a valid edit** from SET, CLEAR or REPLACE. That's one whose days hold what it expects to displace, whose parts exist, and which has room for two more entries. The session can still refuse it, as when the draft is full, and so can the commit's other checks.
+- **A draft is saved only against the parts that it meant.** A draft remembers which part had each name when an edit first needed it, and a commit that's accepted finds those very parts. That a new part can be told from every earlier one is checked on every write. That only the session's own ADD takes a removed part's place is only tested.
+- **A position accepts a valid edit** from SET, CLEAR or REPLACE. That's one whose days hold what it expects to displace, whose parts exist and are the ones that it meant, and which has room for two more entries, or for a REPLACE two for each line that it changes in any position. The session can still refuse it, as when the draft is full, and so can the commit's other checks.
 - **A line that gets `ERR unknown` alters no draft, dates or cursor.** That the connection stays open, once it has had an `OK`, is only tested.
 - **A refused edit holds up its change,** which can't be saved until RESUME. In a session, that's a line that isn't a command, or an ADD, MARK, REMOVE, BEGIN, DATES, SET, CLEAR, REPLACE, NAME, CANCEL or MOVE that doesn't get `OK`. Nothing else holds up a change. That RESUME does release it is only tested.
 - **A new record says exactly what its commit altered.** Each row is true on all of its days, and no position and day that changed is left out. A record's first day and status, and that its rows join adjoining days and don't overlap, are only tested.
@@ -172,8 +173,8 @@ The next four rest on the where-used index, in which the server looks up a part'
 - **A REMOVE leaves no saved parts list naming its part,** on any date, and a part that exists and isn't in use can be removed. That a draft can't then commit a use of that part is tested, and checked on every write.
 
 The proofs are about the steps that work out an answer or make an edit. For all of the rules above, these jobs around those steps are only tested:
-- **Keeping a session between requests.** That includes giving edits the dates from BEGIN or DATES, leaving nothing behind of a REPLACE that's refused or a request that's cut short, and handing the whole draft and its name to COMMIT.
-- **Saving.** A confirmed write is kept, a refused one saves nothing, and no crash leaves half a change, or a record without its edits.
+- **Keeping a session between requests.** That includes giving edits the dates from BEGIN or DATES, showing them in its reads, leaving nothing behind of a REPLACE that's refused or a request that's cut short, and handing the whole draft and its name to COMMIT.
+- **Saving.** A confirmed write is kept, a refused one saves nothing, even if it ran out of memory, and no crash leaves half a change, or a record without its edits.
 - **Accepting a valid request,** except where a rule says so, and choosing the `ERR` for any other.
 - **Reading requests and writing replies.** That includes choosing the version of the data to read, telling a product from another part, and listing rows in order, in pages and without repeats.
 

@@ -86,3 +86,13 @@ pub proof fn displaces_what_one_expects(before: State, amendments: [Amendment]) 
     displaces_what_one_expects(before, amendments[..amendments.size - 1])
   }
 }
+
+// If every amendment finds what it reported, so do the first few.
+pub proof fn so_do_the_first(before: State, amendments: [Amendment], count: Int) {
+  require 0 <= count <= amendments.size
+  claim if finds_as_reported(before, amendments) { finds_as_reported(before, amendments[..count]) }
+
+  if count < amendments.size {
+    so_do_the_first(before, amendments[..amendments.size - 1], count)
+  }
+}

@@ -186,6 +186,17 @@ pub fn Session.net_effect(self) -> List<Amendment> {
 
 // Adds a step that has just been made in the draft to the change.
 fn Session.record(edit self, take step: Step) {
+  // The change remembers each part that the step needs, and goes on meaning those that it did.
+  claim every name: PartName {
+    if (old @change.meant).has(name) {
+      @change.meant.get(name) == (old @change.meant).get(name)
+    } else if (old step).amendments().any(each => each.needs().has(name)) {
+      @change.meant.has(name) and @change.meant.get(name) == @draft.serial_of(name)
+    } else {
+      not @change.meant.has(name)
+    }
+  }
+
   for amendment in step.amendments() {
     @snapshot.note_edit(amendment.slot)
     for name in amendment.needs() {
@@ -210,6 +221,9 @@ pub fn Change.apply(self, edit state: State) -> List<Affected> {
 
   // **It displaces only what was reported,** whatever has been committed since.
   claim if succeeds { finds_as_reported(old state, amendments_in(@steps)) }
+
+  // **It's made only with the parts that its edits meant.**
+  claim if succeeds { (old state).has_parts_for_all(amendments_in(@steps), @meant) }
 
   // **No assembly comes to contain itself.**
   claim if succeeds and paths.has_no_cycle(old state) { paths.has_no_cycle(state) }
@@ -258,6 +272,7 @@ fn Change.make_edits(self, edit state: State, edit budget: Budget) -> List<Amend
   }
 
   claim if succeeds { finds_as_reported(old state, result) }
+  claim if succeeds { (old state).has_parts_for_all(result, @meant) }
 
   var amendments = List<Amendment>()
   for step in @steps {

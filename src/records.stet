@@ -191,6 +191,7 @@ fn starting_on(row: Amendment, first: Day) -> Amendment {
 
 pub fn Revision.apply(self, edit state: State, meant: Meant = Map()) {
   claim if succeeds { @leads(old state, state) }
+  claim if succeeds { (old state).has_parts_for_all(@amendments, meant) }
 
   rewrite = state.work_out(@amendments, must_fit: :outcome, meant: meant)
   @make(edit state, rewrite)

@@ -482,6 +482,10 @@ pub spec fn State.has_parts_for(self, amendment: Amendment, meant: Meant) -> Boo
     and (if amendment.after is some(usage) { @has_part(usage.part, meant) } else { true })
 }
 
+pub spec fn State.has_parts_for_all(self, amendments: [Amendment], meant: Meant) -> Bool {
+  every each in amendments { @has_parts_for(each, meant) }
+}
+
 spec fn State.has_part(self, name: PartName, meant: Meant) -> Bool {
   @parts.row(name) is some(part) and (meant.get(name) else part.serial) == part.serial
 }
@@ -500,17 +504,34 @@ pub fn State.work_out(
   must_fit: MustFit,
   meant: Meant = Map(),
 ) -> Rewrite {
-  claim if succeeds {
-    every each in amendments { @has_parts_for(each, meant) }
-  }
+  claim if succeeds { @has_parts_for_all(amendments, meant) }
 
   claim if succeeds { @works_out_to(amendments, result.schedules) }
   claim if succeeds { finds_as_reported(self, amendments) }
+
+  // They aren't refused without a reason.
+  spec added = 2 * amendments.size
+  spec has_room = @entry_count + added <= max_entries and every each in amendments {
+    @schedule(each.slot).size() + added <= max_entries_per_position
+  }
+
+  claim if @has_parts_for_all(amendments, meant)
+      and has_room
+      and finds_as_reported(self, amendments) {
+    succeeds
+  }
 
   var schedules = Map<Slot, Schedule>(), entry_count = @entry_count
   for at, amendment in amendments {
     invariant @works_out_to(amendments[..at], schedules)
     invariant finds_as_reported(self, amendments[..at])
+    invariant entry_count <= @entry_count + 2 * at
+    invariant every slot, schedule in schedules {
+      schedule.size() <= @schedule(slot).size() + 2 * at
+        and amendments.any(each => each.slot == slot)
+    }
+
+    proof amending.so_do_the_first(self, amendments, at + 1)
 
     Amendment { slot, period, before, after } = amendment
     @check_parts_for(amendment, meant)
