@@ -32,6 +32,7 @@
 - A cursor shows what its connection saw when it was opened, even after more edits, a commit or an abort.
 - A refused commit leaves the session open. More edits can mend a cycle or `empty`, another NAME can mend `exists`, and the session's own ADD can mend `no_part`, or `removed` once the other part has been removed too, but after a conflict or `stale` the engineer has to abort and begin again.
 - A session and its cursors end with their connection, which is closed after an hour of silence. It's also closed if replies have backed up and the client has read none for an hour, even if it's still sending.
+- When the server closes a connection after `ERR too_long`, `unknown` or `unconfirmed`, replies that are still unread last only a few minutes.
 - When the server has no room for another connection, the newcomer gets `ERR full connections`. A silent one isn't dropped to make room.
 - A shutdown waits 4 seconds at most for a client that has stalled.
 - A client that hangs up without reading its replies may have its remaining requests dropped. Closing just its sending side is safe. A last line with no newline is ignored, since it may have been cut short.

@@ -166,6 +166,8 @@ fn Client.cursor(edit self, id: CursorId) -> edit Cursor fails Refusal {
   cursor
 }
 
+// An edit is made in place, so it first asks for room. One SET may double a list that's full, and a
+// prepared edit takes about as much again as it has already.
 fn Client.draft(edit self, wanted: Edit) -> Text {
   edit session = @session else fail Refusal.no_session
   match wanted {

@@ -31,7 +31,7 @@ pub fn long_read<T: Copy + Owned>(work: pure fn() -> T fails Refusal) -> T {
 }
 
 // Runs `change`, which makes one change to the store. If that's stopped once it has begun, the
-// runtime can't say whether it was saved, so it counts as unconfirmed unless `is_unsaved` says no.
+// runtime can't say whether it was saved, so it's unconfirmed unless `is_unsaved` returns true.
 pub fn save<T: Copy + Owned>(
   change: concurrent fn() -> T fails Refusal | error.Error,
   is_unsaved: concurrent fn() -> Bool fails error.Error = cannot_tell,
@@ -67,7 +67,7 @@ pub fn check_room(growth: Int) {
   held = memory_held()
 
   // A task that holds more than all the others together is let go further. The rest are stopped
-  // about a sixteenth of the limit sooner than `may_hold` says.
+  // about a sixteenth of the limit sooner than `may_hold` says, so a twelfth leaves some to spare.
   has_room = if 2 * held > in_use - lasting {
     in_use + growth <= serving.Split.calls.of(limit)
   } else {
