@@ -1,8 +1,5 @@
 # Notes
 
-## Open questions
-- **Does a draft need the part that it takes out?** For now it doesn't, since `removed` comes only where `no_part` would. Say that I draft `REPLACE bolt rivet`, and someone then clears every bolt, removes `bolt`, adds their own, and puts it in the same positions, with the same quantities and days. My commit succeeds, and takes out their bolt.
-
 ## Rules that must always hold
 1. No assembly contains itself on any date.
 2. Each position in an assembly has at most one part in effect on a given day.
@@ -17,7 +14,7 @@
 11. A cancel or a move alters only its record's positions, and only days that hold what the record expects.
 12. No saved parts list names a part that doesn't exist, on any date.
 13. A REMOVE alters no parts list and no other part, and one that's refused removes nothing.
-14. My draft is never saved against a part that someone else added in place of the one that I meant.
+14. My draft is never saved if an assembly that it edits, or a part that it puts in, is one that someone else added in place of the one that I meant. A draft doesn't need a part that it only takes out.
 15. A pause of under an hour never costs me my connection, my draft or a reply.
 16. A request that's refused or cut short leaves my draft and my cursors as they were.
 
