@@ -1323,3 +1323,82 @@ test "when two sessions add a removed part again at once, only the one that adde
     expect replies.sorted() == ["ERR exists rivet\nOK\nERR removed rivet", "OK\nOK\nOK 0"]
   })
 }
+
+test "a draft doesn't need a part that it only takes out" {
+  with_spare_rivet(() => {
+    send_all("ann", ["BEGIN 2027-03-01", "REPLACE bolt rivet"])
+    send_all("bo", ["BEGIN 2027-01-01", "CLEAR wheel 10", "COMMIT", "REMOVE bolt", "ADD bolt part"])
+    send_all("bo", ["BEGIN 2027-01-01", "SET wheel 10 bolt 4", "COMMIT"])
+    expect send("ann", "COMMIT") == rows(["bike 2027-03-01"])
+    expect send("ann", "TOTALS bike 2027-03-01") == rows(["rivet 8", "wheel 2"])
+  })
+}
+
+test "a draft needs a part that it has put in, even if a later edit takes that out again" {
+  with_spare_rivet(() => {
+    send_all("ann", ["BEGIN 2027-03-01", "SET bike 20 rivet 3", "CLEAR bike 20"])
+    expect send("ann", "SHOW") == "OK 0"
+    send_all("bo", ["REMOVE rivet"])
+    expect send("ann", "COMMIT") == "ERR no_part rivet"
+    send_all("ann", ["ADD rivet part"])
+    expect send("ann", "COMMIT") == "OK 0"
+  })
+}
+
+test "a replacement that changed no line needs neither of its parts" {
+  with_spare_rivet(() => {
+    send_all("ann", ["BEGIN 2027-03-01"])
+    expect send("ann", "REPLACE rivet bolt") == "OK 0"
+    send_all("ann", ["SET bike 20 bolt 1"])
+    send_all("bo", ["REMOVE rivet"])
+    expect send("ann", "COMMIT") == rows(["bike 2027-03-01"])
+
+    send_all("ann", ["ADD nut part", "ADD pin part", "BEGIN 2027-03-01", "REPLACE nut pin"])
+    send_all("bo", ["REMOVE pin"])
+    expect send("ann", "COMMIT") == "OK 0"
+  })
+}
+
+test "moving a change later and then back doesn't restore the rows that were dropped" {
+  with_spare_rivet(() => {
+    send_all("ann", ["BEGIN 2027-05-01 2027-05-31", "NAME M", "SET bike 50 bolt 1"])
+    send_all("ann", ["DATES 2027-07-01", "SET bike 60 rivet 1", "COMMIT", "BEGIN 2027-01-01"])
+    expect send("ann", "MOVE M 2027-06-15") == rows(["bike 50 bolt 1 2027-05-01 2027-05-31"])
+    expect send("ann", "MOVE M 2027-05-01") == "OK 0"
+    expect send("ann", "COMMIT") == rows(["bike 2027-05-01"])
+    expect send("ann", "SHOW M") == rows(["bike 60 - 0 rivet 1 2027-05-01 9999-12-31"])
+  })
+}
+
+test "a record keeps a part in use, even if cancelling it would meet a conflict" {
+  with_spare_rivet(() => {
+    send_all("ann", ["BEGIN 2027-01-01", "NAME F", "REPLACE bolt rivet", "COMMIT"])
+    send_all("ann", ["BEGIN 2027-01-01", "CLEAR wheel 10", "COMMIT"])
+    expect send("ann", "PRODUCTS bolt 2027-01-01") == "OK 0"
+    expect send("ann", "REMOVE bolt") == "ERR in_use bolt"
+    send_all("ann", ["BEGIN 2027-01-01"])
+    expect send("ann", "CANCEL F") == "ERR conflict wheel 10 2027-01-01"
+  })
+}
+
+test "`stale` names the record that the session came to first, and `mixed` comes before `exists`" {
+  with_spare_rivet(() => {
+    send_all("ann", ["BEGIN 2027-03-01", "NAME E1", "SET bike 20 rivet 1", "COMMIT"])
+    send_all("ann", ["BEGIN 2027-03-01", "NAME E2", "SET bike 30 rivet 1", "COMMIT"])
+    send_all("ann", ["BEGIN 2027-01-01", "CANCEL E2", "CANCEL E1"])
+    send_all("bo", ["BEGIN 2027-01-01", "MOVE E1 2027-04-01", "MOVE E2 2027-04-01", "COMMIT"])
+    expect send("ann", "COMMIT") == "ERR stale E2"
+    expect send("ann", "NAME E1") == "ERR mixed"
+    expect send("ann", "COMMIT") == "ERR incomplete"
+  })
+}
+
+test "a refused read or CLOSE holds up nothing, and only a command may be in either case" {
+  with_spare_rivet(() => {
+    send_all("ann", ["BEGIN 2027-03-01", "SET bike 20 rivet 3"])
+    expect send("ann", "CLOSE wheel 10") == "ERR usage CLOSE cursor"
+    expect send("ann", "CLOSE wheel") == "ERR bad cursor"
+    expect send("ann", "lines Bike") == "ERR no_part Bike"
+    expect send("ann", "commit") == rows(["bike 2027-03-01"])
+  })
+}
