@@ -9,7 +9,8 @@ import ./parts { ChangeName, PartName, Slot, Usage }
 import ./paths
 import ./records { Action, Revision }
 import ./refusal { Refusal }
-import ./state { Amendment, Meant, Rewrite, Serial, State }
+import ./state { Amendment, Meant, Rewrite, Serial, State, current_parts }
+import ./steps { Step, amendments_of }
 import ./structures
 
 const max_edits = 20_000
@@ -31,17 +32,6 @@ pub type Change {
   // Each part that its edits need, as the first of them found it. If a later edit found another
   // part with that name, the first edit is refused anyway.
   meant: Meant = Map(),
-}
-
-// A replacement ends with `confirm_unused`, in case someone has found a new use for the old part.
-type Step = amend(Amendment) | confirm_unused(part: PartName, period: Period) | revise(Revision)
-
-fn Step.amendments(self) -> List<Amendment> {
-  match self {
-    :amend(amendment) => [amendment]
-    :confirm_unused(_, _) => []
-    :revise(revision) => revision.amendments
-  }
 }
 
 pub fn Session.new(saved: Frozen<State>, period: Period) -> Session {
@@ -74,8 +64,9 @@ pub fn Session.set(edit self, slot: Slot, usage: Usage?) -> Amendment {
   @check_room(1)
   before = @draft.schedule(slot).on(@period.first)
   amendment = Amendment { slot, period: @period, before, after: usage }
-  @draft.amend(amendment)
-  @record(:amend(amendment))
+  step = Step.set(amendment)
+  step.work_out_and_write(edit @draft, current_parts)
+  @record(step)
   amendment
 }
 
@@ -111,7 +102,7 @@ pub fn Session.prepare_replacement(self, outgoing: PartName, incoming: PartName)
   })
 
   @check_room(amendments.size + 1)
-  rewrite = @draft.work_out(amendments, must_fit: :each)
+  rewrite = Step.replace(amendments, outgoing, @period).work_out(@draft, current_parts)
   Replacement { outgoing, amendments, rewrite }
 }
 
@@ -121,14 +112,9 @@ pub fn Session.replace(edit self, replacement: Replacement) -> List<Amendment> {
   claim amendments_in(@change.steps) == amendments_in(old @change.steps) + result
 
   Replacement { outgoing, amendments, rewrite } = replacement
-  @draft.rewrite(rewrite)
-  for at, amendment in amendments {
-    invariant amendments_in(@change.steps) == amendments_in(old @change.steps) + amendments[..at]
-
-    @record(:amend(amendment))
-  }
-
-  @record(:confirm_unused(outgoing, @period))
+  step = Step.replace(amendments, outgoing, @period)
+  step.write(edit @draft, rewrite)
+  @record(step)
   amendments
 }
 
@@ -160,7 +146,7 @@ pub fn Session.prepare(self, name: ChangeName, action: Action) -> Prepared {
   if @change.name is not none { fail Refusal.mixed }
   revision = records.plan(@draft, name, action)
   @check_room(revision.amendments.size)
-  rewrite = @draft.work_out(revision.amendments, must_fit: :outcome)
+  rewrite = Step.revise(revision).work_out(@draft, current_parts)
   Prepared { revision, rewrite }
 }
 
@@ -170,7 +156,7 @@ pub fn Session.revise(edit self, prepared: Prepared) -> List<Amendment> {
   claim amendments_in(@change.steps) == amendments_in(old @change.steps) + result
 
   Prepared { revision, rewrite } = prepared
-  revision.make(edit @draft, rewrite)
+  Step.revise(revision).write(edit @draft, rewrite)
   @change.revised[revision.name] = revision.record.version
 
   // A move to the same day uses none of the quota, so it mustn't take up a step.
@@ -205,8 +191,16 @@ fn Session.record(edit self, take step: Step) {
     }
   }
 
-  @change.edits_used += if step is :revise(revision) { revision.amendments.size } else { 1 }
+  @change.edits_used += quota_used_by(step)
   @change.steps.push(step)
+}
+
+fn quota_used_by(step: Step) -> Int {
+  match step {
+    :set(_) => 1
+    :replace(amendments, _, _) => amendments.size + 1
+    :revise(revision) => revision.amendments.size
+  }
 }
 
 fn Session.check_room(self, edits: Int) {
@@ -276,30 +270,18 @@ fn Change.make_edits(self, edit state: State, edit budget: Budget) -> List<Amend
 
   var amendments = List<Amendment>()
   for step in @steps {
-    match step {
-      :amend(amendment) => {
-        state.amend(amendment, @meant)
-        amendments.push(amendment)
-      }
-      :confirm_unused(part, period) => check_unused(state, part, period, edit budget)
-      :revise(revision) => {
-        proof amending.one_after_another(old state, state, amendments, revision.amendments)
-        revision.apply(edit state, @meant)
-        amendments.extend(revision.amendments)
-      }
-    }
+    proof amending.one_after_another(old state, state, amendments, amendments_of(step))
+    step.work_out_and_write(edit state, @meant)
+    amendments.append(step.amendments())
+
+    // Someone may have found a new use for the old part since the session began.
+    if step is :replace(_, outgoing, period) { check_unused(state, outgoing, period, edit budget) }
   }
 
   amendments
 }
 
-spec fn amendments_in(steps: [Step]) -> [Amendment] {
-  steps.flat_map(step => match step {
-    :amend(amendment) => [amendment]
-    :confirm_unused(_, _) => []
-    :revise(revision) => revision.amendments
-  })
-}
+spec fn amendments_in(made: [Step]) -> [Amendment] { made.flat_map(step => amendments_of(step)) }
 
 // What `apply` would do now.
 pub fn Change.rehearse(self, saved: State) -> List<Affected> {

@@ -1,5 +1,5 @@
 import ./parts { Usage }
-import ./state { Amendment }
+import ./state { Amendment, amend }
 
 const names: List<PartName> = ["a", "b", "c"]
 
@@ -19,7 +19,7 @@ fn make(edit state: State, wanted: Edit) -> Slot {
     after,
   }
 
-  state.amend(amendment)
+  amend(edit state, amendment)
   slot
 }
 

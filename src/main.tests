@@ -531,6 +531,17 @@ test "a replacement that wouldn't fit partway is refused at once, and not by its
   })
 }
 
+test "a replacement can change every line of a position that's full" {
+  with_bikes(() => {
+    fill_hub = List.filled_by(199, n => "DATES {2100 + n}-01-01\nSET hub 10 bolt {n + 10}")
+    expect not send("bo", "BEGIN 2027-03-01\n{fill_hub.join("\n")}\nCOMMIT").contains("ERR")
+    original = send("bo", "LINES hub")
+
+    send_all("ann", ["BEGIN 2027-01-01", "REPLACE bolt screw", "COMMIT"])
+    expect send("bo", "LINES hub") == original.replace("bolt", "screw")
+  })
+}
+
 test "a replacement needs two different parts that exist" {
   with_bikes(() => {
     send_all("ann", ["BEGIN 2027-03-01"])

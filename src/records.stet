@@ -5,7 +5,8 @@ import ./amending { covers, finds_as_reported, is_amended }
 import ./days { Day, Period, end_of_time }
 import ./parts { ChangeName, Slot }
 import ./refusal { Refusal }
-import ./state { Amendment, Meant, Record, Rewrite, State, has_one_for_each_key, share_a_key }
+import ./state { Amendment, Record, State, current_parts, has_one_for_each_key, share_a_key }
+import ./steps { Step }
 
 pub type Action = cancel | move(Day)
 
@@ -189,14 +190,6 @@ fn starting_on(row: Amendment, first: Day) -> Amendment {
   Amendment { ..row, period: Period { first, last: row.period.last } }
 }
 
-pub fn Revision.apply(self, edit state: State, meant: Meant = Map()) {
-  claim if succeeds { @leads(old state, state) }
-  claim if succeeds { (old state).has_parts_for_all(@amendments, meant) }
-
-  rewrite = state.work_out(@amendments, must_fit: :outcome, meant: meant)
-  @make(edit state, rewrite)
-}
-
 // The parts lists and the record have both changed as the revision says.
 pub spec fn Revision.leads(self, before: State, after: State) -> Bool {
   is_amended(before, after, @amendments)
@@ -206,9 +199,7 @@ pub spec fn Revision.leads(self, before: State, after: State) -> Bool {
       or after.has_rows_from(before, @name, @dropped + @moved, @moved))
 }
 
-// `rewrite` is what its amendments work out to in this state.
-pub fn Revision.make(self, edit state: State, rewrite: Rewrite) {
-  state.rewrite(rewrite)
+pub fn Revision.update_record(self, edit state: State) {
   state.put_record(@name, @record)
   state.drop_rows(@name, @dropped)
   state.put_rows(@name, @moved)

@@ -27,6 +27,9 @@ data Part { kind: Kind, serial: Serial = 0 }
 // The part that each of some names stands for. Any other name stands for whichever part has it.
 pub type Meant = Map<PartName, Serial>
 
+// What an edit means when it's drafted: the parts that have its names now.
+pub const current_parts: Meant = Map()
+
 // One line of a parts list: what a position holds, and when.
 pub data Line { slot: Slot, period: Period, usage: Usage }
 
@@ -418,55 +421,6 @@ pub fn State.next_line(
   Search { found: none, lines_read }
 }
 
-// One test finds both kinds of conflict: a later change that's scheduled within the period, and a
-// change that someone committed after the amendment was drafted.
-pub fn State.amend(edit self, amendment: Amendment, meant: Meant = Map()) {
-  claim if succeeds { (old self).has_parts_for(amendment, meant) }
-
-  // **Nothing is overwritten unseen.** It only takes out what the amendment says is there.
-  claim if succeeds {
-    every day: Day {
-      if amendment.period.has(day) {
-        (old self).schedule(amendment.slot).on(day) == amendment.before
-          and @schedule(amendment.slot).on(day) == amendment.after
-      }
-    }
-  }
-
-  // Every other day and position is left alone, and a refusal changes none at all.
-  claim every slot: Slot {
-    every day: Day {
-      if fails or slot != amendment.slot or not amendment.period.has(day) {
-        @schedule(slot).on(day) == (old self).schedule(slot).on(day)
-      }
-    }
-  }
-
-  // It isn't refused without a reason.
-  spec found = (old self).schedule(amendment.slot)
-  spec has_parts = (old self).has_parts_for(amendment, meant)
-  spec has_room =
-    found.size() + 2 <= max_entries_per_position and old @entry_count + 2 <= max_entries
-  spec is_as_expected = every day: Day {
-    if amendment.period.has(day) { found.on(day) == amendment.before }
-  }
-
-  claim if has_parts and has_room and is_as_expected { succeeds }
-
-  Amendment { slot, period, before, after } = amendment
-  @check_parts_for(amendment, meant)
-
-  var schedule = @schedule(slot)
-  if schedule.first_difference(period, before) is some(day) { fail Refusal.conflict(slot, day) }
-
-  other_entries = @entry_count - schedule.size()
-  schedule.set(period, after)
-  check_entries(schedule.size(), other_entries + schedule.size())
-
-  @entry_count = other_entries + schedule.size()
-  @put_schedule(slot, schedule)
-}
-
 fn State.check_parts_for(self, amendment: Amendment, meant: Meant) {
   claim succeeds == @has_parts_for(amendment, meant)
 
@@ -490,98 +444,131 @@ spec fn State.has_part(self, name: PartName, meant: Meant) -> Bool {
   @parts.row(name) is some(part) and (meant.get(name) else part.serial) == part.serial
 }
 
-// What some amendments would leave in their positions.
-pub type Rewrite { schedules: Map<Slot, Schedule>, entry_count: Int }
+// What some amendments would leave in their positions. Working that out only reads the state, so it
+// can be refused or cut short at no cost. Each method has to be given the same parts lists.
+pub type Rewrite {
+  schedules: Map<Slot, Schedule> = Map(),
+  entry_count: Int,
+  pub readonly amendments: ProofOnly<List<Amendment>> = proof_only([]),
+}
 
-// What has to fit the quotas on entries. If it's only the outcome of some amendments, one may use
-// the room that a later one frees. If it's each of them, they can also be made one at a time.
-pub type MustFit = outcome | each
+pub fn Rewrite.new(state: State) -> Rewrite { Rewrite { entry_count: state.entry_count } }
 
-// Tries amendments in turn, and changes nothing.
-pub fn State.work_out(
-  self,
-  amendments: [Amendment],
-  must_fit: MustFit,
-  meant: Meant = Map(),
-) -> Rewrite {
-  claim if succeeds { @has_parts_for_all(amendments, meant) }
-
-  claim if succeeds { @works_out_to(amendments, result.schedules) }
-  claim if succeeds { finds_as_reported(self, amendments) }
-
-  // They aren't refused without a reason.
-  spec added = 2 * amendments.size
-  spec has_room = @entry_count + added <= max_entries and every each in amendments {
-    @schedule(each.slot).size() + added <= max_entries_per_position
+// Adds a group of amendments. Only their outcome has to fit the quotas on entries, so one may use
+// the room that a later one frees. If this fails, discard the rewrite.
+pub fn Rewrite.add(edit self, state: State, group: [Amendment], meant: Meant) {
+  claim if succeeds {
+    @amendments == old @amendments + group and @grew_by(old self, state, group)
   }
 
-  claim if @has_parts_for_all(amendments, meant)
-      and has_room
-      and finds_as_reported(self, amendments) {
+  claim if succeeds { state.has_parts_for_all(group, meant) }
+  claim if succeeds and (old self).is_right_for(state) { @is_right_for(state) }
+
+  // **A valid edit is accepted,** however many came before it, if it has room in its turn.
+  claim if (old self).is_right_for(state)
+      and state.has_parts_for_all(group, meant)
+      and finds_as_reported(state, old @amendments + group)
+      and (old self).has_room_for(state, group) {
     succeeds
   }
 
-  var schedules = Map<Slot, Schedule>(), entry_count = @entry_count
-  for at, amendment in amendments {
-    invariant @works_out_to(amendments[..at], schedules)
-    invariant finds_as_reported(self, amendments[..at])
-    invariant entry_count <= @entry_count + 2 * at
-    invariant every slot, schedule in schedules {
-      schedule.size() <= @schedule(slot).size() + 2 * at
-        and amendments.any(each => each.slot == slot)
-    }
+  for at, amendment in group {
+    invariant @amendments == old @amendments + group[..at]
+    invariant @grew_by(old self, state, group[..at])
+    invariant if (old self).is_right_for(state) { @is_right_for(state) }
 
-    proof amending.so_do_the_first(self, amendments, at + 1)
+    proof amending.so_do_the_first(state, old @amendments + group, (old @amendments).size + at + 1)
 
-    Amendment { slot, period, before, after } = amendment
-    @check_parts_for(amendment, meant)
-
-    edit schedule = schedules.get_or_insert_by(slot, () => @schedule(slot))
-    if schedule.first_difference(period, before) is some(day) { fail Refusal.conflict(slot, day) }
-
-    entry_count -= schedule.size()
-    schedule.set(period, after)
-    entry_count += schedule.size()
-    if must_fit is :each { check_entries(schedule.size(), entry_count) }
+    @amend(state, amendment, meant)
   }
 
-  for _, schedule in schedules { check_entries(schedule.size(), entry_count) }
-  Rewrite { schedules, entry_count }
+  for amendment in group { @check_quotas(amendment.slot) }
 }
 
-spec fn State.works_out_to(self, amendments: [Amendment], schedules: Map<Slot, Schedule>) -> Bool {
-  every slot: Slot {
-    every day: Day {
-      @on_with(schedules, slot, day) == outcome(@on(slot, day), amendments, slot, day)
+// One test finds both kinds of conflict: a later change that's scheduled within the period, and a
+// change that someone committed after the amendment was drafted.
+fn Rewrite.amend(edit self, state: State, amendment: Amendment, meant: Meant) {
+  // **Nothing is overwritten unseen.** It only takes out what the amendment says is there.
+  spec is_as_expected = every day: Day {
+    if amendment.period.has(day) {
+      (old self).on(state, amendment.slot, day) == amendment.before
     }
   }
-}
 
-// What a position would hold on a day, if it had these schedules in place of its own.
-spec fn State.on_with(self, schedules: Map<Slot, Schedule>, slot: Slot, day: Day) -> Usage? {
-  if schedules.get(slot) is some(schedule) { schedule.on(day) } else { @on(slot, day) }
-}
+  claim succeeds == (state.has_parts_for(amendment, meant) and is_as_expected)
 
-// The parts lists have to be those that the rewrite was worked out from.
-pub fn State.rewrite(edit self, rewrite: Rewrite) {
+  // Every other day and position is left alone.
   claim every slot: Slot {
     every day: Day {
-      @on(slot, day) == (old self).on_with(rewrite.schedules, slot, day)
+      is_edited = succeeds and slot == amendment.slot and amendment.period.has(day)
+      @on(state, slot, day)
+        == if is_edited { amendment.after } else { (old self).on(state, slot, day) }
     }
   }
 
-  for slot, schedule in rewrite.schedules { @put_schedule(slot, schedule) }
+  Amendment { slot, period, before, after } = amendment
+  state.check_parts_for(amendment, meant)
+
+  edit schedule = @schedules.get_or_insert_by(slot, () => state.schedule(slot))
+  if schedule.first_difference(period, before) is some(day) { fail Refusal.conflict(slot, day) }
+
+  @entry_count -= schedule.size()
+  schedule.set(period, after)
+  @entry_count += schedule.size()
+  @amendments = proof_only(@amendments + [amendment])
+}
+
+fn Rewrite.check_quotas(self, slot: Slot) {
+  schedule = @schedules.get(slot) else panic("the position has been amended")
+  if schedule.size() > max_entries_per_position { fail Refusal.full("position") }
+  if @entry_count > max_entries { fail Refusal.full("entries") }
+}
+
+// This is the only function that alters a parts list.
+pub fn State.write(edit self, take rewrite: Rewrite) {
+  claim every slot: Slot {
+    every day: Day { @on(slot, day) == (old rewrite).on(old self, slot, day) }
+  }
+
   @entry_count = rewrite.entry_count
+  for slot, schedule in take rewrite.schedules {
+    if schedule.size() == 0 { @schedules.remove(slot) } else { @schedules.put(slot, schedule) }
+  }
 }
 
-fn State.put_schedule(edit self, slot: Slot, take schedule: Schedule) {
-  if schedule.size() == 0 { @schedules.remove(slot) } else { @schedules.put(slot, schedule) }
+// What a position would hold on a day.
+spec fn Rewrite.on(self, state: State, slot: Slot, day: Day) -> Usage? {
+  if @schedules.get(slot) is some(schedule) { schedule.on(day) } else { state.on(slot, day) }
 }
 
-fn check_entries(in_position: Size, in_all: Int) {
-  if in_position > max_entries_per_position { fail Refusal.full("position") }
-  if in_all > max_entries { fail Refusal.full("entries") }
+spec fn Rewrite.entries_in(self, state: State, slot: Slot) -> Int {
+  if @schedules.get(slot) is some(schedule) { schedule.size() } else { state.schedule(slot).size() }
 }
+
+// It holds the outcome of its amendments, each of which found what it reported.
+pub spec fn Rewrite.is_right_for(self, state: State) -> Bool {
+  finds_as_reported(state, @amendments) and every slot: Slot {
+    every day: Day {
+      @on(state, slot, day) == outcome(state.on(slot, day), @amendments, slot, day)
+    }
+  }
+}
+
+// Each amendment has room for two more entries, in its own position and in the whole store.
+pub spec fn Rewrite.has_room_for(self, state: State, group: [Amendment]) -> Bool {
+  @entry_count + 2 * group.size <= max_entries and every each in group {
+    @entries_in(state, each.slot) + 2 * count_in(group, each.slot) <= max_entries_per_position
+  }
+}
+
+// No amendment took more than that.
+pub spec fn Rewrite.grew_by(self, earlier: Rewrite, state: State, group: [Amendment]) -> Bool {
+  @entry_count <= earlier.entry_count + 2 * group.size and every slot: Slot {
+    @entries_in(state, slot) <= earlier.entries_in(state, slot) + 2 * count_in(group, slot)
+  }
+}
+
+spec fn count_in(group: [Amendment], slot: Slot) -> Int { group.count(each => each.slot == slot) }
 
 // ## Records
 

@@ -1,4 +1,10 @@
 import ./days { end_of_time }
+import ./records { Revision }
+import ./steps { Step }
+
+pub fn amend(edit state: State, amendment: Amendment) {
+  Step.set(amendment).work_out_and_write(edit state, current_parts)
+}
 
 // ## The where-used index
 
@@ -21,7 +27,7 @@ test "the where-used index holds just the lines of the parts lists" (edits: List
       period = Period { first: start + min(a, b), last: start + max(a, b) }
       before = state.schedule(slot).on(period.first)
       after = held.map(((part, quantity)) => Usage { part: names[part], quantity })
-      state.amend(Amendment { slot, period, before, after }) catch :conflict(_, _) {}
+      amend(edit state, Amendment { slot, period, before, after }) catch :conflict(_, _) {}
 
       lines = names.flat_map(name => state.lines_in(name))
       for name in names {
@@ -59,27 +65,36 @@ test "there's room for just 100,000 records" {
   expect state.add_record("another", [bolt_on("hub", 1, 0)]) fails :full("changes")
 }
 
+fn revise(state: State, amendments: [Amendment]) -> Rewrite {
+  revision = Revision { name: "ECO-1", amendments, record: Record { first_day: 0 } }
+  Step.revise(revision).work_out(state, current_parts)
+}
+
+fn replace_bolts(state: State, amendments: [Amendment]) -> Rewrite {
+  Step.replace(amendments, "bolt", Period.only(0)).work_out(state, current_parts)
+}
+
 test "a cancel or a move may use an entry that it frees later, but no more than there's room for" {
   var state = State.new()
   for name in ["hub", "bolt"] { state.add_part(name, :part) }
   (first, second) = (bolt_on("hub", 1, 0), bolt_on("hub", 2, 0))
-  state.amend(second)
+  amend(edit state, second)
   state.entry_count = 500_000
 
   clear_second = Amendment { ..second, before: second.after, after: none }
-  expect state.work_out([first, clear_second], :outcome).entry_count == 500_000
-  expect state.work_out([first], :outcome) fails :full("entries")
+  expect revise(state, [first, clear_second]).entry_count == 500_000
+  expect revise(state, [first]) fails :full("entries")
 
-  // A REPLACE may not, since its commit makes its edits one at a time.
-  expect state.work_out([first, clear_second], :each) fails :full("entries")
-  expect state.work_out([clear_second, first], :each).entry_count == 500_000
+  // A REPLACE may not, since each of its lines has to fit in its turn.
+  expect replace_bolts(state, [first, clear_second]) fails :full("entries")
+  expect replace_bolts(state, [clear_second, first]).entry_count == 500_000
 }
 
 test "a cancel or a move can't fill a position unless both of its parts exist" {
   (present, missing) = each(("hub", "bolt"), ("bolt", "hub"))
   var state = State.new()
   state.add_part(present, :part)
-  expect state.work_out([bolt_on("hub", 1, 0)], :outcome) fails Refusal.no_part(missing)
+  expect revise(state, [bolt_on("hub", 1, 0)]) fails Refusal.no_part(missing)
 }
 
 // ## Receipts
@@ -105,7 +120,7 @@ fn is_allowed(make_edit: fn(edit State) fails Refusal, saved: [Amendment] = []) 
   before.add_part("hub", :part)
   before.add_part("bolt", :part)
   before.add_record("ECO-1", [bolt_on("hub", 1, 0)])
-  for amendment in saved { before.amend(amendment) }
+  for amendment in saved { amend(edit before, amendment) }
 
   var after = copy before, tx = saved_state.fake_tx("", Moment.epoch())
   make_edit(edit after)

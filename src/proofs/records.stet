@@ -15,7 +15,7 @@ pub fn move_and_cancel(edit state: State, name: ChangeName, dates: [Day], origin
 
     spec earlier = state
     revision = plan(state, name, :move(date))
-    revision.apply(edit state)
+    Step.revise(copy revision).work_out_and_write(edit state, current_parts)
     prove if is_exact(earlier, name, original) { is_exact(state, name, original) } by {
       if date < (earlier.record_named(name)?.first_day else date) {
         advancing_keeps_it_exact(revision, date, original, earlier, state)
@@ -27,7 +27,7 @@ pub fn move_and_cancel(edit state: State, name: ChangeName, dates: [Day], origin
 
   spec moved = state
   revision = plan(state, name, :cancel)
-  revision.apply(edit state)
+  Step.revise(copy revision).work_out_and_write(edit state, current_parts)
   prove if is_exact(moved, name, original) {
     every slot: Slot {
       every day: Day { state.on(slot, day) == original.on(slot, day) }
