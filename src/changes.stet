@@ -49,36 +49,43 @@ pub fn Session.note_added(edit self, name: PartName, serial: Serial) {
   if @change.meant.has(name) { @change.meant[name] = serial }
 }
 
-// Puts a part in a position, or empties it.
-pub fn Session.set(edit self, slot: Slot, usage: Usage?) -> Amendment {
-  // The change gains just the edit that was asked for, which is the one that's reported.
-  claim if succeeds {
-    result.slot == slot
-      and result.period == old @period
-      and result.after == usage
-      and amendments_in(@change.steps) == amendments_in(old @change.steps) + [result]
-  } else {
-    @change == old @change
-  }
-
-  @check_room(1)
-  before = @draft.schedule(slot).on(@period.first)
-  amendment = Amendment { slot, period: @period, before, after: usage }
-  step = Step.set(amendment)
-  step.work_out_and_write(edit @draft, current_parts)
-  @record(step)
-  amendment
+pub fn Session.name(edit self, name: ChangeName) {
+  if not @change.revised.is_empty() { fail Refusal.mixed }
+  @draft.check_name_is_free(name)
+  @change.name = name
 }
 
-// A replacement that has passed every check, against the draft as it is now.
-pub type Replacement { outgoing: PartName, amendments: List<Amendment>, rewrite: Rewrite }
+// What its edits come to so far, by assembly, then by position and then by date.
+pub fn Session.net_effect(self) -> List<Amendment> {
+  slots = @change.steps.flat_map(step => step.amendments().map(each => each.slot))
+  records.net_effect(@base, @draft, slots.sorted())
+}
 
-// Works out how to put one part in place of another, wherever and whenever that's used in the
-// session's period. Like `prepare`, it's apart from the edit so as not to need a copy of the draft.
-pub fn Session.prepare_replacement(self, outgoing: PartName, incoming: PartName) -> Replacement {
+// ## Drafting an edit
+
+// An edit that has passed every check, against the draft as it is now. Planning is the slow part,
+// and may be refused or cut short. It only reads the session, so it needs no copy of the draft.
+pub type PlannedEdit { step: Step, rewrite: Rewrite }
+
+// Plans to put a part in a position, or to empty it.
+pub fn Session.plan_set(self, slot: Slot, usage: Usage?) -> PlannedEdit {
+  // It's just the edit that was asked for.
+  claim if succeeds {
+    result.step is :set(amendment)
+      and amendment.slot == slot
+      and amendment.period == @period
+      and amendment.after == usage
+  }
+
+  before = @draft.schedule(slot).on(@period.first)
+  @plan_step(:set(Amendment { slot, period: @period, before, after: usage }))
+}
+
+// Plans to put one part in place of another, wherever and whenever that's used in the period.
+pub fn Session.plan_replacement(self, outgoing: PartName, incoming: PartName) -> PlannedEdit {
   // Each edit is such a swap.
   claim if succeeds and @draft.is_index_right() {
-    every each in result.amendments { is_swap(each, outgoing, incoming, @period) }
+    every each in amendments_of(result.step) { is_swap(each, outgoing, incoming, @period) }
   }
 
   // No use that the draft has in the period is passed over.
@@ -86,7 +93,7 @@ pub fn Session.prepare_replacement(self, outgoing: PartName, incoming: PartName)
     every slot: Slot {
       every day: Day {
         if @period.has(day) and @draft.on(slot, day)?.part == outgoing {
-          any each in result.amendments { each.slot == slot and each.period.has(day) }
+          covers(amendments_of(result.step), slot, day)
         }
       }
     }
@@ -101,21 +108,7 @@ pub fn Session.prepare_replacement(self, outgoing: PartName, incoming: PartName)
     after: Usage { part: incoming, quantity: line.usage.quantity },
   })
 
-  @check_room(amendments.size + 1)
-  rewrite = Step.replace(amendments, outgoing, @period).work_out(@draft, current_parts)
-  Replacement { outgoing, amendments, rewrite }
-}
-
-pub fn Session.replace(edit self, replacement: Replacement) -> List<Amendment> {
-  // The change gains just the edits that were planned, which are the ones that are reported.
-  claim result == replacement.amendments
-  claim amendments_in(@change.steps) == amendments_in(old @change.steps) + result
-
-  Replacement { outgoing, amendments, rewrite } = replacement
-  step = Step.replace(amendments, outgoing, @period)
-  step.write(edit @draft, rewrite)
-  @record(step)
-  amendments
+  @plan_step(:replace(amendments, outgoing, @period))
 }
 
 spec fn is_swap(
@@ -131,68 +124,16 @@ spec fn is_swap(
     and limits.has(amendment.period.last)
 }
 
-pub fn Session.name(edit self, name: ChangeName) {
-  if not @change.revised.is_empty() { fail Refusal.mixed }
-  @draft.check_name_is_free(name)
-  @change.name = name
-}
-
-// A cancel or a move that has passed every check, against the draft as it is now.
-pub type Prepared { revision: Revision, rewrite: Rewrite }
-
-// Works out a cancel or a move, whatever the session's period is. This is apart from `revise` so
-// that the slow part, which may be refused or cut short, doesn't need a copy of the draft.
-pub fn Session.prepare(self, name: ChangeName, action: Action) -> Prepared {
+// Plans a cancel or a move, whatever the session's period is.
+pub fn Session.plan_revision(self, name: ChangeName, action: Action) -> PlannedEdit {
   if @change.name is not none { fail Refusal.mixed }
-  revision = records.plan(@draft, name, action)
-  @check_room(revision.amendments.size)
-  rewrite = Step.revise(revision).work_out(@draft, current_parts)
-  Prepared { revision, rewrite }
+  @plan_step(:revise(records.revision_for(@draft, name, action)))
 }
 
-pub fn Session.revise(edit self, prepared: Prepared) -> List<Amendment> {
-  // The change gains just the edits that were planned, which are the ones that are reported.
-  claim result == prepared.revision.amendments
-  claim amendments_in(@change.steps) == amendments_in(old @change.steps) + result
-
-  Prepared { revision, rewrite } = prepared
-  Step.revise(revision).write(edit @draft, rewrite)
-  @change.revised[revision.name] = revision.record.version
-
-  // A move to the same day uses none of the quota, so it mustn't take up a step.
-  if not revision.amendments.is_empty() { @record(:revise(revision)) }
-  revision.amendments
-}
-
-// What its edits come to so far, by assembly, then by position and then by date.
-pub fn Session.net_effect(self) -> List<Amendment> {
-  slots = @change.steps.flat_map(step => step.amendments().map(each => each.slot))
-  records.net_effect(@base, @draft, slots.sorted())
-}
-
-// Adds a step that has just been made in the draft to the change.
-fn Session.record(edit self, take step: Step) {
-  // The change remembers each part that the step needs, and goes on meaning those that it did.
-  claim every name: PartName {
-    if (old @change.meant).has(name) {
-      @change.meant.get(name) == (old @change.meant).get(name)
-    } else if (old step).amendments().any(each => each.needs().has(name)) {
-      @change.meant.has(name) and @change.meant.get(name) == @draft.serial_of(name)
-    } else {
-      not @change.meant.has(name)
-    }
-  }
-
-  for amendment in step.amendments() {
-    @snapshot.note_edit(amendment.slot)
-    for name in amendment.needs() {
-      if @change.meant.has(name) { continue }
-      @change.meant[name] = @draft.serial_of(name) else panic("an edit's parts have been checked")
-    }
-  }
-
-  @change.edits_used += quota_used_by(step)
-  @change.steps.push(step)
+fn Session.plan_step(self, take step: Step) -> PlannedEdit {
+  if @change.edits_used + quota_used_by(step) > max_edits { fail Refusal.full("edits") }
+  rewrite = step.work_out(@draft, current_parts)
+  PlannedEdit { step, rewrite }
 }
 
 fn quota_used_by(step: Step) -> Int {
@@ -203,9 +144,54 @@ fn quota_used_by(step: Step) -> Int {
   }
 }
 
-fn Session.check_room(self, edits: Int) {
-  if @change.edits_used + edits > max_edits { fail Refusal.full("edits") }
+// Writes the edit in the draft, and adds it to the change.
+pub fn Session.add_edit(edit self, take planned: PlannedEdit) -> List<Amendment> {
+  // The change gains just the amendments that were planned, which are the ones that are reported.
+  claim result == amendments_of(old planned.step)
+  claim amendments_in(@change.steps) == amendments_in(old @change.steps) + result
+  claim @remembers(old @change.meant, result)
+
+  PlannedEdit { step, rewrite } = take planned
+  step.write(edit @draft, rewrite)
+  amendments = step.amendments()
+  for amendment in amendments { @snapshot.note_edit(amendment.slot) }
+  @remember_parts(amendments)
+  if step is :revise(revision) { @change.revised[revision.name] = revision.record.version }
+
+  // A move to the same day uses none of the quota, so it mustn't take up a step.
+  used = quota_used_by(step)
+  @change.edits_used += used
+  if used > 0 { @change.steps.push(step) }
+  amendments
 }
+
+fn Session.remember_parts(edit self, amendments: [Amendment]) {
+  claim @remembers(old @change.meant, amendments)
+
+  for at, amendment in amendments {
+    invariant @remembers(old @change.meant, amendments[..at])
+
+    for name in amendment.needs() {
+      if @change.meant.has(name) { continue }
+      @change.meant[name] = @draft.serial_of(name) else panic("an edit's parts have been checked")
+    }
+  }
+}
+
+// The change remembers each part that the amendments need, and goes on meaning those that it did.
+spec fn Session.remembers(self, earlier: Meant, amendments: [Amendment]) -> Bool {
+  every name: PartName {
+    if earlier.has(name) {
+      @change.meant.get(name) == earlier.get(name)
+    } else if amendments.any(each => each.needs().has(name)) {
+      @change.meant.has(name) and @change.meant.get(name) == @draft.serial_of(name)
+    } else {
+      not @change.meant.has(name)
+    }
+  }
+}
+
+// ## Committing
 
 // Makes the change in the latest state, which may have other people's changes that the session
 // never saw, and returns the products that it affects there. If this fails, discard the state.

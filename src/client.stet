@@ -1,7 +1,7 @@
 // Carries out one client's requests. A write gets its reply only once it's on disk.
 import error
 import server/rules
-import ./changes { Change, Session }
+import ./changes { Change, PlannedEdit, Session }
 import ./cursors { Cursor, Snapshot, Start }
 import ./protocol { Browse, Command, CursorId, Edit, Request }
 import ./queries
@@ -167,33 +167,33 @@ fn Client.cursor(edit self, id: CursorId) -> edit Cursor fails Refusal {
 }
 
 // An edit is made in place, so it first asks for room. One SET may double a list that's full, and a
-// prepared edit takes about as much again as it has already.
+// planned edit takes about as much again as it has already.
 fn Client.draft(edit self, wanted: Edit) -> Text {
   edit session = @session else fail Refusal.no_session
-  match wanted {
+  planned = match wanted {
     :dates(period) => {
       session.period = period
-      "OK"
-    }
-    :set(slot, usage) => {
-      work.check_room(work.memory_held() / 2)
-      replies.displaced([session.set(slot, usage)])
-    }
-    :replace(outgoing, incoming) => {
-      replacement = long_read(() => session.prepare_replacement(outgoing, incoming))
-      work.check_room(work.memory_held())
-      replies.displaced(session.replace(replacement))
+      return "OK"
     }
     :name(name) => {
       session.name(name)
-      "OK"
+      return "OK"
     }
-    :revise(name, action) => {
-      prepared = long_read(() => session.prepare(name, action))
-      work.check_room(work.memory_held())
-      replies.displaced(session.revise(prepared))
+    :set(slot, usage) => {
+      work.check_room(work.memory_held() / 2)
+      session.plan_set(slot, usage)
     }
+    :replace(outgoing, incoming) => plan_large(() => session.plan_replacement(outgoing, incoming))
+    :revise(name, action) => plan_large(() => session.plan_revision(name, action))
   }
+
+  replies.displaced(session.add_edit(planned))
+}
+
+fn plan_large(plan: pure fn() -> PlannedEdit fails Refusal) -> PlannedEdit {
+  planned = long_read(plan)
+  work.check_room(work.memory_held())
+  planned
 }
 
 fn Client.whole_change(self) -> read Change {

@@ -91,7 +91,7 @@ spec fn is_recorded(state: State, name: ChangeName, slot: Slot, day: Day) -> Boo
 }
 
 // Works out an action from the record alone. The parts lists may not hold what it expects.
-pub fn plan(state: State, name: ChangeName, action: Action) -> Revision {
+pub fn revision_for(state: State, name: ChangeName, action: Action) -> Revision {
   // **Only the record's positions, and only days that hold what it expects.**
   claim if succeeds {
     result.name == name

@@ -531,7 +531,15 @@ pub fn State.write(edit self, take rewrite: Rewrite) {
   }
 
   @entry_count = rewrite.entry_count
-  for slot, schedule in take rewrite.schedules {
+  spec slots = rewrite.schedules.keys()
+  for at, (slot, schedule) in (take rewrite.schedules).into_list() {
+    invariant every other: Slot {
+      written = if slots[..at].has(other) { (old rewrite).schedules.get(other) } else { none }
+      every day: Day {
+        @on(other, day) == (written else (old self).schedule(other)).on(day)
+      }
+    }
+
     if schedule.size() == 0 { @schedules.remove(slot) } else { @schedules.put(slot, schedule) }
   }
 }

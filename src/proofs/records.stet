@@ -14,7 +14,7 @@ pub fn move_and_cancel(edit state: State, name: ChangeName, dates: [Day], origin
     invariant if is_exact(old state, name, original) { is_exact(state, name, original) }
 
     spec earlier = state
-    revision = plan(state, name, :move(date))
+    revision = revision_for(state, name, :move(date))
     Step.revise(copy revision).work_out_and_write(edit state, current_parts)
     prove if is_exact(earlier, name, original) { is_exact(state, name, original) } by {
       if date < (earlier.record_named(name)?.first_day else date) {
@@ -26,7 +26,7 @@ pub fn move_and_cancel(edit state: State, name: ChangeName, dates: [Day], origin
   }
 
   spec moved = state
-  revision = plan(state, name, :cancel)
+  revision = revision_for(state, name, :cancel)
   Step.revise(copy revision).work_out_and_write(edit state, current_parts)
   prove if is_exact(moved, name, original) {
     every slot: Slot {
