@@ -1,14 +1,14 @@
 // Carries out one client's requests. A write gets its reply only once it's on disk.
-import error
-import server/rules
 import ./changes { Change, PlannedEdit, Session }
 import ./cursors { Cursor, Snapshot, Start }
+import ./memory
 import ./protocol { Browse, Command, CursorId, Edit, Request }
 import ./queries
 import ./refusal { Refusal }
 import ./replies
+import ./saving { save, save_with_receipt }
 import ./state { State, database }
-import ./work { long_read, save }
+import ./work { offload }
 
 const max_cursors = 16
 
@@ -26,7 +26,7 @@ pub type Client {
 pub fn Client.new() -> Client { Client {} }
 
 // Returns the reply, without its last newline. `sent` is none for a line that isn't a command. It
-// only fails if the store does.
+// only fails if a write may or may not have been saved.
 pub fn Client.respond(edit self, sent: Command?) -> Text {
   // **A mistyped command loses nothing.**
   claim if sent is none {
@@ -62,7 +62,7 @@ pub fn Client.respond(edit self, sent: Command?) -> Text {
     if command.verb.shapes_change { @has_refused_edit = true }
     match failure {
       Refusal(refusal) => "ERR {refusal.words()}"
-      error.Error(problem) => fail problem
+      saving.Unconfirmed(doubt) => fail doubt
     }
   }
 }
@@ -84,20 +84,18 @@ fn Client.run(edit self, request: Request) -> Text {
 
   match request {
     :add(name, kind) => {
-      serial =
-        save(() => database.change(rules.no_caller(), (state, _) => state.add_part(name, kind)))
+      serial = save(state => state.add_part(name, kind))
       if edit @session is some(session) { session.note_added(name, serial) }
     }
-    :mark(name, kind) =>
-      save(() => database.change(rules.no_caller(), (state, _) => state.mark_part(name, kind)))
+    :mark(name, kind) => save(state => state.mark_part(name, kind))
     :remove(name) => {
       if @session is not none { fail Refusal.in_session }
-      save(() => database.change(rules.no_caller(), (state, _) => state.remove_part(name)))
+      save(state => state.remove_part(name))
     }
     :query(query) => {
-      if @session is some(session) { return long_read(() => queries.answer(session.draft, query)) }
+      if @session is some(session) { return offload(() => queries.answer(session.draft, query)) }
       saved = database.state()
-      return long_read(() => queries.answer(saved, query))
+      return offload(() => queries.answer(saved, query))
     }
     :browse(wanted) => return @browse(wanted)
     :begin(period) => {
@@ -108,7 +106,7 @@ fn Client.run(edit self, request: Request) -> Text {
     :draft(wanted) => return @draft(wanted)
     :show_draft => {
       session = @session else fail Refusal.no_session
-      return long_read(() => replies.effect(session.net_effect()))
+      return offload(() => replies.effect(session.net_effect()))
     }
     :resume => {
       if @session is none { fail Refusal.no_session }
@@ -142,16 +140,16 @@ fn Client.browse(edit self, wanted: Browse) -> Text {
 fn Client.open_cursor(edit self, start: Start) -> Cursor {
   edit session = @session else {
     saved = database.state()
-    return long_read(() => Cursor(saved, Snapshot(saved), start))
+    return offload(() => Cursor(saved, Snapshot(saved), start))
   }
 
-  if session.snapshot.is_far_behind() { session.snapshot = long_read(() => session.freeze()) }
-  long_read(() => Cursor(session.draft, session.snapshot, start))
+  if session.snapshot.is_far_behind() { session.snapshot = offload(() => session.freeze()) }
+  offload(() => Cursor(session.draft, session.snapshot, start))
 }
 
 // This moves a copy, so that a request that's cut short leaves the cursor where it was.
 fn read_on(edit cursor: Cursor, count: Int) -> Text {
-  (reply, moved) = long_read(() => {
+  (reply, moved) = offload(() => {
     var scratch = copy cursor
     rows = scratch.next_rows(count)
     (replies.tree(rows), scratch)
@@ -166,8 +164,6 @@ fn Client.cursor(edit self, id: CursorId) -> edit Cursor fails Refusal {
   cursor
 }
 
-// An edit is made in place, so it first asks for room. One SET may double a list that's full, and a
-// planned edit takes about as much again as it has already.
 fn Client.draft(edit self, wanted: Edit) -> Text {
   edit session = @session else fail Refusal.no_session
   planned = match wanted {
@@ -180,7 +176,7 @@ fn Client.draft(edit self, wanted: Edit) -> Text {
       return "OK"
     }
     :set(slot, usage) => {
-      work.check_room(work.memory_held() / 2)
+      memory.check_before_small_edit()
       session.plan_set(slot, usage)
     }
     :replace(outgoing, incoming) => plan_large(() => session.plan_replacement(outgoing, incoming))
@@ -191,8 +187,8 @@ fn Client.draft(edit self, wanted: Edit) -> Text {
 }
 
 fn plan_large(plan: pure fn() -> PlannedEdit fails Refusal) -> PlannedEdit {
-  planned = long_read(plan)
-  work.check_room(work.memory_held())
+  planned = offload(plan)
+  memory.check_before_large_edit()
   planned
 }
 
@@ -205,27 +201,13 @@ fn Client.whole_change(self) -> read Change {
 fn Client.check(self) -> Text {
   change = @whole_change()
   saved = database.state()
-  long_read(() => replies.products(change.rehearse(saved)))
+  offload(() => replies.products(change.rehearse(saved)))
 }
 
 // A commit that's refused leaves the session open, so that the engineer can mend it.
 fn Client.commit(edit self) -> Text {
   change = @whole_change()
-  receipt = Random.below(Int.max_value())
-  commits_before = database.state().commit_count()
-  reply = save(
-    () => database.change(rules.no_caller(), (state, _) => {
-      state.add_receipt(receipt)
-      replies.products(change.apply(edit state))
-    }),
-
-    // Unlike a read, a change sees all that's on its way to the disk.
-    () => database.change(
-      rules.no_caller(),
-      (state, _) => state.lacks_receipt(receipt, commits_before),
-    ),
-  )
-
+  reply = save_with_receipt(state => replies.products(change.apply(edit state)))
   @session = none
   reply
 }

@@ -67,11 +67,8 @@ test "an ADD or a MARK that runs out of time holds up the commit" {
   with saved_state.Store = database.open_in("data") {
     var client = client_at_work()
     request = each("ADD nut part", "MARK bolt product")
-    reply = tasks.limit_waits(0s, () => client.ask(request)) catch failure {
-      if failure.had_no_effect() { "no effect" } else { "unconfirmed" }
-    }
-
-    expect reply == "no effect"
+    reply = tasks.limit_waits(0s, () => client.ask(request))
+    expect reply == "ERR not_saved"
     afterward = ["COMMIT", "RESUME", "COMMIT"].map(next => client.ask(next))
     expect afterward == ["ERR incomplete", "OK", "OK 1\nbike 2027-01-01"]
   }

@@ -22,7 +22,7 @@ pub type Refusal =
   | too_complex
   | overflow
   | busy
-  | no_memory
+  | not_saved
   | no_cursor
   | full(quota: Text)
 
@@ -48,7 +48,7 @@ pub fn Refusal.words(self) -> Text {
     :too_complex => "too_complex"
     :overflow => "overflow"
     :busy => "busy"
-    :no_memory => "not_saved"
+    :not_saved => "not_saved"
     :no_cursor => "no_cursor"
     :full(quota) => "full {quota}"
   }

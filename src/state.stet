@@ -1,4 +1,4 @@
-// The saved tables. Only this module's parts, in state/, can read or edit them.
+// The saved tables. The code that reads and edits them is in state/.
 part state/catalog
 part state/lists
 part state/where_used
@@ -14,6 +14,7 @@ import ./days { Day, Period }
 import ./parts { ChangeName, Kind, PartName, Position, Quantity, Slot, Usage }
 import ./paths
 import ./refusal { Refusal }
+import ./saving { Receipts }
 import ./schedules { Schedule, Span }
 
 const max_parts = 100_000
@@ -24,8 +25,6 @@ const max_entries_per_position = 200
 
 const max_records = 100_000
 const max_record_rows = 500_000
-
-const receipts_kept = 10_000
 
 // Tells a part from any other that has had its name. Parts that an older build added all have 0.
 pub type Serial = Int
@@ -49,9 +48,7 @@ pub type State {
   entry_count: Int = 0,
   records: store.Table<ChangeName, Record> = store.Table(max_rows: max_records),
   record_rows: store.Table<RowKey, SavedRow> = store.Table(max_rows: max_record_rows),
-
-  // A random number from each of the latest commits, which are numbered from 1 at each startup.
-  receipts: store.Table<Int, Int, store.Unsaved> = store.Table(),
+  pub receipts: Receipts = store.Table(),  // src/saving.stet keeps these, and says why.
 }
 
 pub State is store.Tables
@@ -59,19 +56,3 @@ pub State is store.Tables
 pub const database = saved_state.Database<State>.new()
 
 pub fn State.new() -> State { State {} }
-
-// ## Receipts
-
-pub fn State.commit_count(self) -> Int { @receipts.all().reversed().limit(1).keys().first() else 0 }
-
-pub fn State.add_receipt(edit self, receipt: Int) {
-  number = @commit_count() + 1
-  @receipts.insert(number, receipt)
-  @receipts.remove(number - receipts_kept)
-}
-
-// Whether it's certain that no commit after the first `commits_before` had this receipt.
-pub fn State.lacks_receipt(self, receipt: Int, commits_before: Int) -> Bool {
-  later = @receipts.all().after(commits_before).values()
-  later.size == @commit_count() - commits_before and not later.has(receipt)
-}

@@ -3,8 +3,9 @@ import net
 import tasks
 import server/listener
 import ./client { Client }
+import ./memory
 import ./protocol
-import ./work
+import ./saving { Unconfirmed }
 
 const max_line_size = 1_024
 
@@ -23,7 +24,7 @@ pub const options: listener.Options = listener.Options {
 
   // Passing one of these ends the connection and loses its session, so they're only for a bug. It's
   // the quotas that bound what a client may hold.
-  limits: tasks.Limits { cpu: :per_slice(10s), memory: work.max_connection_memory },
+  limits: tasks.Limits { cpu: :per_slice(10s), memory: memory.max_per_connection },
 }
 
 pub fn handle_connection(edit connection: listener.Connection) {
@@ -40,10 +41,8 @@ fn answer_requests(edit connection: listener.Connection) {
     command = protocol.split(line)
 
     // allow(lost-edit): A session's draft is never saved. Its commit makes the edits again.
-    reply = caller.respond(command) catch failure {
-      Log.line("can't save a change: {failure}")
-      if not failure.had_no_effect() { return send_reply(edit connection, "ERR unconfirmed") }
-      "ERR not_saved"
+    reply = caller.respond(command) catch Unconfirmed(_) {
+      return send_reply(edit connection, "ERR unconfirmed")
     }
 
     send_reply(edit connection, reply)
