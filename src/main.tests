@@ -3,48 +3,12 @@ import tasks
 import server/scenarios {
   checkpoint, close, power_loss, send_sigterm, set_disk_fault, start, write_bytes,
 }
+import ./scenes/fixtures {
+  original_hub, rivets_from, rows, send, send_all, with_bike, with_named_change, with_server,
+  with_two_products,
+}
 
 with scenarios
-
-fn with_server(scenario: fn()) {
-  scenarios.run(main, settings: ["--listen", "127.0.0.1:8090"], scenario)
-}
-
-// Sends a request on the named connection, which stays open. Returns the reply, which is empty if
-// there wasn't one.
-fn send(connection: Str, request: Str) -> Text {
-  write_bytes(connection, "{request}\n", 10s).bytes().utf8_lossy().trim_end()
-}
-
-fn send_all(connection: Str, requests: [Str]) {
-  for request in requests { expect send(connection, request).starts_with("OK") }
-}
-
-fn rows(lines: [Str]) -> Text { "OK {lines.size}\n{lines.join("\n")}" }
-
-// Starts the server with two products that share a wheel, from the start of 2027.
-fn with_bikes(scenario: fn()) {
-  with_server(() => {
-    for name in ["bike", "trike"] { send_all("setup", ["ADD {name} product"]) }
-    for name in ["wheel", "hub", "spoke", "bolt", "screw"] {
-      send_all("setup", ["ADD {name} part"])
-    }
-
-    send_all("setup", [
-      "BEGIN 2027-01-01",
-      "SET bike 10 wheel 2",
-      "SET bike 20 bolt 5",
-      "SET trike 10 wheel 3",
-      "SET wheel 10 hub 1",
-      "SET wheel 20 spoke 32",
-      "SET hub 10 bolt 4",
-      "COMMIT",
-    ])
-    scenario()
-  })
-}
-
-const original_hub = "OK 1\nhub 10 bolt 4 2027-01-01 9999-12-31"
 
 // ## Connections and parts
 
@@ -116,7 +80,7 @@ test "a shutdown doesn't wait for an idle client" {
 // ## Change sessions
 
 test "a change is private until its commit, and covers just its own days" {
-  with_bikes(() => {
+  with_two_products(() => {
     send_all("ann", ["BEGIN 2027-03-01 2027-03-31"])
     expect send("ann", "SET hub 10 screw 6") == rows(["hub 10 bolt 4 2027-03-01 2027-03-31"])
     send_all("ann", ["DATES 2028-03-01", "CLEAR hub 10"])
@@ -136,15 +100,15 @@ test "a change is private until its commit, and covers just its own days" {
 }
 
 test "a session can use a part that was added after it began" {
-  with_bikes(() => {
+  with_two_products(() => {
     send_all("ann", ["BEGIN 2027-03-01"])
-    send_all(each("ann", "bo"), ["ADD rivet part"])
-    send_all("ann", ["SET hub 10 rivet 4", "USED rivet 2027-03-01", "COMMIT"])
+    send_all(each("ann", "bo"), ["ADD nut part"])
+    send_all("ann", ["SET hub 10 nut 4", "USED nut 2027-03-01", "COMMIT"])
   })
 }
 
 test "an abort or a lost connection discards the change" {
-  with_bikes(() => {
+  with_two_products(() => {
     send_all("ann", ["BEGIN 2027-03-01", "CLEAR hub 10"])
     if each(true, false) { send_all("ann", ["ABORT"]) } else { close("ann") }
     for request in ["COMMIT", "ABORT", "RESUME", "CLEAR hub 10"] {
@@ -156,7 +120,7 @@ test "an abort or a lost connection discards the change" {
 }
 
 test "an argument that isn't UTF-8 is refused like any other, and the change is kept" {
-  with_bikes(() => {
+  with_two_products(() => {
     send_all("ann", ["BEGIN 2027-01-01", "CLEAR hub 10"])
     var request = copy "SET hub 20 wh".bytes
     request.push(0xe9)  // An é in Latin-1.
@@ -170,7 +134,7 @@ test "an argument that isn't UTF-8 is refused like any other, and the change is 
 }
 
 test "a change can't run over one that's scheduled later, but can stop short of it" {
-  with_bikes(() => {
+  with_two_products(() => {
     send_all("bo", ["BEGIN 2031-06-01", "SET hub 10 bolt 8", "COMMIT"])
     send_all("ann", ["BEGIN 2027-03-01 2031-06-01"])
     expect send("ann", "SET hub 10 screw 4") == "ERR conflict hub 10 2031-06-01"
@@ -179,7 +143,7 @@ test "a change can't run over one that's scheduled later, but can stop short of 
 }
 
 test "a commit is refused whole if another has changed even one of its days" {
-  with_bikes(() => {
+  with_two_products(() => {
     send_all("ann", ["BEGIN 2027-03-01", "SET hub 10 screw 4", "SET wheel 20 spoke 36"])
     send_all("bo", ["BEGIN 9999-12-31", "CLEAR wheel 20", "COMMIT"])
     expect send("ann", "COMMIT") == "ERR conflict wheel 20 9999-12-31"
@@ -188,7 +152,7 @@ test "a commit is refused whole if another has changed even one of its days" {
 }
 
 test "changes to one position on different days don't conflict" {
-  with_bikes(() => {
+  with_two_products(() => {
     send_all("ann", ["BEGIN 2027-01-01 2027-03-31", "SET hub 10 screw 4"])
     send_all("bo", ["BEGIN 2027-04-01", "SET hub 10 bolt 8", "COMMIT"])
     send_all("ann", ["COMMIT"])
@@ -198,7 +162,7 @@ test "changes to one position on different days don't conflict" {
 }
 
 test "a script that doesn't read its replies can't commit half of a change" {
-  with_bikes(() => {
+  with_two_products(() => {
     mistake = each("SET hub 20 scerw 4", "SET hub 20 screw", "DATES soon", "BEGIN 2028-01-01")
     replies = send("ann", "BEGIN 2027-03-01\nCLEAR hub 10\n{mistake}\nCOMMIT\nCOMMIT")
     expect replies.ends_with("ERR incomplete\nERR incomplete")
@@ -207,7 +171,7 @@ test "a script that doesn't read its replies can't commit half of a change" {
 }
 
 test "when two engineers fill one position at once, only one succeeds" {
-  with_bikes(() => {
+  with_two_products(() => {
     for part in ["bolt", "screw"] { send_all(part, ["BEGIN 2027-03-01", "SET hub 20 {part} 1"]) }
     replies = simulate(only: [], () => tasks.map(["bolt", "screw"], part => send(part, "COMMIT")))
 
@@ -218,7 +182,7 @@ test "when two engineers fill one position at once, only one succeeds" {
 }
 
 test "a commit that can't be saved isn't seen, and can be sent again" {
-  with_bikes(() => {
+  with_two_products(() => {
     send_all("ann", ["BEGIN 2027-01-01", "CLEAR hub 10"])
     set_disk_fault(:full)
     expect send("ann", "COMMIT") == "ERR not_saved"
@@ -231,7 +195,7 @@ test "a commit that can't be saved isn't seen, and can be sent again" {
 }
 
 test "whatever fails, a change is saved whole or not at all, and a confirmed one is kept" {
-  with_bikes(() => {
+  with_two_products(() => {
     send_all("ann", ["BEGIN 2027-01-01", "CLEAR hub 10", "SET spoke 10 screw 1"])
     reply = simulate(() => send("ann", "COMMIT"))
 
@@ -244,17 +208,8 @@ test "whatever fails, a change is saved whole or not at all, and a confirmed one
 
 // ## Slips
 
-// Starts the server with a bike that has four bolts, and a rivet that isn't used yet.
-fn with_bolted_bike(scenario: fn()) {
-  with_server(() => {
-    send_all("setup", ["ADD bike product", "ADD bolt part", "ADD rivet part"])
-    send_all("setup", ["BEGIN 2027-01-01", "SET bike 10 bolt 4", "COMMIT"])
-    scenario()
-  })
-}
-
 test "a mistyped command keeps the draft and the cursors, and holds up the commit until RESUME" {
-  with_bolted_bike(() => {
+  with_bike(() => {
     send_all("ann", ["BEGIN 2027-03-01", "SET bike 10 rivet 6", "EXPAND bike 2027-03-01"])
     expect send("ann", "STE bike 20 bolt 1") == "ERR unknown"
     expect send("ann", "NEXT 1") == rows(["1 10 rivet 6 6 leaf"])
@@ -265,43 +220,43 @@ test "a mistyped command keeps the draft and the cursors, and holds up the commi
     expect send("ann", "RESUME") == "OK"
     expect send("ann", "COMMIT") == rows(["bike 2027-03-01"])
     expect send("ann", "TOTALS bike 2027-03-01") == rows(["bolt 1", "rivet 6"])
-    expect send("ann", "TOTALS bike 2027-02-28") == rows(["bolt 4"])
+    expect send("ann", "TOTALS bike 2027-02-28") == rows(["bolt 8", "wheel 2"])
   })
 }
 
 test "a script with a mistyped DATES can't commit its edits on the wrong days" {
-  with_bolted_bike(() => {
+  with_bike(() => {
     expect send("ann", "BEGIN 2027-03-01\nDATSE 2027-06-01\nSET bike 10 rivet 6\nCOMMIT")
-      == "OK\nERR unknown\nOK 1\nbike 10 bolt 4 2027-03-01 9999-12-31\nERR incomplete"
+      == "OK\nERR unknown\nOK 1\nbike 10 wheel 2 2027-03-01 9999-12-31\nERR incomplete"
     send_all("ann", ["ABORT"])
-    expect send("ann", "TOTALS bike 2027-03-01") == rows(["bolt 4"])
+    expect send("ann", "TOTALS bike 2027-03-01") == rows(["bolt 8", "wheel 2"])
   })
 }
 
 test "a mistyped COMMIT doesn't let its change be saved with the next one" {
-  with_bolted_bike(() => {
+  with_bike(() => {
     send_all("ann", ["BEGIN 2027-03-01", "SET bike 10 rivet 6"])
     expect send("ann", "COMIT") == "ERR unknown"
     expect send("ann", "BEGIN 2027-06-01") == "ERR in_session"
     expect send("ann", "SET bike 20 bolt 1") == "OK 0"
     expect send("ann", "COMMIT") == "ERR incomplete"
     send_all("ann", ["ABORT"])
-    expect send("ann", "TOTALS bike 2027-06-01") == rows(["bolt 4"])
+    expect send("ann", "TOTALS bike 2027-06-01") == rows(["bolt 8", "wheel 2"])
   })
 }
 
 test "a mistyped command outside a session keeps the cursors, and doesn't hold up a later one" {
-  with_bolted_bike(() => {
+  with_bike(() => {
     expect send("ann", "EXPAND bike 2027-01-01") == "OK 1"
     expect send("ann", "NXET 1") == "ERR unknown"
-    expect send("ann", "NEXT 1") == rows(["1 10 bolt 4 4 leaf"])
+    expect send("ann", "NEXT 1") == rows(["1 10 wheel 2 2 branch", "2 10 bolt 4 8 leaf"])
     send_all("ann", ["BEGIN 2027-03-01", "SET bike 10 rivet 6"])
     expect send("ann", "COMMIT") == rows(["bike 2027-03-01"])
   })
 }
 
 test "a client of another protocol is closed, even if its first word is one of our commands" {
-  with_bolted_bike(() => {
+  with_bike(() => {
     for (lines, errors) in [
       ("HELLO", "ERR unknown\n"),
       ("SET key value\nPING", "ERR usage SET assembly position part quantity\nERR unknown\n"),
@@ -312,7 +267,7 @@ test "a client of another protocol is closed, even if its first word is one of o
       close("stranger")
     }
 
-    expect send("ann", "PARTS") == rows(["bike product", "bolt part", "rivet part"])
+    expect send("ann", "PARTS") == rows(["bike product", "bolt part", "rivet part", "wheel part"])
   })
 }
 
@@ -333,7 +288,7 @@ test "after one OK, no unknown line closes the connection, but one that's too lo
 }
 
 test "only a RESUME that's accepted after the slip, on its own connection, releases the commit" {
-  with_bolted_bike(() => {
+  with_bike(() => {
     send_all("ann", ["BEGIN 2027-03-01", "SET bike 10 rivet 6", "RESUME"])
     send_all("bo", ["BEGIN 2027-03-01", "SET bike 20 bolt 1"])
     expect send("ann", "RESMUE\nRESUME now") == "ERR unknown\nERR usage RESUME"
@@ -341,30 +296,30 @@ test "only a RESUME that's accepted after the slip, on its own connection, relea
 
     replies = simulate(only: [], () => tasks.map(["ann", "bo"], name => send(name, "COMMIT")))
     expect replies == ["ERR incomplete", rows(["bike 2027-03-01"])]
-    expect send("cy", "TOTALS bike 2027-03-01") == rows(["bolt 5"])
+    expect send("cy", "TOTALS bike 2027-03-01") == rows(["bolt 9", "wheel 2"])
   })
 }
 
 test "a slip in an aborted session doesn't hold up the next one" {
-  with_bolted_bike(() => {
+  with_bike(() => {
     expect send("ann", "BEGIN 2027-03-01\nSTE bike 20 bolt 1\nABORT") == "OK\nERR unknown\nOK"
     send_all("ann", ["BEGIN 2027-03-01", "SET bike 10 rivet 6", "COMMIT"])
   })
 }
 
 test "a script whose new name is taken can't commit its edits to someone else's part" {
-  with_bolted_bike(() => {
+  with_bike(() => {
     send_all("ann", ["BEGIN 2027-03-01"])
     expect send("ann", "ADD bolt part") == "ERR exists bolt"
     expect send("ann", "SET bolt 10 rivet 2") == "OK 0"
     expect send("ann", "COMMIT") == "ERR incomplete"
     send_all("ann", ["ABORT"])
-    expect send("ann", "TOTALS bike 2027-03-01") == rows(["bolt 4"])
+    expect send("ann", "TOTALS bike 2027-03-01") == rows(["bolt 8", "wheel 2"])
   })
 }
 
 test "a refused MARK holds up the commit until RESUME, and a refused read doesn't" {
-  with_bolted_bike(() => {
+  with_bike(() => {
     send_all("ann", ["BEGIN 2027-03-01"])
     expect send("ann", "MARK trike product") == "ERR no_part trike"
     send_all("ann", ["SET bike 10 rivet 6"])
@@ -376,7 +331,7 @@ test "a refused MARK holds up the commit until RESUME, and a refused read doesn'
 }
 
 test "an ADD that's refused before BEGIN holds up nothing" {
-  with_bolted_bike(() => {
+  with_bike(() => {
     expect send("ann", "ADD bolt part") == "ERR exists bolt"
     send_all("ann", ["BEGIN 2027-03-01", "SET bike 10 rivet 6"])
     expect send("ann", "COMMIT") == rows(["bike 2027-03-01"])
@@ -384,7 +339,7 @@ test "an ADD that's refused before BEGIN holds up nothing" {
 }
 
 test "an ADD or a MARK that can't be saved holds up the commit, even after it's sent again" {
-  with_bolted_bike(() => {
+  with_bike(() => {
     request = each("ADD nut part", "MARK rivet product")
     send_all("ann", ["BEGIN 2027-03-01", "SET bike 10 rivet 6"])
     set_disk_fault(:full)
@@ -393,21 +348,22 @@ test "an ADD or a MARK that can't be saved holds up the commit, even after it's 
     set_disk_fault(:ok)
     expect send("ann", request) == "OK"
     expect send("ann", "COMMIT") == "ERR incomplete"
-    expect send("bo", "TOTALS bike 2027-03-01") == rows(["bolt 4"])
+    expect send("bo", "TOTALS bike 2027-03-01") == rows(["bolt 8", "wheel 2"])
     send_all("ann", ["RESUME", "COMMIT"])
   })
 }
 
 test "an ADD or a MARK that succeeds is saved at once, even if the change is held up and aborted" {
-  with_bolted_bike(() => {
+  with_bike(() => {
     expect send("ann", "BEGIN 2027-03-01\nADD nut") == "OK\nERR usage ADD name product|part"
     send_all("ann", ["ADD nut part", "MARK rivet product", "ABORT"])
-    expect send("bo", "PARTS") == rows(["bike product", "bolt part", "nut part", "rivet product"])
+    expect send("bo", "PARTS")
+      == rows(["bike product", "bolt part", "nut part", "rivet product", "wheel part"])
   })
 }
 
 test "when scripts add and fill the same new assembly at once, only the one that added it commits" {
-  with_bolted_bike(() => {
+  with_bike(() => {
     for at in 1..=3 { send_all("script-{at}", ["BEGIN 2027-03-01"]) }
     replies = simulate(only: [], () => tasks.map([1, 2, 3], at => {
       script = ["ADD rack part", "SET rack {at} bolt 2", "COMMIT"]
@@ -421,12 +377,12 @@ test "when scripts add and fill the same new assembly at once, only the one that
 }
 
 test "whatever fails, a script's edits aren't saved without its ADD" {
-  with_bolted_bike(() => {
+  with_bike(() => {
     send_all("ann", ["BEGIN 2027-03-01", "SET bike 10 rivet 6"])
     _ = simulate(() => send("ann", "ADD nut part\nCOMMIT"))
 
-    is_unchanged = send("bo", "TOTALS bike 2027-03-01") == rows(["bolt 4"])
-    has_nut = send("bo", "PARTS bolt") == rows(["nut part", "rivet part"])
+    is_unchanged = send("bo", "TOTALS bike 2027-03-01") == rows(["bolt 8", "wheel 2"])
+    has_nut = send("bo", "PARTS bolt") == rows(["nut part", "rivet part", "wheel part"])
     expect is_unchanged or has_nut
   })
 }
@@ -434,7 +390,7 @@ test "whatever fails, a script's edits aren't saved without its ADD" {
 // ## Cycles
 
 test "an assembly can't contain itself, directly or through others" {
-  with_bikes(() => {
+  with_two_products(() => {
     send_all("ann", ["BEGIN 2027-03-01", "SET hub 20 hub 1"])
     expect send("ann", "COMMIT") == "ERR cycle 2027-03-01 hub"
     send_all("ann", ["SET hub 20 bike 1"])
@@ -444,7 +400,7 @@ test "an assembly can't contain itself, directly or through others" {
 }
 
 test "a cycle with a change that's scheduled for years later is refused, and can be mended" {
-  with_bikes(() => {
+  with_two_products(() => {
     send_all("bo", ["BEGIN 2040-02-29 2040-02-29", "SET hub 20 screw 1", "COMMIT"])
     send_all("ann", ["BEGIN 2027-03-01", "SET screw 10 wheel 1"])
     expect send("ann", "COMMIT") == "ERR cycle 2040-02-29 wheel hub screw"
@@ -453,13 +409,13 @@ test "a cycle with a change that's scheduled for years later is refused, and can
 }
 
 test "one change can turn an assembly inside out" {
-  with_bikes(() => {
+  with_two_products(() => {
     send_all("ann", ["BEGIN 2027-03-01", "SET hub 20 wheel 1", "CLEAR wheel 10", "COMMIT"])
   })
 }
 
 test "when three engineers each commit a third of a cycle at once, one is refused" {
-  with_bikes(() => {
+  with_two_products(() => {
     ring = ["bolt", "screw", "spoke"]
     for at, part in ring {
       send_all(part, ["BEGIN 203{at}-01-01", "SET {part} 10 {ring[(at + 1) % 3]} 1"])
@@ -474,7 +430,7 @@ test "when three engineers each commit a third of a cycle at once, one is refuse
 // ## Replacing a part everywhere
 
 test "a replacement reaches every use in its period, and keeps scheduled quantities" {
-  with_bikes(() => {
+  with_two_products(() => {
     send_all("bo", ["BEGIN 2027-06-01", "SET hub 10 bolt 8", "COMMIT"])
     send_all("ann", ["BEGIN 2027-03-01 2027-12-31"])
     expect send("ann", "REPLACE bolt screw") == rows([
@@ -494,7 +450,7 @@ test "a replacement reaches every use in its period, and keeps scheduled quantit
 }
 
 test "a replacement is refused if someone has used the old part meanwhile" {
-  with_bikes(() => {
+  with_two_products(() => {
     send_all("ann", ["BEGIN 2027-03-01", "REPLACE bolt screw"])
     send_all("bo", ["BEGIN 2029-01-01", "SET trike 20 bolt 7", "COMMIT"])
     expect send("ann", "COMMIT") == "ERR conflict trike 20 2029-01-01"
@@ -502,14 +458,14 @@ test "a replacement is refused if someone has used the old part meanwhile" {
 }
 
 test "a change can make an exception to its own replacement" {
-  with_bikes(() => {
+  with_two_products(() => {
     send_all("ann", ["BEGIN 2027-03-01", "REPLACE bolt screw", "SET hub 10 bolt 4", "COMMIT"])
     expect send("ann", "LINES hub") == original_hub
   })
 }
 
 test "a replacement that a quota refuses partway leaves the draft as it was" {
-  with_bikes(() => {
+  with_two_products(() => {
     fill_hub = List.filled_by(199, n => "DATES {2100 + n}-01-01\nSET hub 10 bolt {n + 10}")
     expect not send("ann", "BEGIN 2027-03-01\n{fill_hub.join("\n")}").contains("ERR")
     send_all("ann", ["DATES 2027-03-01"])
@@ -519,7 +475,7 @@ test "a replacement that a quota refuses partway leaves the draft as it was" {
 }
 
 test "a replacement that wouldn't fit partway is refused at once, and not by its commit" {
-  with_bikes(() => {
+  with_two_products(() => {
     // The position is full. Splitting its first line takes an entry, and its last line frees one.
     fill_hub = List.filled_by(198, n => "DATES {2100 + n}-01-01\nSET hub 10 screw {n + 10}")
     expect not send("bo", "BEGIN 2027-03-01\n{fill_hub.join("\n")}").contains("ERR")
@@ -532,7 +488,7 @@ test "a replacement that wouldn't fit partway is refused at once, and not by its
 }
 
 test "a replacement can change every line of a position that's full" {
-  with_bikes(() => {
+  with_two_products(() => {
     fill_hub = List.filled_by(199, n => "DATES {2100 + n}-01-01\nSET hub 10 bolt {n + 10}")
     expect not send("bo", "BEGIN 2027-03-01\n{fill_hub.join("\n")}\nCOMMIT").contains("ERR")
     original = send("bo", "LINES hub")
@@ -543,7 +499,7 @@ test "a replacement can change every line of a position that's full" {
 }
 
 test "a replacement needs two different parts that exist" {
-  with_bikes(() => {
+  with_two_products(() => {
     send_all("ann", ["BEGIN 2027-03-01"])
     expect send("ann", "REPLACE blot screw") == "ERR no_part blot"
     expect send("ann", "REPLACE screw blot") == "ERR no_part blot"
@@ -554,7 +510,7 @@ test "a replacement needs two different parts that exist" {
 // ## Totals
 
 test "totals add up a shared part, as of the build date" {
-  with_bikes(() => {
+  with_two_products(() => {
     send_all("ann", ["BEGIN 2027-03-01", "SET hub 10 screw 6", "COMMIT"])
     expect send("bo", "TOTALS bike 2026-12-31") == "OK 0"
     expect send("bo", "TOTALS bike 2027-02-28") == rows(["bolt 13", "hub 2", "spoke 64", "wheel 2"])
@@ -565,7 +521,7 @@ test "totals add up a shared part, as of the build date" {
 }
 
 test "a draft with a cycle has no totals" {
-  with_bikes(() => {
+  with_two_products(() => {
     send_all("ann", ["BEGIN 2027-03-01", "SET hub 20 wheel 1"])
     expect send("ann", "TOTALS bike 2027-04-01") == "ERR cycle 2027-04-01 wheel hub"
   })
@@ -574,7 +530,7 @@ test "a draft with a cycle has no totals" {
 // ## Cursors
 
 test "an expansion multiplies quantities down each path" {
-  with_bikes(() => {
+  with_two_products(() => {
     expect send("ann", "EXPAND bike 2027-01-01 10") == "OK 1"
     expect send("ann", "NEXT 1 2") == rows(["1 10 wheel 2 20 branch", "2 10 hub 1 20 branch"])
     expect send("ann", "NEXT 1")
@@ -584,7 +540,7 @@ test "an expansion multiplies quantities down each path" {
 }
 
 test "a where-used cursor climbs every path" {
-  with_bikes(() => {
+  with_two_products(() => {
     expect send("ann", "USED bolt 2027-01-01") == "OK 1"
     expect send("ann", "NEXT 1") == rows([
       "1 20 bike 5 5 leaf",
@@ -597,7 +553,7 @@ test "a where-used cursor climbs every path" {
 }
 
 test "a skip leaves out one branch, even if it's sent twice" {
-  with_bikes(() => {
+  with_two_products(() => {
     (rows_read, skip, rest) = each(
       (1, "SKIP 1", rows(["1 20 bolt 5 5 leaf"])),
       (2, "SKIP 1", rows(["2 20 spoke 32 64 leaf", "1 20 bolt 5 5 leaf"])),
@@ -611,7 +567,7 @@ test "a skip leaves out one branch, even if it's sent twice" {
 }
 
 test "a cursor doesn't see a change that's committed while it's open" {
-  with_bikes(() => {
+  with_two_products(() => {
     send_all("ann", ["EXPAND bike 2027-06-01", "NEXT 1 1"])
     send_all(each("ann", "bo"), ["BEGIN 2027-03-01", "REPLACE bolt screw", "COMMIT"])
     expect send("ann", "NEXT 1 2") == rows(["2 10 hub 1 2 branch", "3 10 bolt 4 8 leaf"])
@@ -619,7 +575,7 @@ test "a cursor doesn't see a change that's committed while it's open" {
 }
 
 test "a cursor in a session shows the draft as it was, and stops at a cycle" {
-  with_bikes(() => {
+  with_two_products(() => {
     send_all("ann", ["BEGIN 2027-03-01", "SET hub 10 wheel 1", "EXPAND wheel 2027-03-01"])
     send_all("ann", ["CLEAR hub 10", "ABORT"])
     expect send("ann", "NEXT 1")
@@ -628,7 +584,7 @@ test "a cursor in a session shows the draft as it was, and stops at a cycle" {
 }
 
 test "each cursor keeps the draft as it was, however many edits come before and after it" {
-  with_bikes(() => {
+  with_two_products(() => {
     send_all("ann", ["BEGIN 2027-03-01"])
     sizes = [150, 300, 301, 600]
     for size in sizes {
@@ -645,7 +601,7 @@ test "each cursor keeps the draft as it was, however many edits come before and 
 }
 
 test "a connection has its own cursors, and only so many" {
-  with_bikes(() => {
+  with_two_products(() => {
     expect send("ann", "USED nut 2027-01-01") == "ERR no_part nut"
     for id in 1..=16 { expect send("ann", "USED bolt 2027-01-01") == "OK {id}" }
     expect send("ann", "USED bolt 2027-01-01") == "ERR full cursors"
@@ -658,7 +614,7 @@ test "a connection has its own cursors, and only so many" {
 }
 
 test "a quantity that's too large is reported, and never shown wrong" {
-  with_bikes(() => {
+  with_two_products(() => {
     send_all("ann", ["BEGIN 2027-01-01"])
     for line in ["trike 10 wheel", "wheel 10 hub", "hub 10 bolt", "bolt 10 screw"] {
       send_all("ann", ["SET {line} 1000000000"])
@@ -675,7 +631,7 @@ test "a quantity that's too large is reported, and never shown wrong" {
 // ## Affected products
 
 test "CHECK saves nothing, and COMMIT names the products that are affected by then" {
-  with_bikes(() => {
+  with_two_products(() => {
     send_all("ann", ["BEGIN 2027-03-01", "SET hub 10 screw 4"])
     expect send("ann", "CHECK") == rows(["bike 2027-03-01", "trike 2027-03-01"])
     expect send("bo", "LINES hub") == original_hub
@@ -686,7 +642,7 @@ test "CHECK saves nothing, and COMMIT names the products that are affected by th
 }
 
 test "a product isn't affected unless its whole path is in effect on one day" {
-  with_bikes(() => {
+  with_two_products(() => {
     send_all("ann", ["BEGIN 2027-06-01", "CLEAR trike 10", "SET hub 20 screw 1", "COMMIT"])
     expect send("ann", "PRODUCTS screw 2027-01-01") == rows(["bike 2027-06-01"])
     expect send("ann", "PRODUCTS screw 2027-01-01 2027-05-31") == "OK 0"
@@ -694,7 +650,7 @@ test "a product isn't affected unless its whole path is in effect on one day" {
 }
 
 test "a product inside another is affected, and so is the outer one" {
-  with_bikes(() => {
+  with_two_products(() => {
     send_all("ann", ["MARK wheel product", "BEGIN 2027-03-01", "SET wheel 20 spoke 36"])
     expect send("ann", "COMMIT")
       == rows(["bike 2027-03-01", "trike 2027-03-01", "wheel 2027-03-01"])
@@ -702,7 +658,7 @@ test "a product inside another is affected, and so is the outer one" {
 }
 
 test "an edit that's undone affects nothing" {
-  with_bikes(() => {
+  with_two_products(() => {
     send_all("ann", ["BEGIN 2027-03-01", "CLEAR hub 10", "SET hub 10 bolt 4"])
     expect send("ann", "COMMIT") == "OK 0"
   })
@@ -711,7 +667,7 @@ test "an edit that's undone affects nothing" {
 // ## Named changes
 
 test "a bare SHOW lists the session's net effect, in order, and joins adjoining days" {
-  with_bikes(() => {
+  with_two_products(() => {
     expect send("ann", "SHOW") == "ERR no_session"
     send_all("ann", ["BEGIN 2027-03-01 2027-03-31"])
     expect send("ann", "SHOW") == "OK 0"
@@ -729,32 +685,8 @@ test "a bare SHOW lists the session's net effect, in order, and joins adjoining 
   })
 }
 
-// Starts the server with a change, ECO-1, that has put rivets in place of bolts from March.
-fn with_rivets(scenario: fn()) {
-  with_server(() => {
-    for name in ["bike", "trike"] { send_all("setup", ["ADD {name} product"]) }
-    for name in ["wheel", "bolt", "rivet", "screw"] { send_all("setup", ["ADD {name} part"]) }
-    send_all("setup", [
-      "BEGIN 2027-01-01",
-      "SET bike 10 wheel 2",
-      "SET bike 20 bolt 5",
-      "SET bike 30 rivet 1",
-      "SET trike 10 wheel 3",
-      "SET wheel 10 bolt 4",
-      "COMMIT",
-    ])
-    send_all("setup", ["BEGIN 2027-03-01", "NAME ECO-1", "REPLACE bolt rivet", "COMMIT"])
-    scenario()
-  })
-}
-
-// What `SHOW ECO-1` gets, when that begins on this day.
-fn rivets_from(day: Str) -> Text {
-  rows(["bike 20 bolt 5 rivet 5 {day} 9999-12-31", "wheel 10 bolt 4 rivet 4 {day} 9999-12-31"])
-}
-
 test "a named change leaves a record, which survives a power failure" {
-  with_rivets(() => {
+  with_named_change(() => {
     if each(true, false) {
       power_loss()
       start([])
@@ -771,7 +703,7 @@ test "a named change leaves a record, which survives a power failure" {
 }
 
 test "the last name that's accepted counts, and it may be a part's name too" {
-  with_rivets(() => {
+  with_named_change(() => {
     send_all("ann", ["BEGIN 2027-12-01", "NAME ECO-2", "CLEAR bike 30", "NAME bolt"])
     (request, refusal) = each(
       ("NAME ECO-1", "ERR exists ECO-1"),
@@ -786,7 +718,7 @@ test "the last name that's accepted counts, and it may be a part's name too" {
 }
 
 test "a named change that alters nothing is refused, and a refused read doesn't hold it up" {
-  with_rivets(() => {
+  with_named_change(() => {
     send_all("ann", ["BEGIN 2027-12-01", "NAME ECO-2", "SET bike 30 rivet 1"])
     expect send("ann", "SHOW ECO-2") == "ERR no_change ECO-2"
     expect send("ann", "CHANGES ECO#2") == "ERR bad name"
@@ -796,7 +728,7 @@ test "a named change that alters nothing is refused, and a refused read doesn't 
 }
 
 test "a session sees the records as at its BEGIN, so only its commit finds a name newly taken" {
-  with_rivets(() => {
+  with_named_change(() => {
     send_all("bo", ["BEGIN 2027-12-01", "SET trike 40 screw 1"])
     send_all("ann", ["BEGIN 2027-12-01", "NAME ECO-2", "SET bike 40 screw 1", "COMMIT"])
     expect send("bo", "CHANGES ECO-1\nSHOW ECO-2") == "OK 0\nERR no_change ECO-2"
@@ -808,7 +740,7 @@ test "a session sees the records as at its BEGIN, so only its commit finds a nam
 }
 
 test "when two engineers commit under one name at once, only one succeeds" {
-  with_rivets(() => {
+  with_named_change(() => {
     products = ["bike", "trike"]
     for name in products {
       send_all(name, ["BEGIN 2027-12-01", "NAME ECO-2", "SET {name} 40 screw 1"])
@@ -823,7 +755,7 @@ test "when two engineers commit under one name at once, only one succeeds" {
 }
 
 test "whatever fails, a record and its edits are saved together" {
-  with_rivets(() => {
+  with_named_change(() => {
     send_all("ann", ["BEGIN 2027-01-01", "NAME ECO-2", "CLEAR trike 10"])
     reply = simulate(() => send("ann", "COMMIT"))
 
@@ -844,32 +776,32 @@ test "whatever fails, a record and its edits are saved together" {
 const screws_from_june: List<Str> = [
   "BEGIN 2027-06-01",
   "NAME ECO-2",
-  "SET wheel 10 screw 4",
+  "SET hub 10 screw 4",
   "COMMIT",
 ]
 
 test "a change that a later one builds on can be cancelled only after that one is" {
-  with_rivets(() => {
+  with_named_change(() => {
     send_all("bo", screws_from_june)
     send_all("ann", ["BEGIN 2027-12-01"])
     for request in ["CANCEL ECO-1", "MOVE ECO-1 2027-07-01"] {
-      expect send("ann", request) == "ERR conflict wheel 10 2027-06-01"
+      expect send("ann", request) == "ERR conflict hub 10 2027-06-01"
     }
 
     expect send("ann", "SHOW") == "OK 0"
 
-    expect send("ann", "CANCEL ECO-2") == rows(["wheel 10 screw 4 2027-06-01 9999-12-31"])
+    expect send("ann", "CANCEL ECO-2") == rows(["hub 10 screw 4 2027-06-01 9999-12-31"])
     expect send("ann", "CANCEL ECO-1")
-      == rows(["bike 20 rivet 5 2027-03-01 9999-12-31", "wheel 10 rivet 4 2027-03-01 9999-12-31"])
+      == rows(["bike 20 rivet 5 2027-03-01 9999-12-31", "hub 10 rivet 4 2027-03-01 9999-12-31"])
     expect send("ann", "SHOW") == rows([
       "bike 20 rivet 5 bolt 5 2027-03-01 9999-12-31",
-      "wheel 10 rivet 4 bolt 4 2027-03-01 2027-05-31",
-      "wheel 10 screw 4 bolt 4 2027-06-01 9999-12-31",
+      "hub 10 rivet 4 bolt 4 2027-03-01 2027-05-31",
+      "hub 10 screw 4 bolt 4 2027-06-01 9999-12-31",
     ])
     expect send("ann", "COMMIT") == "ERR incomplete"
     send_all("ann", ["RESUME", "COMMIT"])
 
-    expect send("ann", "LINES wheel") == rows(["wheel 10 bolt 4 2027-01-01 9999-12-31"])
+    expect send("ann", "LINES hub") == rows(["hub 10 bolt 4 2027-01-01 9999-12-31"])
     expect send("ann", "CHANGES")
       == rows(["ECO-1 2027-03-01 cancelled", "ECO-2 2027-06-01 cancelled"])
     expect send("ann", "SHOW ECO-1") == rivets_from("2027-03-01")
@@ -883,10 +815,10 @@ test "a change that a later one builds on can be cancelled only after that one i
 }
 
 test "a cancel that would make a cycle is refused, and the change stays active" {
-  with_rivets(() => {
+  with_named_change(() => {
     send_all("bo", ["BEGIN 2027-05-01", "NAME ECO-2", "CLEAR trike 10", "COMMIT"])
     expect send("bo", "SHOW ECO-2") == rows(["trike 10 wheel 3 - 0 2027-05-01 9999-12-31"])
-    send_all("bo", ["BEGIN 2027-08-01", "SET wheel 20 trike 1", "COMMIT"])
+    send_all("bo", ["BEGIN 2027-08-01", "SET wheel 30 trike 1", "COMMIT"])
 
     send_all("ann", ["BEGIN 2027-12-01"])
     expect send("ann", "CANCEL ECO-2") == "OK 0"
@@ -897,19 +829,20 @@ test "a cancel that would make a cycle is refused, and the change stays active" 
 }
 
 test "a cancel takes out the change's contents whoever put them there, and nothing else" {
-  with_rivets(() => {
+  with_named_change(() => {
     send_all("ann", ["BEGIN 2027-12-01", "CANCEL ECO-1"])
-    send_all("bo", ["BEGIN 2030-01-01", "SET wheel 10 rivet 5", "COMMIT"])
-    expect send("ann", "COMMIT") == "ERR conflict wheel 10 2030-01-01"
+    send_all("bo", ["BEGIN 2030-01-01", "SET hub 10 rivet 5", "COMMIT"])
+    expect send("ann", "COMMIT") == "ERR conflict hub 10 2030-01-01"
 
-    send_all("bo", ["BEGIN 2030-01-01", "SET wheel 10 rivet 4", "COMMIT"])
+    send_all("bo", ["BEGIN 2030-01-01", "SET hub 10 rivet 4", "COMMIT"])
     expect send("ann", "COMMIT") == rows(["bike 2027-03-01", "trike 2027-03-01"])
-    expect send("ann", "TOTALS bike 2030-01-01") == rows(["bolt 13", "rivet 1", "wheel 2"])
+    expect send("ann", "TOTALS bike 2030-01-01")
+      == rows(["bolt 13", "hub 2", "rivet 1", "spoke 64", "wheel 2"])
   })
 }
 
 test "a session can't both have a name and cancel or move, even to the same day" {
-  with_rivets(() => {
+  with_named_change(() => {
     send_all("ann", ["BEGIN 2027-12-01", "NAME ECO-2", "SET bike 30 rivet 1"])
     expect send("ann", "SHOW ECO-2\nCOMMIT") == "ERR no_change ECO-2\nERR empty"
     expect send("ann", each("CANCEL ECO-1", "MOVE ECO-1 2027-03-01")) == "ERR mixed"
@@ -926,7 +859,7 @@ test "a session can't both have a name and cancel or move, even to the same day"
 }
 
 test "when two engineers cancel one change at once, the second is told that it's stale" {
-  with_rivets(() => {
+  with_named_change(() => {
     for name in ["ann", "bo"] { send_all(name, ["BEGIN 2027-12-01", "CANCEL ECO-1"]) }
     replies = simulate(only: [], () => tasks.map(["ann", "bo"], name => send(name, "COMMIT")))
     expect replies.sorted() == ["ERR stale ECO-1", rows(["bike 2027-03-01", "trike 2027-03-01"])]
@@ -934,20 +867,22 @@ test "when two engineers cancel one change at once, the second is told that it's
 }
 
 test "a change can be moved later, and then earlier" {
-  with_rivets(() => {
+  with_named_change(() => {
     send_all("ann", ["BEGIN 2027-12-01"])
     expect send("ann", "MOVE ECO-1 2027-04-01")
-      == rows(["bike 20 rivet 5 2027-03-01 2027-03-31", "wheel 10 rivet 4 2027-03-01 2027-03-31"])
+      == rows(["bike 20 rivet 5 2027-03-01 2027-03-31", "hub 10 rivet 4 2027-03-01 2027-03-31"])
     expect send("ann", "CHANGES") == rows(["ECO-1 2027-04-01 active"])
     expect send("bo", "CHANGES") == rows(["ECO-1 2027-03-01 active"])
     expect send("ann", "COMMIT") == rows(["bike 2027-03-01", "trike 2027-03-01"])
-    expect send("ann", "TOTALS bike 2027-03-31") == rows(["bolt 13", "rivet 1", "wheel 2"])
-    expect send("ann", "TOTALS bike 2027-04-01") == rows(["rivet 14", "wheel 2"])
+    expect send("ann", "TOTALS bike 2027-03-31")
+      == rows(["bolt 13", "hub 2", "rivet 1", "spoke 64", "wheel 2"])
+    expect send("ann", "TOTALS bike 2027-04-01")
+      == rows(["hub 2", "rivet 14", "spoke 64", "wheel 2"])
 
     send_all("ann", ["BEGIN 2027-12-01"])
     expect send("ann", "MOVE ECO-1 2026-12-01") == "ERR conflict bike 20 2026-12-01"
     expect send("ann", "MOVE ECO-1 2027-02-01")
-      == rows(["bike 20 bolt 5 2027-02-01 2027-03-31", "wheel 10 bolt 4 2027-02-01 2027-03-31"])
+      == rows(["bike 20 bolt 5 2027-02-01 2027-03-31", "hub 10 bolt 4 2027-02-01 2027-03-31"])
     expect send("ann", "COMMIT") == "ERR incomplete"
     send_all("ann", ["RESUME"])
     expect send("ann", "COMMIT") == rows(["bike 2027-02-01", "trike 2027-02-01"])
@@ -956,20 +891,20 @@ test "a change can be moved later, and then earlier" {
 }
 
 test "a move leaves a later change to the same position alone" {
-  with_rivets(() => {
+  with_named_change(() => {
     send_all("bo", screws_from_june)
     send_all("ann", ["BEGIN 2027-12-01", "MOVE ECO-1 2027-04-01", "COMMIT"])
-    expect send("ann", "LINES wheel") == rows([
-      "wheel 10 bolt 4 2027-01-01 2027-03-31",
-      "wheel 10 rivet 4 2027-04-01 2027-05-31",
-      "wheel 10 screw 4 2027-06-01 9999-12-31",
+    expect send("ann", "LINES hub") == rows([
+      "hub 10 bolt 4 2027-01-01 2027-03-31",
+      "hub 10 rivet 4 2027-04-01 2027-05-31",
+      "hub 10 screw 4 2027-06-01 9999-12-31",
     ])
     expect send("ann", "SHOW ECO-1") == rivets_from("2027-04-01")
   })
 }
 
 test "a move extends just the rows on the first day, and drops whole rows that it passes" {
-  with_rivets(() => {
+  with_named_change(() => {
     send_all("ann", ["BEGIN 2027-05-01 2027-05-15", "NAME DEV-1", "SET bike 40 screw 2"])
     send_all("ann", ["SET bike 30 rivet 1", "DATES 2027-05-16 2027-05-31", "SET bike 40 screw 2"])
     send_all("ann", ["DATES 2027-07-01 2027-07-31", "SET bike 40 screw 3", "COMMIT"])
@@ -989,7 +924,7 @@ test "a move extends just the rows on the first day, and drops whole rows that i
 }
 
 test "a change can be moved to either end of the calendar, and still be cancelled" {
-  with_rivets(() => {
+  with_named_change(() => {
     send_all("ann", ["BEGIN 2027-05-01", "NAME ECO-2", "SET trike 20 screw 1", "COMMIT"])
     for date in ["0000-01-01", "9999-12-31", "0000-01-01"] {
       send_all("ann", ["BEGIN 2027-12-01", "MOVE ECO-2 {date}", "COMMIT"])
@@ -1002,7 +937,7 @@ test "a change can be moved to either end of the calendar, and still be cancelle
 }
 
 test "a commit is refused if its record has been moved, or its name taken, since it began" {
-  with_rivets(() => {
+  with_named_change(() => {
     send_all("ann", ["BEGIN 2027-12-01", "CANCEL ECO-1"])
     send_all("bo", ["BEGIN 2027-12-01", "MOVE ECO-1 2027-02-01", "COMMIT"])
     expect send("ann", "CHECK\nCOMMIT") == "ERR stale ECO-1\nERR stale ECO-1"
@@ -1018,7 +953,7 @@ test "a commit is refused if its record has been moved, or its name taken, since
 }
 
 test "a record is stale after any commit that altered it, even if another has moved it back" {
-  with_rivets(() => {
+  with_named_change(() => {
     send_all("ann", ["BEGIN 2027-12-01", each("CANCEL ECO-1", "MOVE ECO-1 2027-03-01")])
     send_all("bo", ["BEGIN 2027-12-01", "MOVE ECO-1 2027-03-01", "COMMIT"])
     send_all("bo", ["BEGIN 2027-12-01", "MOVE ECO-1 2027-04-01", "MOVE ECO-1 2027-03-01", "COMMIT"])
@@ -1032,7 +967,7 @@ test "a record is stale after any commit that altered it, even if another has mo
 }
 
 test "a record is stale if a commit has dropped a row, even though its first day is the same" {
-  with_rivets(() => {
+  with_named_change(() => {
     send_all("bo", ["BEGIN 2027-05-01 2027-05-31", "NAME DEV-1", "SET bike 40 screw 2"])
     send_all("bo", ["DATES 2027-05-01", "SET trike 40 screw 2", "COMMIT"])
     send_all("ann", ["BEGIN 2027-12-01", "CANCEL DEV-1"])
@@ -1042,9 +977,9 @@ test "a record is stale if a commit has dropped a row, even though its first day
 }
 
 test "whatever fails, a move or a cancel is saved together with its record" {
-  with_rivets(() => {
+  with_named_change(() => {
     request = each("MOVE ECO-1 2027-04-01", "CANCEL ECO-1")
-    reads = "CHANGES\nSHOW ECO-1\nLINES bike\nLINES wheel"
+    reads = "CHANGES\nSHOW ECO-1\nLINES bike\nLINES hub"
     send_all("ann", ["BEGIN 2027-12-01", request])
     (saved, drafted) = (send("cy", reads), send("ann", reads))
     reply = simulate(() => send("ann", "COMMIT"))
@@ -1056,7 +991,7 @@ test "whatever fails, a move or a cancel is saved together with its record" {
 }
 
 test "a change to a full position can be cancelled, though its first row alone wouldn't fit" {
-  with_rivets(() => {
+  with_named_change(() => {
     fill = List.filled_by(200, n => "DATES {2100 + n}-01-01\nSET trike 20 bolt {n + 1}")
     expect not send("ann", "BEGIN 2027-03-01\n{fill.join("\n")}\nCOMMIT").contains("ERR")
     original = send("ann", "LINES trike")
@@ -1075,77 +1010,68 @@ test "a change to a full position can be cancelled, though its first row alone w
 
 // ## Removing a part
 
-// Starts the server with a bike, and a part that was added by mistake.
-fn with_typo(scenario: fn()) {
-  with_server(() => {
-    send_all("setup", ["ADD bike product", "ADD wheel part", "ADD bolt part", "ADD wheeel part"])
-    send_all("setup", ["BEGIN 2027-01-01", "SET bike 10 wheel 2", "SET wheel 10 bolt 4", "COMMIT"])
-    scenario()
-  })
-}
-
-const parts_with_typo = "OK 4\nbike product\nbolt part\nwheeel part\nwheel part"
-const parts_without_typo = "OK 3\nbike product\nbolt part\nwheel part"
+const parts_with_rivet = "OK 4\nbike product\nbolt part\nrivet part\nwheel part"
+const parts_without_rivet = "OK 3\nbike product\nbolt part\nwheel part"
 
 test "a removed part stays gone after a power failure, and its name can be taken again" {
-  with_typo(() => {
-    expect send("ann", "REMOVE wheeel") == "OK"
-    expect send("ann", "PARTS") == parts_without_typo
+  with_bike(() => {
+    expect send("ann", "REMOVE rivet") == "OK"
+    expect send("ann", "PARTS") == parts_without_rivet
 
     power_loss()
     start([])
-    expect send("bo", "PARTS") == parts_without_typo
-    for request in ["REMOVE wheeel", "LINES wheeel", "MARK wheeel product"] {
-      expect send("bo", request) == "ERR no_part wheeel"
+    expect send("bo", "PARTS") == parts_without_rivet
+    for request in ["REMOVE rivet", "LINES rivet", "MARK rivet product"] {
+      expect send("bo", request) == "ERR no_part rivet"
     }
 
-    expect send("bo", "ADD wheeel product") == "OK"
-    expect send("bo", "LINES wheeel") == "OK 0"
-    expect send("bo", "REMOVE wheeel") == "OK"
+    expect send("bo", "ADD rivet product") == "OK"
+    expect send("bo", "LINES rivet") == "OK 0"
+    expect send("bo", "REMOVE rivet") == "OK"
   })
 }
 
 test "a REMOVE that's refused removes nothing" {
-  with_typo(() => {
+  with_bike(() => {
     for name in ["bolt", "wheel", "bike"] {
       expect send("ann", "REMOVE {name}") == "ERR in_use {name}"
     }
 
-    for request in ["REMOVE", "REMOVE wheeel part"] {
+    for request in ["REMOVE", "REMOVE rivet part"] {
       expect send("ann", request) == "ERR usage REMOVE name"
     }
 
-    expect send("ann", "REMOVE whéeel") == "ERR bad name"
-    expect send("ann", "PARTS") == parts_with_typo
+    expect send("ann", "REMOVE rivét") == "ERR bad name"
+    expect send("ann", "PARTS") == parts_with_rivet
     expect send("ann", "TOTALS bike 2027-01-01") == rows(["bolt 8", "wheel 2"])
   })
 }
 
 test "a part is in use while it's on a parts list for even one day" {
-  with_typo(() => {
-    send_all("ann", ["BEGIN 2030-01-01 2030-01-31", "SET bike 20 wheeel 1", "COMMIT"])
-    expect send("ann", "REMOVE wheeel") == "ERR in_use wheeel"
+  with_bike(() => {
+    send_all("ann", ["BEGIN 2030-01-01 2030-01-31", "SET bike 20 rivet 1", "COMMIT"])
+    expect send("ann", "REMOVE rivet") == "ERR in_use rivet"
     send_all("ann", ["BEGIN 2030-01-02 2030-01-31", "CLEAR bike 20", "COMMIT"])
-    expect send("ann", "REMOVE wheeel") == "ERR in_use wheeel"
+    expect send("ann", "REMOVE rivet") == "ERR in_use rivet"
     send_all("ann", ["BEGIN 2030-01-01 2030-01-01", "CLEAR bike 20", "COMMIT"])
-    expect send("ann", "REMOVE wheeel") == "OK"
+    expect send("ann", "REMOVE rivet") == "OK"
   })
 }
 
 test "a part is in use while it has a parts list, even one that has ended" {
-  with_typo(() => {
-    send_all("ann", ["BEGIN 2020-01-01 2020-12-31", "SET wheeel 10 bolt 1", "COMMIT"])
-    expect send("ann", "REMOVE wheeel") == "ERR in_use wheeel"
-    send_all("ann", ["BEGIN 2020-01-01 2020-12-31", "CLEAR wheeel 10", "COMMIT"])
-    expect send("ann", "REMOVE wheeel") == "OK"
+  with_bike(() => {
+    send_all("ann", ["BEGIN 2020-01-01 2020-12-31", "SET rivet 10 bolt 1", "COMMIT"])
+    expect send("ann", "REMOVE rivet") == "ERR in_use rivet"
+    send_all("ann", ["BEGIN 2020-01-01 2020-12-31", "CLEAR rivet 10", "COMMIT"])
+    expect send("ann", "REMOVE rivet") == "OK"
   })
 }
 
 test "a REMOVE in a session is refused, and holds up the commit until RESUME" {
-  with_typo(() => {
+  with_bike(() => {
     send_all("ann", ["BEGIN 2027-03-01", "SET bike 20 bolt 1"])
     for (request, refusal) in [
-      ("REMOVE wheeel", "ERR in_session"),
+      ("REMOVE rivet", "ERR in_session"),
       ("REMOVE nothing", "ERR in_session"),
       ("REMOVE bolt", "ERR in_session"),
       ("REMOVE bike 10", "ERR usage REMOVE name"),
@@ -1155,21 +1081,21 @@ test "a REMOVE in a session is refused, and holds up the commit until RESUME" {
     }
 
     expect send("ann", "COMMIT") == rows(["bike 2027-03-01"])
-    expect send("ann", "PARTS") == parts_with_typo
+    expect send("ann", "PARTS") == parts_with_rivet
   })
 }
 
 test "another's draft and cursor don't keep a part, and that draft can't be committed without it" {
-  with_typo(() => {
-    send_all("ann", ["BEGIN 2027-03-01", "SET bike 20 bolt 1", "SET bike 30 wheeel 1"])
+  with_bike(() => {
+    send_all("ann", ["BEGIN 2027-03-01", "SET bike 20 bolt 1", "SET bike 30 rivet 1"])
     send_all("ann", ["EXPAND bike 2027-03-01"])
-    expect send("bo", "REMOVE wheeel") == "OK"
-    expect send("ann", "CHECK\nCOMMIT") == "ERR no_part wheeel\nERR no_part wheeel"
+    expect send("bo", "REMOVE rivet") == "OK"
+    expect send("ann", "CHECK\nCOMMIT") == "ERR no_part rivet\nERR no_part rivet"
     expect send("ann", "NEXT 1") == rows([
       "1 10 wheel 2 2 branch",
       "2 10 bolt 4 8 leaf",
       "1 20 bolt 1 1 leaf",
-      "1 30 wheeel 1 1 leaf",
+      "1 30 rivet 1 1 leaf",
     ])
 
     send_all("ann", ["ABORT"])
@@ -1178,51 +1104,51 @@ test "another's draft and cursor don't keep a part, and that draft can't be comm
 }
 
 test "a draft that needs a removed part can be committed once its own session adds the name again" {
-  with_typo(() => {
+  with_bike(() => {
     send_all("ann", ["BEGIN 2027-03-01"])
-    send_all("ann", [each("SET wheeel 10 bolt 1", "CLEAR wheeel 10", "REPLACE bolt wheeel")])
-    send_all("bo", ["REMOVE wheeel"])
-    expect send("ann", "LINES wheeel\nCOMMIT") == "ERR no_part wheeel\nERR no_part wheeel"
-    send_all("bo", ["ADD wheeel product"])
-    expect send("ann", "COMMIT") == "ERR removed wheeel"
-    send_all("bo", ["REMOVE wheeel"])
-    send_all("ann", ["ADD wheeel product", "COMMIT"])
+    send_all("ann", [each("SET rivet 10 bolt 1", "CLEAR rivet 10", "REPLACE bolt rivet")])
+    send_all("bo", ["REMOVE rivet"])
+    expect send("ann", "LINES rivet\nCOMMIT") == "ERR no_part rivet\nERR no_part rivet"
+    send_all("bo", ["ADD rivet product"])
+    expect send("ann", "COMMIT") == "ERR removed rivet"
+    send_all("bo", ["REMOVE rivet"])
+    send_all("ann", ["ADD rivet product", "COMMIT"])
   })
 }
 
 test "when a part is removed and put to use at once, just one of those succeeds" {
-  with_typo(() => {
-    send_all("ann", ["BEGIN 2027-03-01", each("SET bike 20 wheeel 1", "SET wheeel 10 bolt 1")])
-    reads = "PARTS\nLINES bike\nLINES wheeel"
+  with_bike(() => {
+    send_all("ann", ["BEGIN 2027-03-01", each("SET bike 20 rivet 1", "SET rivet 10 bolt 1")])
+    reads = "PARTS\nLINES bike\nLINES rivet"
     drafted = send("ann", reads)
     (committed, removed) = simulate(only: [], () => {
-      tasks.all(() => send("ann", "COMMIT"), () => send("bo", "REMOVE wheeel"))
+      tasks.all(() => send("ann", "COMMIT"), () => send("bo", "REMOVE rivet"))
     })
 
     if removed == "OK" {
-      expect committed == "ERR no_part wheeel"
-      expect send("cy", "PARTS") == parts_without_typo
+      expect committed == "ERR no_part rivet"
+      expect send("cy", "PARTS") == parts_without_rivet
       expect send("cy", "LINES bike 10") == "OK 0"
     } else {
-      expect committed.starts_with("OK") and removed == "ERR in_use wheeel"
+      expect committed.starts_with("OK") and removed == "ERR in_use rivet"
       expect send("cy", reads) == drafted
     }
   })
 }
 
 test "whatever fails, a confirmed REMOVE is kept, and a refused one removes nothing" {
-  with_typo(() => {
-    reply = simulate(() => send("ann", "REMOVE wheeel"))
+  with_bike(() => {
+    reply = simulate(() => send("ann", "REMOVE rivet"))
     listed = send("bo", "PARTS")
-    expect (listed == parts_without_typo and reply != "ERR not_saved")
-      or (listed == parts_with_typo and reply != "OK")
+    expect (listed == parts_without_rivet and reply != "ERR not_saved")
+      or (listed == parts_with_rivet and reply != "OK")
   })
 }
 
 test "a part that a cancel would bring back is in use, so the change can still be cancelled" {
-  with_typo(() => {
+  with_bike(() => {
     (name, change) =
-      each(("bolt", "REPLACE bolt wheeel"), ("bolt", "CLEAR wheel 10"), ("bike", "CLEAR bike 10"))
+      each(("bolt", "REPLACE bolt rivet"), ("bolt", "CLEAR wheel 10"), ("bike", "CLEAR bike 10"))
     original = send("ann", "LINES bike\nLINES wheel")
     send_all("ann", ["BEGIN 2027-01-01", "NAME ECO-1", change, "COMMIT"])
     expect send("bo", "REMOVE {name}") == "ERR in_use {name}"
@@ -1237,43 +1163,34 @@ test "a part that a cancel would bring back is in use, so the change can still b
 }
 
 test "a part that only a cancelled change used can be removed, and its record stays as it was" {
-  with_typo(() => {
-    send_all("ann", ["BEGIN 2027-03-01", "NAME ECO-1", "SET bike 20 wheeel 1", "COMMIT"])
+  with_bike(() => {
+    send_all("ann", ["BEGIN 2027-03-01", "NAME ECO-1", "SET bike 20 rivet 1", "COMMIT"])
     send_all("ann", ["BEGIN 2027-12-01", "CANCEL ECO-1"])
-    expect send("bo", "REMOVE wheeel") == "ERR in_use wheeel"
+    expect send("bo", "REMOVE rivet") == "ERR in_use rivet"
     send_all("ann", ["COMMIT"])
-    expect send("bo", "REMOVE wheeel") == "OK"
-    expect send("bo", "SHOW ECO-1") == rows(["bike 20 - 0 wheeel 1 2027-03-01 9999-12-31"])
+    expect send("bo", "REMOVE rivet") == "OK"
+    expect send("bo", "SHOW ECO-1") == rows(["bike 20 - 0 rivet 1 2027-03-01 9999-12-31"])
   })
 }
 
 test "a move can't bring back a part that was taken off its list and then removed" {
-  with_typo(() => {
-    (slot, part) = each(("bike 20", "wheeel"), ("wheeel 10", "bolt"))
+  with_bike(() => {
+    (slot, part) = each(("bike 20", "rivet"), ("rivet 10", "bolt"))
     send_all("bo", ["BEGIN 2027-03-01", "NAME ECO-1", "SET {slot} {part} 1", "COMMIT"])
     send_all("bo", ["BEGIN 2027-03-01", "CLEAR {slot}", "COMMIT"])
     send_all("ann", ["BEGIN 2027-12-01", "MOVE ECO-1 2027-02-01"])
 
-    expect send("bo", "REMOVE wheeel") == "OK"
-    expect send("ann", "CHECK\nCOMMIT") == "ERR no_part wheeel\nERR no_part wheeel"
-    expect send("bo", "BEGIN 2027-12-01\nMOVE ECO-1 2027-02-01") == "OK\nERR no_part wheeel"
+    expect send("bo", "REMOVE rivet") == "OK"
+    expect send("ann", "CHECK\nCOMMIT") == "ERR no_part rivet\nERR no_part rivet"
+    expect send("bo", "BEGIN 2027-12-01\nMOVE ECO-1 2027-02-01") == "OK\nERR no_part rivet"
     expect send("bo", "CHANGES") == rows(["ECO-1 2027-03-01 active"])
   })
 }
 
 // ## A part in another's place
 
-// Starts the server with a bike whose wheels have bolts, and a rivet that isn't used yet.
-fn with_spare_rivet(scenario: fn()) {
-  with_server(() => {
-    send_all("setup", ["ADD bike product", "ADD wheel part", "ADD bolt part", "ADD rivet part"])
-    send_all("setup", ["BEGIN 2027-01-01", "SET bike 10 wheel 2", "SET wheel 10 bolt 4", "COMMIT"])
-    scenario()
-  })
-}
-
 test "a draft can't fill a part that someone else has added in place of its own" {
-  with_spare_rivet(() => {
+  with_bike(() => {
     send_all("ann", ["BEGIN 2027-03-01", "ADD bracket part", "SET bracket 10 rivet 8"])
     send_all("bo", ["REMOVE bracket", "ADD bracket part"])
     send_all("bo", ["BEGIN 2027-01-01", "SET bike 20 bracket 1", "COMMIT"])
@@ -1285,7 +1202,7 @@ test "a draft can't fill a part that someone else has added in place of its own"
 }
 
 test "a draft can't put in a part that someone else has added in place of the one it meant" {
-  with_spare_rivet(() => {
+  with_bike(() => {
     send_all("ann", ["BEGIN 2027-03-01", "SET bike 20 rivet 3"])
     send_all("bo", ["REMOVE rivet"])
     expect send("ann", "COMMIT") == "ERR no_part rivet"
@@ -1298,7 +1215,7 @@ test "a draft can't put in a part that someone else has added in place of the on
 }
 
 test "an edit means the part that had the name when it was made, even if that's then marked" {
-  with_spare_rivet(() => {
+  with_bike(() => {
     send_all("ann", ["BEGIN 2027-03-01"])
     send_all("bo", ["REMOVE rivet", "ADD rivet part"])
     send_all("ann", ["SET bike 20 rivet 3"])
@@ -1308,7 +1225,7 @@ test "an edit means the part that had the name when it was made, even if that's 
 }
 
 test "`removed` comes in its edit's turn, even among the rows of a move" {
-  with_spare_rivet(() => {
+  with_bike(() => {
     (position, refusal) = each((20, "ERR conflict bike 20 2027-02-01"), (40, "ERR removed rivet"))
     send_all("bo", ["BEGIN 2027-03-01", "NAME ECO-1", "SET bike 30 rivet 1"])
     send_all("bo", ["SET bike {position} bolt 1", "COMMIT"])
@@ -1321,7 +1238,7 @@ test "`removed` comes in its edit's turn, even among the rows of a move" {
 }
 
 test "when two sessions add a removed part again at once, only the one that added it commits" {
-  with_spare_rivet(() => {
+  with_bike(() => {
     for at in 1..=2 {
       send_all("script-{at}", ["BEGIN 2027-03-01", "SET rivet {at} bolt 1"])
     }
@@ -1336,7 +1253,7 @@ test "when two sessions add a removed part again at once, only the one that adde
 }
 
 test "a draft doesn't need a part that it only takes out" {
-  with_spare_rivet(() => {
+  with_bike(() => {
     send_all("ann", ["BEGIN 2027-03-01", "REPLACE bolt rivet"])
     send_all("bo", ["BEGIN 2027-01-01", "CLEAR wheel 10", "COMMIT", "REMOVE bolt", "ADD bolt part"])
     send_all("bo", ["BEGIN 2027-01-01", "SET wheel 10 bolt 4", "COMMIT"])
@@ -1346,7 +1263,7 @@ test "a draft doesn't need a part that it only takes out" {
 }
 
 test "a draft needs a part that it has put in, even if a later edit takes that out again" {
-  with_spare_rivet(() => {
+  with_bike(() => {
     send_all("ann", ["BEGIN 2027-03-01", "SET bike 20 rivet 3", "CLEAR bike 20"])
     expect send("ann", "SHOW") == "OK 0"
     send_all("bo", ["REMOVE rivet"])
@@ -1357,7 +1274,7 @@ test "a draft needs a part that it has put in, even if a later edit takes that o
 }
 
 test "a replacement that changed no line needs neither of its parts" {
-  with_spare_rivet(() => {
+  with_bike(() => {
     send_all("ann", ["BEGIN 2027-03-01"])
     expect send("ann", "REPLACE rivet bolt") == "OK 0"
     send_all("ann", ["SET bike 20 bolt 1"])
@@ -1371,7 +1288,7 @@ test "a replacement that changed no line needs neither of its parts" {
 }
 
 test "moving a change later and then back doesn't restore the rows that were dropped" {
-  with_spare_rivet(() => {
+  with_bike(() => {
     send_all("ann", ["BEGIN 2027-05-01 2027-05-31", "NAME M", "SET bike 50 bolt 1"])
     send_all("ann", ["DATES 2027-07-01", "SET bike 60 rivet 1", "COMMIT", "BEGIN 2027-01-01"])
     expect send("ann", "MOVE M 2027-06-15") == rows(["bike 50 bolt 1 2027-05-01 2027-05-31"])
@@ -1382,7 +1299,7 @@ test "moving a change later and then back doesn't restore the rows that were dro
 }
 
 test "a record keeps a part in use, even if cancelling it would meet a conflict" {
-  with_spare_rivet(() => {
+  with_bike(() => {
     send_all("ann", ["BEGIN 2027-01-01", "NAME F", "REPLACE bolt rivet", "COMMIT"])
     send_all("ann", ["BEGIN 2027-01-01", "CLEAR wheel 10", "COMMIT"])
     expect send("ann", "PRODUCTS bolt 2027-01-01") == "OK 0"
@@ -1393,7 +1310,7 @@ test "a record keeps a part in use, even if cancelling it would meet a conflict"
 }
 
 test "`stale` names the record that the session came to first, and `mixed` comes before `exists`" {
-  with_spare_rivet(() => {
+  with_bike(() => {
     send_all("ann", ["BEGIN 2027-03-01", "NAME E1", "SET bike 20 rivet 1", "COMMIT"])
     send_all("ann", ["BEGIN 2027-03-01", "NAME E2", "SET bike 30 rivet 1", "COMMIT"])
     send_all("ann", ["BEGIN 2027-01-01", "CANCEL E2", "CANCEL E1"])
@@ -1405,7 +1322,7 @@ test "`stale` names the record that the session came to first, and `mixed` comes
 }
 
 test "a refused read or CLOSE holds up nothing, and only a command may be in either case" {
-  with_spare_rivet(() => {
+  with_bike(() => {
     send_all("ann", ["BEGIN 2027-03-01", "SET bike 20 rivet 3"])
     expect send("ann", "CLOSE wheel 10") == "ERR usage CLOSE cursor"
     expect send("ann", "CLOSE wheel") == "ERR bad cursor"

@@ -1,7 +1,7 @@
 // Compares the whole server with a plain model, which keeps a separate parts list for each day and
 // walks every path. The model calls none of the server's code.
-import server/scenarios { close, power_loss, start, write_bytes }
-import ./main as program
+import server/scenarios { close, power_loss, start }
+import ./scenes/fixtures { rows, send, with_server }
 
 with scenarios
 
@@ -374,12 +374,6 @@ fn Model.kind(self, part: Part) -> Str {
   if @is_product[part] { "product" } else { "part" }
 }
 
-fn rows(lines: [Text]) -> Text { (["OK {lines.size}"] + lines).join("\n") }
-
-fn send(connection: Str, request: Str) -> Text {
-  write_bytes(connection, "{request}\n", 10s).bytes().utf8_lossy().trim_end()
-}
-
 fn request_for(action: Action) -> Text {
   if action is :replace(outgoing, incoming) { return "REPLACE p{outgoing} p{incoming}" }
   match target(action) {
@@ -595,7 +589,7 @@ fn play(edit saved: Model, round: Round) {
 
 // Starts the server, and adds the parts.
 fn with_model(scenario: fn(edit Model)) {
-  scenarios.run(program.main, settings: ["--listen", "127.0.0.1:8090"], () => {
+  with_server(() => {
     var saved = Model { is_product: [true, true, true, false, false] }
     for part in 0..part_count {
       expect send("reader", "ADD p{part} {saved.kind(part)}") == "OK"

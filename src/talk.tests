@@ -1,11 +1,11 @@
 // Clients that are slow to send or to read. These run the real main on a simulated clock.
 import server/scenarios { checkpoint, send_sigterm, wait }
 import ./days
-import ./main as program
+import ./scenes/fixtures { server_port, with_server }
 
 with scenarios
 
-fn connect() -> net.Conn { net.connect("127.0.0.1", 8090) }
+fn connect() -> net.Conn { net.connect("127.0.0.1", server_port) }
 
 // Reads until the server falls silent.
 fn read_all(client: net.Conn) -> Text {
@@ -16,8 +16,8 @@ fn read_all(client: net.Conn) -> Text {
 
 fn lines(each: [Text]) -> Text { "{each.join("\n")}\n" }
 
-fn with_server(setup: [Text], scenario: fn()) {
-  scenarios.run(program.main, settings: ["--listen", "127.0.0.1:8090"], () => {
+fn with_setup(setup: [Text], scenario: fn()) {
+  with_server(() => {
     client = connect()
     client.add(lines(setup))
     replies = read_all(client)
@@ -37,7 +37,7 @@ fn with_long_list(scenario: fn(Str)) {
   setup.push("COMMIT")
 
   totals = "OK 1000\n{lines(parts.map(part => "{part} 1").sorted())}"
-  with_server(setup, () => scenario(totals))
+  with_setup(setup, () => scenario(totals))
 }
 
 const displaced = "OK 1\nbike 1 part-1 1 2027-03-01 9999-12-31\n"
@@ -74,7 +74,7 @@ test "an import that sends a change each second may leave its replies until the 
     for at in 1..=20 { setup.push("SET asm-{i} {at} bolt 1") }
   }
 
-  with_server(setup + ["COMMIT"], () => {
+  with_setup(setup + ["COMMIT"], () => {
     client = connect()
     var expected = ""
     for i in 0..200 {
