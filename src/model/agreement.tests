@@ -131,14 +131,15 @@ test "however a change has been moved, cancelling it puts back all that was ther
 
 // ## Removing parts
 
-// What may happen while two engineers have drafts. An `engineer` of none is outside both sessions.
 type Engineer = Int where 0 <= it < 2
 
+// What may happen while two engineers have drafts. An `engineer` of none is outside both sessions.
+// A part is wiped before it's removed, perhaps by a named change, but `others` are tried as they
+// are.
 type Event =
   | act(Engineer, Action, one_end: Date, other_end: Date)
   | revise(Engineer, Revision)
-  | remove(Part)
-  | wipe_and_remove(Part, Label?)
+  | remove(wiped: Part, label: Label?, others: [Part; 3])
   | add(Part, engineer: Engineer?)
   | remove_and_add(Part, engineer: Engineer?)
   | mark(Part)
@@ -163,10 +164,9 @@ fn play_event(edit saved: Model, edit sessions: [Session], event: Event) {
   match event {
     :act(at, action, one_end, other_end) => sessions[at].act(action, one_end, other_end)
     :revise(at, revision) => sessions[at].revise(revision)
-    :remove(part) => remove(edit saved, edit sessions, part)
-    :wipe_and_remove(part, label) => {
-      wipe(edit saved, part, label)
-      remove(edit saved, edit sessions, part)
+    :remove(wiped, label, others) => {
+      wipe(edit saved, wiped, label)
+      for part in [wiped] + others[..] { remove(edit saved, edit sessions, part) }
     }
     :add(part, none) => add_again(edit saved, part)
     :add(part, some(at)) => if saved.removed.has(part) {
@@ -174,48 +174,30 @@ fn play_event(edit saved: Model, edit sessions: [Session], event: Event) {
       sessions[at].draft.note_own_add(part)
     }
     :remove_and_add(part, engineer) => {
-      play_event(edit saved, edit sessions, :wipe_and_remove(part, none))
+      wipe(edit saved, part, none)
+      remove(edit saved, edit sessions, part)
       play_event(edit saved, edit sessions, :add(part, engineer))
     }
     :mark(part) => change_kind(edit saved, part)
   }
 }
 
-// The events come between two engineers' drafts and their commits.
-fn play_events(edit saved: Model, anns: Job, bos: Job, events: [Event]) {
-  var sessions = [draft_job("ann", saved, anns), draft_job("bo", saved, bos)]
-  for event in events { play_event(edit saved, edit sessions, event) }
-  for edit session in sessions {
-    compare_parts(session.connection, saved)
-    session.resume()
-    session.commit(edit saved)
-  }
-
-  for part in 0..part_count { add_again(edit saved, part) }
-  compare_records("reader", saved)
-}
-
-// While two engineers have drafts, a part is taken off every list, perhaps by a named change. Some
-// parts are then removed, and one may be added again before they commit.
-data Tidying { jobs: (Job, Job), wiped: Part, label: Label?, removed: [Part; 3], added: Part? }
-
-test "removing parts agrees with the model" (rounds: [Tidying; 5]) {
-  set_time_limit(120s)
-  with_model(saved => {
-    for round in rounds {
-      var events: List<Event> = [:wipe_and_remove(round.wiped, round.label)]
-      for part in round.removed { events.push(:remove(part)) }
-      if round.added is some(part) { events.push(:add(part, none)) }
-      play_events(edit saved, round.jobs.0, round.jobs.1, events)
-    }
-  })
-}
-
-test "a draft is saved only against the parts that its edits meant, or its session added" (
-  rounds: [(Job, Job, [Event; 6]); 6],
+test "removals agree with the model, and a draft is saved only against the parts that it meant" (
+  rounds: [(Job, Job, [Event; 6]); 11],
 ) {
   set_time_limit(120s)
   with_model(saved => {
-    for (anns, bos, events) in rounds { play_events(edit saved, anns, bos, events) }
+    for (anns, bos, events) in rounds {
+      var sessions = [draft_job("ann", saved, anns), draft_job("bo", saved, bos)]
+      for event in events { play_event(edit saved, edit sessions, event) }
+      for edit session in sessions {
+        compare_parts(session.connection, saved)
+        session.resume()
+        session.commit(edit saved)
+      }
+
+      for part in 0..part_count { add_again(edit saved, part) }
+      compare_records("reader", saved)
+    }
   })
 }
