@@ -4,18 +4,16 @@
 With --full it also fills every quota, which takes longer. slow/full.sh does that.
 """
 import contextlib
-import datetime
 import itertools
-import os
 import random
-import socket
-import subprocess
 import sys
 import time
 from concurrent.futures import ThreadPoolExecutor
 
+import harness
+from harness import day, server
+
 IS_FULL = "--full" in sys.argv
-PORT = int(os.environ["PORT"])
 PARTS = 100_000 if IS_FULL else 5_000
 MAX_CURSORS = 16
 MAX_EDITS = 20_000
@@ -28,10 +26,6 @@ def name(number):
     return f"{number:040}"
 
 
-def day(offset):
-    return datetime.date(2027, 1, 1) + datetime.timedelta(offset)
-
-
 @contextlib.contextmanager
 def time_limit(seconds):
     began = time.monotonic()
@@ -40,40 +34,14 @@ def time_limit(seconds):
     assert elapsed < seconds, f"that took {elapsed:.1f} s"
 
 
-class Client:
-    def __init__(self):
-        self.socket = socket.create_connection(("127.0.0.1", PORT), timeout=120)
-        self.lines = self.socket.makefile()
-
-    def read(self, request):
-        """Returns the rows of a listing, or else the reply's one line."""
-        head = self.lines.readline().rstrip()
-        if not head.startswith("OK ") or request.startswith(("EXPAND", "USED")):
-            return head
-        return [self.lines.readline().rstrip() for _ in range(int(head[3:]))]
-
+class TimedClient(harness.Client):
     def ask(self, request):
         began = time.monotonic()
-        self.socket.sendall(f"{request}\n".encode())
-        reply = self.read(request)
+        reply = super().ask(request)
         elapsed = time.monotonic() - began
         if elapsed > 0.1:
             print(f"  {request.split()[0]} took {elapsed:.1f} s", flush=True)
         return reply
-
-    def ask_all(self, requests):
-        """Sends every request before it reads a reply."""
-        self.socket.sendall("".join(f"{request}\n" for request in requests).encode())
-        return [self.read(request) for request in requests]
-
-    def do(self, requests):
-        """Sends requests in batches. All of them have to succeed."""
-        for start in range(0, len(requests), 200):
-            batch = requests[start:start + 200]
-            self.socket.sendall("".join(f"{request}\n" for request in batch).encode())
-            for request in batch:
-                reply = self.read(request)
-                assert isinstance(reply, list) or reply == "OK", (request, reply)
 
     def commit_all(self, dates, edits):
         for start in range(0, len(edits), MAX_EDITS):
@@ -94,7 +62,7 @@ class Client:
 def add_parts(client):
     requests = [f"ADD {name(n)} {'part' if n else 'product'}" for n in range(PARTS)]
     with ThreadPoolExecutor(16) as pool:
-        list(pool.map(lambda share: Client().do(requests[share::16]), range(16)))
+        list(pool.map(lambda share: TimedClient().do(requests[share::16]), range(16)))
     assert client.ask(f"PARTS {name(0)}") == [f"{name(n)} part" for n in range(1, 1001)]
     if IS_FULL:
         assert client.ask("ADD another part") == "ERR full parts"
@@ -213,7 +181,7 @@ def deepest_cursors(client):
 
 def fullest_connection(_):
     """Sends the heaviest request of each kind on a connection that has used up its quotas."""
-    client, assembly, part = Client(), name(3), name(PARTS - 3)
+    client, assembly, part = TimedClient(), name(3), name(PARTS - 3)
     depth = deepest_cursors(client)
 
     # The draft rewrites each of the longest schedules, and has room for one more edit.
@@ -326,7 +294,7 @@ def longest_script(client):
     for n in range(MAX_ENTRIES // MAX_EDITS if IS_FULL else 6):
         edit = [f"DATES {day(0)} {day(9)}", f"SET {name(0)} 9999 {name(1)} {10**9 - n}"]
         script += [f"BEGIN {day(0)}", *edit * MAX_EDITS, "COMMIT"]
-    for request, reply in zip(script, client.ask_all(script)):
+    for request, reply in zip(script, client.ask_at_once(script)):
         if request == "COMMIT":
             assert reply == [f"{name(0)} {day(0)}"], reply
 
@@ -396,7 +364,7 @@ def fullest_records(client):
         client.do(["ABORT"])
 
     # Each cursor keeps its own version of the draft.
-    mover = Client()
+    mover = TimedClient()
     mover.do([f"BEGIN {day(0)}"])
     for cursor in range(1, MAX_CURSORS + 1):
         mover.do([f"MOVE {name(n)} {day(-1 - cursor)}" for n in range(count)])
@@ -428,7 +396,7 @@ def most_records(client):
 
     shares = [[line for n in range(share, count, 16) for line in script(n)] for share in range(16)]
     with ThreadPoolExecutor(16) as pool:
-        list(pool.map(lambda share: Client().do(share), shares))
+        list(pool.map(lambda share: TimedClient().do(share), shares))
     assert client.ask("CHANGES") == [f"{name(n)} {day(0)} active" for n in range(1_000)]
     if IS_FULL:
         client.do(script(count)[:-1])
@@ -458,13 +426,13 @@ def reads_in_large_draft(client):
     ten_years_of(client, [(each, at, "bolt") for each in PRODUCTS for at in (1, 2, 3)])
     client.do(["BEGIN 2027-03-01", "REPLACE bolt rivet"])
     with time_limit(10):
-        replies = client.ask_all([f"TOTALS {each} 2027-03-01" for each in PRODUCTS])
+        replies = client.ask_at_once([f"TOTALS {each} 2027-03-01" for each in PRODUCTS])
     assert replies == [["rivet 30"]] * len(PRODUCTS)
 
 
 def small_requests_in_large_draft(_):
     """No small request may cost more for the size of the draft, even straight after an edit."""
-    small, large = Client(), Client()
+    small, large = TimedClient(), TimedClient()
     small.do(["ADD nut part", "ADD kit product", "ADD spare part"])
     small.do(["ADD pin part", "ADD clip part", "BEGIN 2027-01-01", "SET kit 9 pin 1", "COMMIT"])
     small.do(["BEGIN 2027-03-01", "SET spare 1 nut 1", "NAME ECO-1", "COMMIT"])
@@ -492,9 +460,9 @@ def small_requests_in_large_draft(_):
             requests += [next(edits), *pattern.format(cursor=cursor).split(",")]
 
         began = time.monotonic()
-        expected = small.ask_all(requests)
+        expected = small.ask_at_once(requests)
         between = time.monotonic()
-        assert large.ask_all(requests) == expected and "ERR" not in str(expected), pattern
+        assert large.ask_at_once(requests) == expected and "ERR" not in str(expected), pattern
         if time.monotonic() - between > 1 + 5 * (between - began):
             slow.append(pattern.split()[0])
     assert not slow, slow
@@ -509,7 +477,7 @@ def renumbering(client):
 
     client.do(["BEGIN 2027-03-01"])
     with time_limit(10):
-        replies = client.ask_all([f"REPLACE old-{n} new-{n}" for n in range(10_000)])
+        replies = client.ask_at_once([f"REPLACE old-{n} new-{n}" for n in range(10_000)])
     dates = "2027-03-01 9999-12-31"
     assert replies == [[f"{each} {at} {old} 10 {dates}"] for each, at, old in uses]
     assert client.ask("SHOW") == [
@@ -520,17 +488,12 @@ def renumbering(client):
 
 def serve(folder, *checks):
     """Runs the checks on a newly started server, and returns the totals that they leave."""
-    command = [os.environ["PROGRAM"], "--listen", f"127.0.0.1:{PORT}", "--data", folder]
-    with subprocess.Popen(command, stdout=subprocess.PIPE) as server:
-        try:
-            assert server.stdout.readline().startswith(b"listening")
-            client = Client()
-            for check in checks:
-                print(check.__name__, flush=True)
-                check(client)
-            return client.ask(f"TOTALS {name(0)} {day(5)}")
-        finally:
-            server.kill()
+    with server(folder):
+        client = TimedClient()
+        for check in checks:
+            print(check.__name__, flush=True)
+            check(client)
+        return client.ask(f"TOTALS {name(0)} {day(5)}")
 
 
 totals = serve(

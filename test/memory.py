@@ -1,65 +1,20 @@
 #!/usr/bin/env python3
 """Runs the built server out of memory, which a simulation can't do."""
 import contextlib
-import datetime
 import itertools
-import os
-import socket
-import subprocess
-import tempfile
 
-PORT = int(os.environ["PORT"])
+from harness import Client, day, server
+
 ASSEMBLIES = [f"asm-{n}" for n in range(1_000)]
 REFUSED = "ERR not_saved"
 
 
-class Client:
-    def __init__(self):
-        self.socket = socket.create_connection(("127.0.0.1", PORT), timeout=120)
-        self.lines = self.socket.makefile()
-
-    def read(self, request):
-        """Returns the rows of a listing, or else the reply's one line."""
-        head = self.lines.readline().rstrip()
-        assert head, f"{request} got no reply"
-        if not head.startswith("OK ") or request.startswith(("EXPAND", "USED")):
-            return head
-        return [self.lines.readline().rstrip() for _ in range(int(head[3:]))]
-
-    def ask_all(self, requests):
-        replies = []
-        for start in range(0, len(requests), 200):
-            batch = requests[start:start + 200]
-            self.socket.sendall("".join(f"{request}\n" for request in batch).encode())
-            replies += [self.read(request) for request in batch]
-        return replies
-
-    def ask(self, request):
-        return self.ask_all([request])[0]
-
-    def do(self, requests):
-        for request, reply in zip(requests, self.ask_all(requests)):
-            assert isinstance(reply, list) or reply.startswith("OK"), (request, reply)
-
-    def close(self):
-        """Returns once the server has let go of the session."""
-        self.socket.shutdown(socket.SHUT_WR)
-        assert self.lines.read() == ""
-
-
 @contextlib.contextmanager
-def server(memory):
-    with tempfile.TemporaryDirectory() as folder:
-        command = [os.environ["PROGRAM"], "--listen", f"127.0.0.1:{PORT}", "--data", f"{folder}/d"]
-        settings = {**os.environ, "STET_MEMORY": memory}
-        with subprocess.Popen(command, stdout=subprocess.PIPE, env=settings) as process:
-            try:
-                assert process.stdout.readline().startswith(b"listening")
-                client = Client()
-                client.do(["ADD bolt part", *[f"ADD {each} part" for each in ASSEMBLIES]])
-                yield client
-            finally:
-                process.kill()
+def server_with_parts(memory):
+    with server(memory=memory):
+        client = Client()
+        client.do(["ADD bolt part", *[f"ADD {each} part" for each in ASSEMBLIES]])
+        yield client
 
 
 def fill(quantity):
@@ -68,10 +23,10 @@ def fill(quantity):
 
 def commit_without_room():
     """Open sessions keep each old version of the data, until there's no room for another."""
-    with server("300M") as client:
+    with server_with_parts("300M") as client:
         holders = []
         for k in range(1, 60):
-            client.do([f"BEGIN {datetime.date(2026, 12, 31) + datetime.timedelta(k)}", *fill(k)])
+            client.do([f"BEGIN {day(k - 1)}", *fill(k)])
             reply = client.ask("COMMIT")
             if reply != []:
                 break
@@ -108,7 +63,7 @@ class Engineer(Client):
 
     def attempt(self, requests):
         """Returns how many were carried out."""
-        replies = self.ask_all(requests)
+        replies = self.ask_in_batches(requests)
         for request, reply in zip(requests, replies):
             if reply == REFUSED:
                 self.refused.add(request.split()[0])
@@ -124,7 +79,7 @@ class Engineer(Client):
 
 def every_request_without_room(memory):
     """Drafts pile up until even a SET is refused. Each then has just the edits that got `OK`."""
-    with server(memory) as setup:
+    with server_with_parts(memory) as setup:
         setup.do(["ADD rivet part", "ADD nut part", "ADD top product", "BEGIN 2027-01-01"])
         setup.do([f"SET top {1 + n} nut 1" for n in range(1_000)])
         setup.do(["COMMIT", "BEGIN 2027-01-01", "NAME ECO-1", *fill(1)[:4_000], "COMMIT"])
