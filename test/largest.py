@@ -2,11 +2,15 @@
 """Runs the built server on large and awkward structures, and prints how long each request takes.
 
 With --full it also fills every quota, which takes longer. slow/full.sh does that.
+
+Filling a store is slow, so the checks run in groups, which are listed at the end. A group shares a
+store, but each check has its own connection, and says what it `needs` from the earlier ones.
 """
 import contextlib
 import itertools
 import random
 import sys
+import tempfile
 import time
 from concurrent.futures import ThreadPoolExecutor
 
@@ -59,7 +63,35 @@ class TimedClient(harness.Client):
         return rows
 
 
+def needs(*earlier):
+    """Names the checks whose saved data this one relies on. Each says what it leaves."""
+    def mark(check):
+        check.needs = earlier
+        return check
+    return mark
+
+
+def run_group(*checks, restart=False):
+    """Runs the checks on a new store. With `restart`, the totals then have to survive a kill."""
+    request = f"TOTALS {name(0)} {day(5)}"
+    with tempfile.TemporaryDirectory() as folder:
+        with server(folder):
+            clients = [TimedClient() for _ in checks]
+            for at, check in enumerate(checks):
+                print(check.__name__, flush=True)
+                for earlier in check.needs:
+                    assert earlier in checks[:at], f"{earlier.__name__} has to run first"
+                check(clients[at])
+            totals = TimedClient().ask(request)
+        if restart:
+            with server(folder):
+                assert isinstance(totals, list), totals
+                assert TimedClient().ask(request) == totals, "a restart changed the totals"
+
+
+@needs()
 def add_parts(client):
+    """Leaves the parts name(0) to name(PARTS - 1), of which only the first is a product."""
     requests = [f"ADD {name(n)} {'part' if n else 'product'}" for n in range(PARTS)]
     with ThreadPoolExecutor(16) as pool:
         list(pool.map(lambda share: TimedClient().do(requests[share::16]), range(16)))
@@ -68,6 +100,7 @@ def add_parts(client):
         assert client.ask("ADD another part") == "ERR full parts"
 
 
+@needs(add_parts)
 def freed_quota(client):
     """A removed part makes room for just one more."""
     last = name(PARTS - 1)
@@ -77,7 +110,9 @@ def freed_quota(client):
     client.do(["REMOVE another", f"ADD {last} part"])
 
 
+@needs(add_parts)
 def deepest_chain(client):
+    """Leaves each part with the next in its position 1, from day 0 on."""
     top, bottom = name(0), name(PARTS - 1)
     client.commit_all(day(0), [f"SET {name(n)} 1 {name(n + 1)} 1" for n in range(PARTS - 1)])
     assert client.ask(f"TOTALS {top} {day(0)} 7") == [f"{name(n)} 7" for n in range(1, PARTS)]
@@ -91,6 +126,7 @@ def deepest_chain(client):
     client.do(["ABORT"])
 
 
+@needs(deepest_chain)
 def loop_that_never_closes(client):
     """The chain's ends are joined on 99 separate days, and on just those its middle is cut."""
     edits = []
@@ -111,7 +147,12 @@ def loop_that_never_closes(client):
     client.do(["ABORT"])
 
 
+@needs(deepest_chain)
 def widest_change(client):
+    """Replaces a part in as many positions as one change may edit.
+
+    It leaves two entries in each of 9,998 positions, in both name(1) and name(2).
+    """
     old, new = name(PARTS - 1), name(PARTS - 2)
     edits = [f"SET {name(n)} {at} {old} 1000000000" for n in (1, 2) for at in range(2, 10_000)]
     client.commit_all(day(-10), edits)
@@ -129,10 +170,14 @@ def widest_change(client):
     assert client.walk(f"USED {old} {day(-1)}") == []
 
 
+@needs(deepest_chain, widest_change)
 def longest_schedules(client):
-    """Gives positions 200 entries each. In a full run, that goes on until there's no more room."""
+    """Gives positions 200 entries each. In a full run, that goes on until there's no more room.
+
+    It leaves those in name(3), and the record `rewrite`, which altered their first ten days.
+    """
     assembly, part = name(3), name(PARTS - 3)
-    room = MAX_ENTRIES - (PARTS - 1) - 4 * 9_998
+    room = MAX_ENTRIES - (PARTS - 1) - 4 * 9_998  # Less the chain, and the widest change.
     entries = [(2 + n // 200, n % 200) for n in range(room if IS_FULL else 2_000)]
     edits = []
     for position, offset in entries:
@@ -169,7 +214,7 @@ def longest_schedules(client):
     client.do(["ABORT"])
 
 
-def deepest_cursors(client):
+def open_deepest_cursors(client):
     """Opens every cursor that a connection may have, and leaves each near the chain's end."""
     depth = PARTS - 1_000
     for cursor in range(1, MAX_CURSORS + 1):
@@ -179,10 +224,11 @@ def deepest_cursors(client):
     return depth
 
 
-def fullest_connection(_):
+@needs(deepest_chain, longest_schedules)
+def fullest_connection(client):
     """Sends the heaviest request of each kind on a connection that has used up its quotas."""
-    client, assembly, part = TimedClient(), name(3), name(PARTS - 3)
-    depth = deepest_cursors(client)
+    assembly, part = name(3), name(PARTS - 3)
+    depth = open_deepest_cursors(client)
 
     # The draft rewrites each of the longest schedules, and has room for one more edit.
     edits = [f"SET {assembly} {at} {part} 999" for at in range(2, 1_800 if IS_FULL else 12)]
@@ -215,8 +261,12 @@ def fullest_connection(_):
     assert client.ask("CHECK") == client.ask("COMMIT") == affected
 
 
+@needs(add_parts)
 def densest_sharing(client):
-    """Each assembly uses the next in five positions, so the tree has 5^PARTS rows."""
+    """Each assembly uses the next in five positions, so the tree has 5^PARTS rows.
+
+    It leaves that tree, in positions 1 to 5, from day 0 on.
+    """
     top, bottom = name(0), name(PARTS - 1)
     edits = [f"SET {name(n)} {at} {name(n + 1)} 1" for n in range(PARTS - 1) for at in range(1, 6)]
     client.commit_all(day(0), edits)
@@ -236,6 +286,7 @@ def densest_sharing(client):
     client.do(["ABORT"])
 
 
+@needs(densest_sharing)
 def most_scattered_change(client):
     """Changes a part on 5,000 separate days, when it's used in 9,994 positions."""
     used, spare = name(PARTS - 2), name(PARTS - 1)
@@ -253,6 +304,7 @@ def most_scattered_change(client):
     assert client.ask("COMMIT") == [f"{name(0)} {day(0)}"]
 
 
+@needs(add_parts)
 def retired_assembly(client):
     """A connector has a pin in 1,000 positions, and its own 19,998 uses have all ended."""
     pin, connector = name(1), name(2)
@@ -264,6 +316,7 @@ def retired_assembly(client):
     assert rows == [f"1 {at} {connector} 1 1 leaf" for at in range(1, 1_001)]
 
 
+@needs(add_parts)
 def history_on_every_path(client):
     """9,999 paths reach a part whose lines are nearly all for earlier or later days."""
     positions = range(1, 10_000)
@@ -288,6 +341,7 @@ def history_on_every_path(client):
             assert client.walk(f"{verb} {start} {day(1)}") == expected, (verb, current)
 
 
+@needs(add_parts)
 def longest_script(client):
     """Sends many of the largest changes, and reads no reply until it has sent them all."""
     script = []
@@ -299,6 +353,7 @@ def longest_script(client):
             assert reply == [f"{name(0)} {day(0)}"], reply
 
 
+@needs(add_parts)
 def restacked_chain(client):
     """The chain has another order on each day, so its links form loops that are never in effect."""
     shuffled = [random.Random(seed).sample(range(PARTS), PARTS) for seed in range(2)]
@@ -319,8 +374,12 @@ def restacked_chain(client):
             assert client.ask(f"PRODUCTS {name(order[-1])} {day(0)}") == affected, offset
 
 
+@needs(add_parts)
 def largest_record(client):
-    """Each edit but the first in a position splits a row, so there are more rows than edits."""
+    """Each edit but the first in a position splits a row, so there are more rows than edits.
+
+    It leaves every parts list empty, and the cancelled record `largest` with 200 * 99 rows.
+    """
     top, outer, inner = name(0), name(1), name(2)
     script = [f"BEGIN {day(0)}", "NAME largest"]
     for at in range(1, 201):
@@ -346,6 +405,15 @@ def largest_record(client):
     assert client.ask(f"LINES {top}") == []
 
 
+def remove_unused_parts(client):
+    """Each REMOVE has to read every row of every record."""
+    for n in range(PARTS - 5, PARTS - 1):
+        with time_limit(3):
+            assert client.ask(f"REMOVE {name(n)}") == "OK"
+    assert client.ask(f"PARTS {name(PARTS - 6)}") == [f"{name(PARTS - 1)} part"]
+
+
+@needs(largest_record)
 def fullest_records(client):
     """Adds records of 20,000 long rows, and then moves one row of each in a single commit."""
     slots = [(name(3 + n // 9_999), 1 + n % 9_999) for n in range(MAX_EDITS - 1)]
@@ -376,16 +444,10 @@ def fullest_records(client):
     # The rows that a move drops make room for more.
     client.do([f"BEGIN {day(0)}", f"MOVE {name(count - 1)} {day(10)}", "COMMIT"])
     client.do([f"BEGIN {day(0)}", "NAME another", f"SET {name(0)} 999 {name(2)} 1", "COMMIT"])
+    remove_unused_parts(client)
 
 
-def removal_past_every_record(client):
-    """Each of these has to read every row of the records that the checks before it left."""
-    for n in range(PARTS - 5, PARTS - 1):
-        with time_limit(3):
-            assert client.ask(f"REMOVE {name(n)}") == "OK"
-    assert client.ask(f"PARTS {name(PARTS - 6)}") == [f"{name(PARTS - 1)} part"]
-
-
+@needs(add_parts)
 def most_records(client):
     """Adds records of one row each, and then cancels many of them in one session."""
     count = MAX_RECORDS if IS_FULL else MAX_EDITS
@@ -408,6 +470,7 @@ def most_records(client):
         client.do([f"BEGIN {day(0)}", *[f"CANCEL {name(n)}" for n in cancelled]])
     assert client.ask("COMMIT") == []
     assert client.ask(f"CHANGES {name(count - 2)}") == [f"{name(count - 1)} {day(0)} cancelled"]
+    remove_unused_parts(client)
 
 
 def ten_years_of(client, uses):
@@ -420,8 +483,12 @@ def ten_years_of(client, uses):
 PRODUCTS = [f"asm-{n}" for n in range(5_000)]
 
 
+@needs()
 def reads_in_large_draft(client):
-    """Checks each product before the commit."""
+    """Checks each product before the commit.
+
+    It leaves ten years of `bolt` in 15,000 positions, and `rivet` unused.
+    """
     client.do(["ADD bolt part", "ADD rivet part", *[f"ADD {each} product" for each in PRODUCTS]])
     ten_years_of(client, [(each, at, "bolt") for each in PRODUCTS for at in (1, 2, 3)])
     client.do(["BEGIN 2027-03-01", "REPLACE bolt rivet"])
@@ -430,9 +497,10 @@ def reads_in_large_draft(client):
     assert replies == [["rivet 30"]] * len(PRODUCTS)
 
 
-def small_requests_in_large_draft(_):
+@needs(reads_in_large_draft)
+def small_requests_in_large_draft(client):
     """No small request may cost more for the size of the draft, even straight after an edit."""
-    small, large = TimedClient(), TimedClient()
+    small, large = client, TimedClient()
     small.do(["ADD nut part", "ADD kit product", "ADD spare part"])
     small.do(["ADD pin part", "ADD clip part", "BEGIN 2027-01-01", "SET kit 9 pin 1", "COMMIT"])
     small.do(["BEGIN 2027-03-01", "SET spare 1 nut 1", "NAME ECO-1", "COMMIT"])
@@ -468,6 +536,7 @@ def small_requests_in_large_draft(_):
     assert not slow, slow
 
 
+@needs()
 def renumbering(client):
     """Replaces 10,000 parts in one change, which is all that its quota allows."""
     uses = [(PRODUCTS[n // 20], 1 + n % 20, f"old-{n}") for n in range(10_000)]
@@ -486,27 +555,15 @@ def renumbering(client):
     assert client.ask("COMMIT") == [f"{each} 2027-03-01" for each in sorted(PRODUCTS[:500])]
 
 
-def serve(folder, *checks):
-    """Runs the checks on a newly started server, and returns the totals that they leave."""
-    with server(folder):
-        client = TimedClient()
-        for check in checks:
-            print(check.__name__, flush=True)
-            check(client)
-        return client.ask(f"TOTALS {name(0)} {day(5)}")
-
-
-totals = serve(
-    "chain", add_parts, deepest_chain, loop_that_never_closes, widest_change, longest_schedules,
-    fullest_connection,
+run_group(
+    add_parts, deepest_chain, loop_that_never_closes, widest_change, longest_schedules,
+    fullest_connection, restart=True,
 )
-assert isinstance(totals, list) and serve("chain") == totals, "a restart changed the totals"
-serve("dense", add_parts, densest_sharing, most_scattered_change)
-serve("history", add_parts, retired_assembly, history_on_every_path)
-serve("script", add_parts, freed_quota, longest_script)
-serve("restacked", add_parts, restacked_chain)
-totals = serve("records", add_parts, largest_record, fullest_records, removal_past_every_record)
-assert isinstance(totals, list) and serve("records") == totals, "a restart changed the totals"
-serve("names", add_parts, most_records, removal_past_every_record)
-serve("draft", reads_in_large_draft, small_requests_in_large_draft)
-serve("renumbered", renumbering)
+run_group(add_parts, densest_sharing, most_scattered_change)
+run_group(add_parts, retired_assembly, history_on_every_path)
+run_group(add_parts, freed_quota, longest_script)
+run_group(add_parts, restacked_chain)
+run_group(add_parts, largest_record, fullest_records, restart=True)
+run_group(add_parts, most_records)
+run_group(reads_in_large_draft, small_requests_in_large_draft)
+run_group(renumbering)
