@@ -171,11 +171,14 @@ fn Session.remember_parts(edit self, amendments: [Amendment]) {
   for at, amendment in amendments {
     invariant @remembers(old @change.meant, amendments[..at])
 
-    for name in amendment.needs() {
-      if @change.meant.has(name) { continue }
-      @change.meant[name] = @draft.serial_of(name) else panic("an edit's parts have been checked")
-    }
+    @remember_part(amendment.slot.0)
+    if amendment.after is some(usage) { @remember_part(usage.part) }
   }
+}
+
+fn Session.remember_part(edit self, name: PartName) {
+  if @change.meant.has(name) { return }
+  @change.meant[name] = @draft.serial_of(name) else panic("an edit's parts have been checked")
 }
 
 // The change remembers each part that the amendments need, and goes on meaning those that it did.
@@ -183,7 +186,7 @@ spec fn Session.remembers(self, earlier: Meant, amendments: [Amendment]) -> Bool
   every name: PartName {
     if earlier.has(name) {
       @change.meant.get(name) == earlier.get(name)
-    } else if amendments.any(each => each.needs().has(name)) {
+    } else if amendments.any(each => each.needs(name)) {
       @change.meant.has(name) and @change.meant.get(name) == @draft.serial_of(name)
     } else {
       not @change.meant.has(name)

@@ -4,12 +4,12 @@ part of state
 // Changes what a position holds from `before` to `after`, on every day of a period.
 pub data Amendment { slot: Slot, period: Period, before: Usage?, after: Usage? }
 
-// The parts that have to exist for it to be made.
-pub fn Amendment.needs(self) -> List<PartName> {
-  if @after is some(usage) { [@slot.0, usage.part] } else { [@slot.0] }
-}
-
 // ## The parts that an edit needs
+
+// It needs its assembly and any part that it puts in, but not one that it only takes out.
+pub spec fn Amendment.needs(self, name: PartName) -> Bool {
+  @slot.0 == name or @after?.part == name
+}
 
 // The part that each of some names stands for. Any other name stands for whichever part has it.
 pub type Meant = Map<PartName, Serial>
@@ -20,10 +20,13 @@ pub const current_parts: Meant = Map()
 fn State.check_parts_for(self, amendment: Amendment, meant: Meant) {
   claim succeeds == @has_parts_for(amendment, meant)
 
-  for name in amendment.needs() {
-    serial = @serial_of(name) else fail Refusal.no_part(name)
-    if meant.get(name) is some(wanted) and wanted != serial { fail Refusal.removed(name) }
-  }
+  @check_meant_part(amendment.slot.0, meant)
+  if amendment.after is some(usage) { @check_meant_part(usage.part, meant) }
+}
+
+fn State.check_meant_part(self, name: PartName, meant: Meant) {
+  serial = @serial_of(name) else fail Refusal.no_part(name)
+  if meant.get(name) is some(wanted) and wanted != serial { fail Refusal.removed(name) }
 }
 
 // Its assembly and any part that it puts in exist, and are the ones that were meant.
@@ -130,15 +133,22 @@ pub fn State.write(edit self, take rewrite: Rewrite) {
 
   @entry_count = rewrite.entry_count
   spec slots = rewrite.schedules.keys()
-  for at, (slot, schedule) in (take rewrite.schedules).into_list() {
+  spec var done = 0
+  for slot, schedule in take rewrite.schedules {
     invariant every other: Slot {
-      written = if slots[..at].has(other) { (old rewrite).schedules.get(other) } else { none }
+      written = if slots.first_items(done).has(other) {
+        (old rewrite).schedules.get(other)
+      } else {
+        none
+      }
+
       every day: Day {
         @on(other, day) == (written else (old self).schedule(other)).on(day)
       }
     }
 
     if schedule.size() == 0 { @schedules.remove(slot) } else { @schedules.put(slot, schedule) }
+    spec done += 1
   }
 }
 
