@@ -86,7 +86,7 @@ Stet's prover has checked these rules for every input, assuming that the store's
 - After an edit is refused, its change can't be saved until you acknowledge that with RESUME.
 - A new record says exactly what its change altered. If nothing else is edited, a cancel that's accepted puts all of that back, however the change has been moved.
 
-It's also proved that a commit names just the products that it affects, that REPLACE swaps every use of a part, and that REMOVE never takes a part that's on a parts list. Those three proofs rely on the server's lookup of where a part is used, which is only tested.
+It's also proved that a commit names just the products that it affects, that REPLACE swaps every use of a part, and that REMOVE never takes a part that's on a saved parts list. Those three proofs rely on the server's lookup of where a part is used, which is only tested.
 
 The proofs cover the code that works out an answer or makes an edit. Reading requests, wording replies, keeping a session between requests and saving to the disk are only tested. So are the rows that a cursor shows, and how the server copes with crashes, slow clients and a lack of memory. [The proofs in detail](#the-proofs-in-detail) says where each proof stops.
 

@@ -28,6 +28,8 @@ pub spec fn amendments_of(step: Step) -> [Amendment] {
   }
 }
 
+// Each line of a REPLACE has to fit the quotas on entries in its turn. For a CANCEL or a MOVE only
+// the outcome does, so that a change that fitted can be undone.
 pub fn Step.work_out(self, state: State, meant: Meant) -> Rewrite {
   spec wanted = amendments_of(self)
   claim if succeeds { result.amendments == wanted and result.is_right_for(state) }
@@ -45,6 +47,7 @@ pub fn Step.work_out(self, state: State, meant: Meant) -> Rewrite {
   match self {
     :set(amendment) => rewrite.add(state, [amendment], meant)
     :replace(amendments, _, _) => for at, amendment in amendments {
+      // So the claim that `Rewrite.add` accepts a valid edit applies to each line.
       invariant rewrite.amendments == amendments[..at] and rewrite.is_right_for(state)
       invariant rewrite.grew_by(Rewrite(state), state, amendments[..at])
 

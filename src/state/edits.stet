@@ -53,7 +53,12 @@ pub type Rewrite {
   pub readonly amendments: ProofOnly<List<Amendment>> = proof_only([]),
 }
 
-pub fn Rewrite.new(state: State) -> Rewrite { Rewrite { entry_count: state.entry_count } }
+pub fn Rewrite.new(state: State) -> Rewrite {
+  // It has all the room that the state has.
+  claim result.entry_count == state.entry_count and result.schedules.is_empty()
+
+  Rewrite { entry_count: state.entry_count }
+}
 
 // Adds a group of amendments. Only their outcome has to fit the quotas on entries, so one may use
 // the room that a later one frees. If this fails, discard the rewrite.
