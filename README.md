@@ -176,7 +176,7 @@ There's room for 100,000 `parts` and 500,000 `entries`, with 200 in one `positio
 
 A client has an hour to send more, even partway through a line, and an hour to read more of any replies that are waiting for it. Within that hour, a script may send 80 MB of requests before it has to read.
 
-With those quotas full, the slowest commit that we tried took about 3 seconds, a REMOVE took up to 0.2 seconds, and the server took up to 1 GB for one client. Inputs that were made to be awkward have reached 7.5 seconds and 1.9 GB. Small writes can add up too: thousands of REMOVEs in a store with large records take minutes, and so do thousands of one-line commits that each put in a large assembly. An open session or cursor keeps the version of the data that it began with in memory, so close the ones that you've finished with.
+With those quotas full, the slowest commit that we tried took about 3 seconds, a REMOVE took up to 0.6 seconds, and the server took up to 1 GB for one client. Inputs that were made to be awkward have reached 7.5 seconds and 1.9 GB. Small writes can add up too: thousands of REMOVEs in a store with large records take minutes, and so do thousands of one-line commits that each put in a large assembly. An open session or cursor keeps the version of the data that it began with in memory, so close the ones that you've finished with.
 
 The server may use the memory that `STET_MEMORY` gives it, as in `STET_MEMORY=2G`, or else all that the machine or its container has. From about two thirds of that, a request that there's no room for gets `ERR not_saved`, even if it's a read, and can be sent again when there's room. A refused edit needs a RESUME, as usual. Some shortages can't be answered:
 - **A connection that has to grow can still be reset,** and lose its draft. The server checks for room before an edit or a long reply, but that's an estimate, and it doesn't cover requests that a script has sent ahead. With seven eighths of the memory in use, or 2 GB held by that connection, any request may do this. If it was a COMMIT, look to see whether it was saved.
